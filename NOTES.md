@@ -1,0 +1,40 @@
+# Notes
+
+## Open questions
+- **Does a pumpkin count in its own family tree?** We say yes, since what gets crossed are plants grown from its seeds. A tree is the pumpkin, its parents, its grandparents and its great-grandparents, and whatever is in both trees is shared. Otherwise a pumpkin and its own mother could be shown as having nothing in common.
+- **Is a close relative good or bad?** Growers want both. Offers are ranked with the most shared ancestors first, and one press turns that round.
+- **What about a parent whose grower isn't a member?** Any member may record it, or most trees would be empty. Since only a grower may change parents, its parents are then fixed, even for whoever recorded it, until staff hand it to its grower. Should the recorder be allowed to correct them?
+
+## Rules that always hold
+1. No pumpkin is its own ancestor, however many generations back.
+2. A shared ancestor counts once, however often it appears in either tree.
+3. Only a pumpkin's grower can change its parents. So a pumpkin that is another's parent can't be deleted.
+4. Only a pumpkin's grower can offer its seeds or grant them.
+5. The seeds granted never come to more than the number offered.
+6. Nobody is granted more seeds than they asked for, and a grant is never taken back.
+7. Nobody records a pumpkin or asks for seeds from someone else's account, and a pumpkin is never taken from its grower.
+8. Only you can see or change your plan.
+9. A request is seen only by the person who asked and the grower.
+10. Only you can change your mailing address. A grower sees it only from when they grant you seeds until they've mailed them.
+
+## Other rules
+Who may see and do what:
+- A visitor can only join, sign in or reset a password. Anyone can join.
+- A member sees every pumpkin and offer, and its grower's name. They record and correct their own pumpkins, offer seeds, keep a plan, and ask for seeds.
+- Staff also see email addresses, invite and disable members, and hand a non-member's pumpkin to its grower once they've joined. Admins also give roles. Neither has any other say over pumpkins or seeds.
+
+Pumpkins:
+- A pumpkin is named as growers do, by its weight in pounds, its grower and its year: 2145 McMullen 2015. No two have the same name, since a duplicate would hide a shared ancestor.
+- Either parent may be unknown, and both may be the same pumpkin.
+- A pumpkin's year can't be in the future, and it can't be given a parent from a later year. The same year is allowed, since seeds cross the equator.
+- A pumpkin can't be deleted once anyone has asked for its seeds.
+
+Seeds:
+- A pumpkin has one offer, with a limit for each request. Its grower can pause it, which stops new requests but not answers.
+- You can't ask for your own seeds, and can have one waiting request for each offer, which you can withdraw.
+- A request reserves nothing. The grower may answer in any order, and grant fewer than were asked for.
+- When the seeds run out, the offer leaves the lists. Its requests wait until the grower offers more or declines them.
+
+Ranking:
+- Among offers that share as many ancestors, the one whose shared ancestor is fewer generations away is the closer. After that, the heavier pumpkin comes first.
+- A plan has up to 12 pumpkins.
