@@ -1,0 +1,35 @@
+// What a grower writes down about a pumpkin. A form shows the message that follows each `where`.
+import unicode
+
+pub type Pounds = Decimal(1)
+pub type Weight = Pounds where 1 <= it <= 9_999, "Enter a weight from 1 to 9,999 pounds."
+pub type Year = Int where 1900 <= it <= 9999, "Enter a year in full, such as 2026."
+pub type Note = Text where it.char_count() <= 1_000, "Keep this to 1,000 characters."
+pub type Color = orange | salmon | cream | green
+
+pub type GrowerName = Text
+  where not it.is_blank() and it.char_count() <= 40, "Enter a name of up to 40 characters."
+
+pub data Details {
+  weight: Weight,
+  grower_name: GrowerName,
+  year: Year,
+  color: Color = :orange,
+  notes: Note = "",
+}
+
+// Growers know a pumpkin by its weight, its grower and its year, as in "1810.5 Stevens 2010".
+pub fn Details.name(self) -> Text {
+  pounds = "{@weight}"
+  grower = unicode.trim(@grower_name).words().list().join(" ")
+  "{pounds.strip_suffix(".0") else pounds} {grower} {@year}"
+}
+
+// Two records with the same key are taken to be the same pumpkin.
+pub fn Details.name_key(self) -> Text { unicode.name_key(@name()) }
+
+test "a name has a fraction of a pound only if there is one, and no stray spaces" {
+  whole = Details { weight: 2000, grower_name: " van  Dam ", year: 2025 }
+  expect whole.name() == "2000 van Dam 2025"
+  expect Details { ..whole, weight: 1810.5 }.name() == "1810.5 van Dam 2025"
+}
