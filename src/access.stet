@@ -1,8 +1,24 @@
 // Who may see and do what. Queries and mutations get their rows from these functions, and don't
 // test the user themselves.
+import calls
 import server/backend { User }
 import ./state { Pumpkin, State }
 
 pub fn own_pumpkins(db: State, user: User) -> List<(Text, Pumpkin)> {
   db.pumpkins.all_with_key(it => it.grower, user.id).to_list()
+}
+
+// Every member may see every pumpkin.
+pub fn pumpkin(db: State, _user: User, id: Str) -> Pumpkin {
+  db.pumpkins.get(id)
+    else fail calls.not_found("That pumpkin isn't here. It may have been deleted.")
+}
+
+pub fn pumpkin_to_edit(db: State, user: User, id: Str) -> Pumpkin {
+  saved = pumpkin(db, user, id)
+  if saved.grower_id != user.id {
+    fail calls.forbidden("Only its grower can change this pumpkin.")
+  }
+
+  saved
 }

@@ -1,9 +1,12 @@
+import calls { Seen }
 import server/access_test { Customer }
-import server/scenarios { anonymous }
+import server/scenarios { TestClient, anonymous }
 import server/two_worlds
 import ./account { joined, signed_in }
+import ./helpers { correct, grow, named }
 import ./main { play }
 import ./people { invited }
+import ./pumpkins
 
 // This fails if a user can see or change what's another's, or use what's only for staff. It finds
 // each export by itself. What the app is meant to share is listed here.
@@ -22,6 +25,7 @@ test "only staff can tell what a member's email address is" with scenarios {
   set_time_limit(5m)
   two_worlds.run(play, worlds => {
     (admin, (bo, _)) = (signed_in("admin"), invited("bo"))
+    use_the_exchange(bo, "Birch")
     _ = worlds.secretly_either(
       owner: admin,
       outsiders: [bo, anonymous()],
@@ -44,6 +48,7 @@ fn set_up_users(name: Str) -> Customer {
   expect signed_out.post("/_calls/sign_out", "").status() == 204
   ((clerk, _), (leaver, leaver_id)) =
     (invited("clerk-{name}", :staff), invited("left-{name}", :staff))
+  use_the_exchange(user, name)
   Customer {
     people: [user],
     staff: [copy admin, copy clerk],  // They may see every user's data.
@@ -51,4 +56,12 @@ fn set_up_users(name: Str) -> Customer {
     refused: [(signed_out, "/_calls/account/my_name"), (clerk, only_for_admins)],
     leavers: [(leaver, admin.new_call(Server.people.set_disabled(leaver_id, true)))],
   }
+}
+
+// Gives these tests an example of each call that they can't make up.
+fn use_the_exchange(user: TestClient, name: Str) {
+  mistake = "100 {name} 2026"
+  user.send(Server.pumpkins.delete(grow(user, mistake), Seen.of(named(mistake))))
+  id = grow(user, "1500 {name} 2026")
+  correct(user, id, it => it.notes = "Grown by {name}")
 }

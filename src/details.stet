@@ -16,7 +16,12 @@ pub data Details {
   year: Year,
   color: Color = :orange,
   notes: Note = "",
+  // The ids of the pumpkins whose seeds produced the mother plant and the pollen plant, if known.
+  mother: Text? = none,
+  pollinator: Text? = none,
 }
+
+pub fn Details.parents(self) -> (Text?, Text?) { (@mother, @pollinator) }
 
 // Growers know a pumpkin by its weight, its grower and its year, as in "1810.5 Stevens 2010".
 pub fn Details.name(self) -> Text {

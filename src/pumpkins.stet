@@ -1,21 +1,82 @@
-// Recording pumpkins.
-import calls
+// Recording, correcting and deleting pumpkins.
+import calls { Edit, Seen }
 import time
 import server/backend { Tx, User }
 import ./access
 import ./details { Details }
+import ./lineage
 import ./state { Pumpkin, State }
 
 export query mine(user: User, db: State) -> List<Text> {
   access.own_pumpkins(db, user).map(((_, pumpkin)) => pumpkin.details.name())
 }
 
+export query to_edit(user: User, db: State, id: Text) -> Details {
+  access.pumpkin_to_edit(db, user, id).details
+}
+
 export mutation record(user: User, edit db: State, edit tx: Tx, details: Details) -> Text {
   id = tx.new_id()
-  check_year(details, tx.now)
-  check_name(db, id, details)
-  db.pumpkins.insert(id, Pumpkin { grower_id: user.id, details })
+  if db.pumpkins.has(id) { panic("a new id is never in use") }
+  save(edit db, id, Pumpkin { grower_id: user.id, details }, tx.now)
   id
+}
+
+export mutation update(
+  user: User,
+  edit db: State,
+  edit tx: Tx,
+  id: Text,
+  change: Edit<Details>,
+) -> Details {
+  saved = access.pumpkin_to_edit(db, user, id)
+  details = change.over(saved.details)
+  save(edit db, id, Pumpkin { ..saved, details }, tx.now)
+  details
+}
+
+export mutation delete(user: User, edit db: State, id: Text, seen: Seen<Details>) {
+  saved = access.pumpkin_to_edit(db, user, id)
+  seen.check_unchanged(saved.details)
+  if db.pumpkins.count_by(it => it.parent, id) > 0 {
+    fail calls.invalid("This pumpkin is another's parent, so it can't be deleted.")
+  }
+
+  db.pumpkins.remove(id)
+}
+
+fn save(edit db: State, id: Str, pumpkin: Pumpkin, now: Moment) {
+  check_year(pumpkin.details, now)
+  check_name(db, id, pumpkin.details)
+  check_parents(db, id, pumpkin.details)
+  db.pumpkins.put(id, pumpkin)
+
+  // Failing undoes the whole mutation, including the line above.
+  if lineage.is_own_ancestor(db.pumpkins, id) {
+    name = pumpkin.details.name()
+    fail calls.invalid("That would make {name} its own ancestor. Check its parents.")
+  }
+}
+
+fn check_parents(db: State, id: Str, details: Details) {
+  // A parent's grower may have changed its year since. That shouldn't stop a change to the notes.
+  if db.pumpkins.get(id) is some(saved)
+      and saved.details.year == details.year
+      and saved.details.parents() == details.parents() {
+    return
+  }
+
+  check_parent(db, details.mother, details.year, "mother")
+  check_parent(db, details.pollinator, details.year, "pollinator")
+}
+
+fn check_parent(db: State, parent_id: Text?, year: Int, field: Str) {
+  id = parent_id else return
+  parent =
+    db.pumpkins.get(id) else fail calls.invalid("That parent has been deleted.", field: field)
+  if parent.details.year > year {
+    fail calls.invalid("{parent.details.name()} had no seeds yet in {year}.", field: field)
+  }
 }
 
 fn check_year(details: Details, now: Moment) {

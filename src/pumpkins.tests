@@ -1,5 +1,6 @@
 import server/scenarios
-import ./account { joined }
+import ./account { joined, signed_in }
+import ./helpers { correct, grow, named }
 import ./main { play }
 
 with scenarios
@@ -23,5 +24,68 @@ test "a pumpkin can be from this year, but not from the next" {
     _ = ann.send(Server.pumpkins.record(details))
     expect ann.send(Server.pumpkins.record(Details { ..details, year: 2028 })) fails e
       and e.message == "It isn't 2028 yet."
+  })
+}
+
+test "a pumpkin can't be its own parent, or descend from its own descendant" {
+  play(() => {
+    (ann, bo) = (joined("ann"), joined("bo"))
+    first = grow(ann, "1000 Alder 2026")
+    var last = copy first
+    for n in 1..=each(0, 1, 6) {
+      name = "{n} Birch 2026"
+      last = if n % 2 == 0 {
+        grow(bo, name, mother: last)
+      } else {
+        grow(bo, name, pollinator: last)
+      }
+    }
+
+    refusal = "That would make 1000 Alder 2026 its own ancestor. Check its parents."
+    expect correct(ann, first, it => it.mother = last) fails e and e.message == refusal
+    expect correct(ann, first, it => it.pollinator = last) fails e and e.message == refusal
+    expect ann.send(Server.pumpkins.to_edit(first)) == named("1000 Alder 2026")
+  })
+}
+
+test "a parent has to be recorded, and can't be from a later year" {
+  play(() => {
+    ann = joined("ann")
+    parent = grow(ann, "1000 Alder 2025")
+    expect grow(ann, "900 Alder 2026", mother: "gone") fails e
+      and e.message == "That parent has been deleted."
+    child = grow(ann, "900 Alder 2025", pollinator: parent)
+    expect correct(ann, child, it => it.year = 2024) fails e
+      and e.message == "1000 Alder 2025 had no seeds yet in 2024."
+
+    correct(ann, parent, it => it.year = 2026)
+    correct(ann, child, it => it.notes = "Still mine to edit.")
+  })
+}
+
+test "nobody but its grower can change or delete a pumpkin, not even an admin" {
+  play(() => {
+    id = grow(joined("ann"), "1000 Alder 2026")
+    saved = named("1000 Alder 2026")
+    bo = joined("bo")
+    change = Edit.of(saved, Details { ..saved, mother: grow(bo, "800 Birch 2025") })
+    for other in [bo, signed_in("admin")] {
+      expect other.send(Server.pumpkins.to_edit(id)) fails e and e.kind is :forbidden
+      expect other.send(Server.pumpkins.update(id, change)) fails e and e.kind is :forbidden
+      expect other.send(Server.pumpkins.delete(id, Seen.of(saved))) fails e and e.kind is :forbidden
+    }
+  })
+}
+
+test "a pumpkin can't be deleted while it's a parent" {
+  play(() => {
+    (ann, bo) = (joined("ann"), joined("bo"))
+    parent = grow(ann, "1000 Alder 2025")
+    child = grow(bo, "900 Birch 2026", pollinator: parent)
+    deleting = Server.pumpkins.delete(parent, Seen.of(named("1000 Alder 2025")))
+    expect ann.send(deleting) fails e and e.message.contains("another's parent")
+    correct(bo, child, it => it.pollinator = none)
+    ann.send(deleting)
+    expect ann.send(Server.pumpkins.to_edit(parent)) fails e and e.kind is :not_found
   })
 }

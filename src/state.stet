@@ -4,7 +4,9 @@ import server/members
 import server/saved_state
 import server/store
 import ./details { Details }
+import ./invariants
 import ./roles { Role }
+import ./rules
 
 // A form shows the message that follows each `where`.
 pub type UserName = Text
@@ -12,12 +14,18 @@ pub type UserName = Text
 
 pub data Pumpkin { grower_id: Text, details: Details }
 
-pub data PumpkinIndexes { grower: store.Index<Text>, name: store.Index<Text> }
+pub data PumpkinIndexes {
+  grower: store.Index<Text>,
+  name: store.Index<Text>,
+  parent: store.Index<Text>,
+}
 
 pub PumpkinIndexes is store.Indexes<Text, Pumpkin> {
   fn add_keys(edit self, _id: Text, pumpkin: Pumpkin) {
     @grower.add(pumpkin.grower_id)
     @name.add_unique(pumpkin.details.name_key())
+    if pumpkin.details.mother is some(mother) { @parent.add(mother) }
+    if pumpkin.details.pollinator is some(pollinator) { @parent.add(pollinator) }
   }
 }
 
@@ -50,24 +58,25 @@ pub State is saved_state.Stored {
   staff_role = Role.staff.rank()  // The lowest rank for an export that takes `Staff`.
 
   // This runs after every change, whichever mutation, job or sign-up made it. If a rule is broken,
-  // nothing is saved. state.tests breaks each one on purpose.
+  // nothing is saved. Each `proved require` has `stet prove` show that no mutation can break it.
   fn rules(before: State, after: State, edit tx: saved_state.Tx) {
-    // A new table won't compile until it's listed here. Give it a rule, or write `name: _`.
-    State { names, pumpkins } = after
+    // A new table won't compile until it's listed here. Give it a rule too.
+    State { names: _, pumpkins: _ } = after
 
-    only_own_name = names.all_changes(before.names, (member_id, _, _) => member_id == tx.user_id)
-    tx.guard_rule(
-      "only staff can set someone else's name",
-      only_own_name or tx.role >= Role.staff.rank(),
-    )
+    tx.guard_rule("only staff can set someone else's name", rules.only_own_name(before, after, tx))
 
-    only_own_pumpkins = pumpkins.all_changes(before.pumpkins, (_, was, now) => {
-      (was is none or was?.grower_id == tx.user_id)
-        and (now is none or now?.grower_id == tx.user_id)
-    })
+    own_pumpkins = rules.only_own_pumpkins(before, after, tx)
+    kept_pumpkins = tx.keeps_rule("only its grower can record or change a pumpkin", own_pumpkins)
+    proved require kept_pumpkins
+  }
 
-    kept_own_pumpkins =
-      tx.keeps_rule("only its grower can record or change a pumpkin", only_own_pumpkins)
-    proved require kept_own_pumpkins
+  // This runs after every change too, and on all the rows when a new release starts.
+  fn invariants(before: State, after: State, edit checks: saved_state.Checks) {
+    has_no_loop = invariants.has_no_loop(before.pumpkins, after.pumpkins)
+    kept_ancestry = checks.keeps_rule("no pumpkin is its own ancestor", has_no_loop)
+    proved require kept_ancestry
+
+    parents_exist = invariants.parents_exist(before.pumpkins, after.pumpkins)
+    checks.guard_rule("a parent is a recorded pumpkin", parents_exist)
   }
 }

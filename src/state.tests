@@ -30,3 +30,30 @@ test "only its grower can record or change a pumpkin" {
   expect not is_allowed(each("ann", "bo"), db => db.pumpkins.put("big", grown_by("bo", 900)))
   expect not is_allowed("bo", db => db.pumpkins.remove("big"))
 }
+
+fn set_mother(edit db: State, id: Str, mother: Str) {
+  _ = db.pumpkins.update(id, pumpkin => { pumpkin.details.mother = mother })
+}
+
+// Adds "child", whose pollinator is "big".
+fn add_child(edit db: State) {
+  var child = grown_by("ann", 900)
+  child.details.pollinator = "big"
+  db.pumpkins.put("child", child)
+}
+
+test "no pumpkin is its own ancestor" {
+  expect is_allowed("ann", db => add_child(edit db))
+  expect not is_allowed("ann", db => {
+    add_child(edit db)
+    set_mother(edit db, "big", each("big", "child"))
+  })
+}
+
+test "a parent is a recorded pumpkin, and stays one" {
+  expect not is_allowed("ann", db => set_mother(edit db, "big", "gone"))
+  expect not is_allowed("ann", db => {
+    add_child(edit db)
+    db.pumpkins.remove("big")
+  })
+}

@@ -1,0 +1,29 @@
+// Steps that many scenes share. Each makes the calls that the page would.
+import calls { Edit }
+import server/scenarios { TestClient }
+import ./details { Details, Weight }
+import ./pumpkins
+
+// Reads a name such as "1500 Alder 2026".
+pub fn named(name: Str, mother: Text? = none, pollinator: Text? = none) -> Details {
+  [pounds, grower_name, year] = name.words().list() else panic("a name has three words")
+  Details {
+    weight: details.Pounds.read(pounds) else panic("a name starts with a weight"),
+    grower_name,
+    year: year.to_int() else panic("a name ends in a year"),
+    mother,
+    pollinator,
+  }
+}
+
+// Returns the new pumpkin's id.
+pub fn grow(grower: TestClient, name: Str, mother: Text? = none, pollinator: Text? = none) -> Text {
+  grower.send(Server.pumpkins.record(named(name, mother, pollinator)))
+}
+
+pub fn correct(grower: TestClient, id: Str, change: fn(edit Details)) {
+  saved = grower.send(Server.pumpkins.to_edit(id))
+  var changed = copy saved
+  change(edit changed)
+  _ = grower.send(Server.pumpkins.update(id, Edit.of(saved, changed)))
+}

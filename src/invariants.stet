@@ -1,0 +1,21 @@
+// How the saved rows agree with one another. `State.invariants` asks each of these.
+import ./lineage
+import ./state { Pumpkins }
+
+// A new loop would have to pass through a row that has changed.
+pub fn has_no_loop(before: Pumpkins, after: Pumpkins) -> Bool {
+  after.all_changes(before, (id, _, now) => now is none or not lineage.is_own_ancestor(after, id))
+}
+
+pub fn parents_exist(before: Pumpkins, after: Pumpkins) -> Bool {
+  after.all_changes(before, (id, _, now) => {
+    pumpkin = now else return after.count_by(it => it.parent, id) == 0
+    exists_if_known(after, pumpkin.details.mother)
+      and exists_if_known(after, pumpkin.details.pollinator)
+  })
+}
+
+fn exists_if_known(pumpkins: Pumpkins, parent: Text?) -> Bool {
+  id = parent else return true
+  pumpkins.has(id)
+}
