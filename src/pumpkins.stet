@@ -6,9 +6,10 @@ import ./access
 import ./details { Details }
 import ./lineage
 import ./state { Pumpkin, State }
+import ./summary { Summary }
 
-export query mine(user: User, db: State) -> List<Text> {
-  access.own_pumpkins(db, user).map(((_, pumpkin)) => pumpkin.details.name())
+export query mine(user: User, db: State) -> List<Summary> {
+  summary.newest_first(db, access.own_pumpkins(db, user))
 }
 
 export query to_edit(user: User, db: State, id: Text) -> Details {

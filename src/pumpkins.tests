@@ -1,3 +1,4 @@
+import test_tabs { css }
 import server/scenarios
 import ./account { joined, signed_in }
 import ./helpers { correct, grow, named }
@@ -12,7 +13,7 @@ test "a pumpkin is recorded once, however its name is typed" {
     _ = ann.send(Server.pumpkins.record(details))
     expect bo.send(Server.pumpkins.record(Details { ..details, grower_name: " ALDER" })) fails e
       and e.message == "1500 Alder 2026 has already been recorded."
-    expect ann.send(Server.pumpkins.mine()) == ["1500 Alder 2026"]
+    expect ann.send(Server.pumpkins.mine()).map(it => it.name) == ["1500 Alder 2026"]
     expect bo.send(Server.pumpkins.mine()).is_empty()
   })
 }
@@ -87,5 +88,28 @@ test "a pumpkin can't be deleted while it's a parent" {
     correct(bo, child, it => it.pollinator = none)
     ann.send(deleting)
     expect ann.send(Server.pumpkins.to_edit(parent)) fails e and e.kind is :not_found
+  })
+}
+
+// ## Through the page
+
+test "a patch lists its grower's pumpkins and their parents, newest first" with test_tabs {
+  play(() => {
+    ann = joined("ann")
+    bos = grow(joined("bo"), "2500 Birch 2022")
+    best = grow(ann, "1810.5 Alder 2023")
+    _ = grow(ann, "1200 Alder 2026", mother: best, pollinator: bos)
+    _ = grow(ann, "900 Alder 2024", mother: best, pollinator: best)
+    _ = grow(ann, "950 Alder 2024", pollinator: bos)
+    tab = ann.open_tab("/")
+    expect tab.texts(css(".stats dd")) == ["1,810.5 lb", "4"]
+    expect tab.texts(css(".pumpkin-name"))
+      == ["1200 Alder 2026", "950 Alder 2024", "900 Alder 2024", "1810.5 Alder 2023"]
+    expect tab.texts(css(".pumpkin-title small")) == [
+      "1810.5 Alder 2023 × 2500 Birch 2022",
+      "unknown × 2500 Birch 2022",
+      "1810.5 Alder 2023 × self",
+      "Parents unknown",
+    ]
   })
 }

@@ -1,15 +1,30 @@
 // A grower's own pumpkins.
+import locale
 import ../../src/pumpkins
-import ./layout { Layout }
+import ./pumpkin_views { PumpkinArt, PumpkinTitle }
+import ./shell { Shell }
 
-view PatchScreen() at "/" in Layout {
+view PatchScreen() at "/" in Shell {
   live mine = await Server.pumpkins.mine()
 
+  <title>"My patch"</title>
   <header>
-    <h1>"My patch"</h1>
-    <button on.click={Server.sign_out("/")}>"Sign out"</button>
+    <hgroup>
+      <h1>"My patch"</h1><p>"The pumpkins you've grown, and the seeds you have to spare."</p>
+    </hgroup>
   </header>
-  <ul class="list">
-    for name in @mine { <li>{name}</li> }
-  </ul>
+  if @mine.max_by(it => it.weight) is some(best) {
+    <dl class="stats">
+      <div><dt>"Personal best"</dt><dd>"{locale.number(best.weight)} lb"</dd></div>
+      <div><dt>"Pumpkins"</dt><dd>{@mine.size}</dd></div>
+    </dl>
+    <ul class="list">
+      for pumpkin in @mine { <li><PumpkinTitle pumpkin={pumpkin}/></li> }
+    </ul>
+  } else {
+    <div class="empty">
+      <PumpkinArt color={:green}/>
+      <p>"Nothing on the vine yet. Record a pumpkin that you grew, and you can offer its seeds."</p>
+    </div>
+  }
 }

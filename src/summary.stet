@@ -1,0 +1,54 @@
+// A pumpkin as lists and trees show it.
+import fields
+import ./account
+import ./details { Color, Pounds }
+import ./state { Pumpkin, State }
+
+// `cross` names its parents as growers do, with the mother first.
+pub data Summary {
+  key id: Text,
+  name: Text,
+  weight: Pounds,
+  year: Int,
+  color: Color,
+  grower: Text,
+  cross: Text,
+}
+
+pub Summary is fields.Fields
+
+pub fn summarize(db: State, id: Str, pumpkin: Pumpkin) -> Summary {
+  details = pumpkin.details
+  Summary {
+    id,
+    name: details.name(),
+    weight: details.weight,
+    year: details.year,
+    color: details.color,
+    grower: account.name_of(db, pumpkin.grower_id),
+    cross: cross(db, details.mother, details.pollinator),
+  }
+}
+
+// Every member may see every pumpkin, so this needn't know who is asking.
+pub fn find(db: State, id: Text?) -> Summary? {
+  known = try id
+  summarize(db, known, try db.pumpkins.get(known))
+}
+
+pub fn newest_first(db: State, rows: [(Text, Pumpkin)]) -> List<Summary> {
+  rows
+    .map(((id, pumpkin)) => summarize(db, id, pumpkin))
+    .sorted_by(it => (-it.year, -it.weight.units))
+}
+
+fn cross(db: State, mother: Text?, pollinator: Text?) -> Text {
+  if mother is none and pollinator is none { return "Parents unknown" }
+  if mother == pollinator { return "{parent_name(db, mother)} × self" }
+  "{parent_name(db, mother)} × {parent_name(db, pollinator)}"
+}
+
+fn parent_name(db: State, parent: Text?) -> Text {
+  id = parent else return "unknown"
+  db.pumpkins.get(id)?.details.name() else panic("a parent is never deleted")
+}
