@@ -15,6 +15,8 @@
 .pumpkin-name { color: var(--foreground); font-family: var(--font-heading); font-weight: 700; text-decoration: none }
 a.pumpkin-name:hover { color: var(--primary-text); text-decoration: underline }
 .empty { --art-size: 5rem }
+.portrait { flex-wrap: nowrap; --gap: 1.25rem; --art-size: clamp(4rem, 12vw, 7.5rem) }
+.note { max-width: 44rem; white-space: pre-line; overflow-wrap: anywhere }
 .short-form { max-width: 34rem }
 
 .sign-in { width: 100%; max-width: 24rem; margin-inline: auto }

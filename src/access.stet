@@ -14,9 +14,11 @@ pub fn pumpkin(db: State, _user: User, id: Str) -> Pumpkin {
     else fail calls.not_found("That pumpkin isn't here. It may have been deleted.")
 }
 
+pub fn may_edit(user: User, saved: Pumpkin) -> Bool { saved.grower_id == user.id }
+
 pub fn pumpkin_to_edit(db: State, user: User, id: Str) -> Pumpkin {
   saved = pumpkin(db, user, id)
-  if saved.grower_id != user.id {
+  if not may_edit(user, saved) {
     fail calls.forbidden("Only its grower can change this pumpkin.")
   }
 

@@ -15,6 +15,7 @@ test "each route keeps users apart" with scenarios {
   access_test.run(play, set_up_users, [
     :shared("/_calls/account/join"),
     :shared("/_calls/reset/*"),
+    :shared("/_calls/registry/*"),
     // Anyone's pumpkin may be a parent, and is then named beside its offspring.
     :shared_input("/_calls/pumpkins/record /_calls/pumpkins/update", "mother"),
     :shared_input("/_calls/pumpkins/record /_calls/pumpkins/update", "pollinator"),

@@ -6,6 +6,7 @@ import ./layout { VisitorLayout }
 import ./account_screen
 import ./patch_screen
 import ./people_screen
+import ./pumpkin_screen
 import ./reset_screens
 import ./sign_in { SignInForm }
 

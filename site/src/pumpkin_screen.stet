@@ -1,0 +1,51 @@
+// One pumpkin, with its ancestors and its offspring.
+import locale
+import ../../src/details { Pounds }
+import ../../src/registry
+import ../../src/summary { Summary }
+import ./family_tree { FamilyTree }
+import ./pumpkin_views { PumpkinArt, PumpkinTitle }
+import ./shell { Shell }
+
+view PumpkinScreen(id: Text) at "/pumpkins/{id}" in Shell {
+  live profile = await Server.registry.profile(id)
+  live pumpkin = @profile.pumpkin
+
+  <title>{@pumpkin.name}</title>
+  <header>
+    <Heading pumpkin={@pumpkin}/>
+  </header>
+  if not @profile.notes.is_blank() { <p class="note">{@profile.notes}</p> }
+  <section>
+    <hgroup>
+      <h2>"Family tree"</h2>
+      <p>"♀ gave the seed for the mother plant, and ♂ for the pollen plant."</p>
+    </hgroup>
+    <FamilyTree tree={@profile.tree}/>
+  </section>
+  <section>
+    <h2>"Offspring"</h2>
+    if @profile.offspring.is_empty() {
+      <p class="muted">"Nobody has recorded a pumpkin from its seeds yet."</p>
+    }
+    <ul class="list offspring">
+      for child in @profile.offspring { <li><PumpkinTitle pumpkin={child}/></li> }
+    </ul>
+  </section>
+}
+
+view Heading(pumpkin: Summary) {
+  <div class="row portrait">
+    <PumpkinArt color={pumpkin.color}/>
+    <hgroup>
+      <h1>{pumpkin.name}</h1>
+      <p>{pumpkin.cross}</p>
+      <p>"{in_both_units(pumpkin.weight)} · Grown by {pumpkin.grower}"</p>
+    </hgroup>
+  </div>
+}
+
+fn in_both_units(weight: Pounds) -> Text {
+  kilograms = F64(weight.units) / 10.0 * 0.45359237
+  "{locale.number(weight)} lb ({locale.number(kilograms, decimals: 1)} kg)"
+}
