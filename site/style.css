@@ -17,6 +17,8 @@ a.pumpkin-name:hover { color: var(--primary-text); text-decoration: underline }
 .empty { --art-size: 5rem }
 .portrait { flex-wrap: nowrap; --gap: 1.25rem; --art-size: clamp(4rem, 12vw, 7.5rem) }
 .note { max-width: 44rem; white-space: pre-line; overflow-wrap: anywhere }
+.field-row { display: grid; grid-template-columns: repeat(auto-fit, minmax(9.5rem, 1fr)); gap: 1rem; align-items: start }
+.long-form { max-width: 46rem }
 .short-form { max-width: 34rem }
 
 .sign-in { width: 100%; max-width: 24rem; margin-inline: auto }

@@ -9,6 +9,8 @@ pub fn own_pumpkins(db: State, user: User) -> List<(Text, Pumpkin)> {
 }
 
 // Every member may see every pumpkin.
+pub fn all_pumpkins(db: State, _user: User) -> List<(Text, Pumpkin)> { db.pumpkins.all().to_list() }
+
 pub fn pumpkin(db: State, _user: User, id: Str) -> Pumpkin {
   db.pumpkins.get(id)
     else fail calls.not_found("That pumpkin isn't here. It may have been deleted.")

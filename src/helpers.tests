@@ -1,5 +1,6 @@
 // Steps that many scenes share. Each makes the calls that the page would.
 import calls { Edit }
+import test_tabs { BrowserTab, role }
 import server/scenarios { TestClient }
 import ./details { Details, Weight }
 import ./pumpkins
@@ -26,4 +27,10 @@ pub fn correct(grower: TestClient, id: Str, change: fn(edit Details)) {
   var changed = copy saved
   change(edit changed)
   _ = grower.send(Server.pumpkins.update(id, Edit.of(saved, changed)))
+}
+
+// Chooses a pumpkin in a picker, by typing its weight and clicking its name.
+pub fn pick(tab: BrowserTab, field: Str, name: Str) {
+  tab.type(field, name.cut(' ').0)
+  tab.click(role(:option, name))
 }

@@ -1,7 +1,7 @@
 import test_tabs { css }
 import server/scenarios
 import ./account { joined, signed_in }
-import ./helpers { correct, grow, named }
+import ./helpers { correct, grow, named, pick }
 import ./main { play }
 
 with scenarios
@@ -111,5 +111,60 @@ test "a patch lists its grower's pumpkins and their parents, newest first" with 
       "1810.5 Alder 2023 × self",
       "Parents unknown",
     ]
+  })
+}
+
+test "a grower records a pumpkin and its parents, and has their mistakes explained" with test_tabs {
+  play(() => {
+    bo = joined("bo")
+    _ = (grow(bo, "2000 Birch 2024"), grow(bo, "1700 Birch 2025"))
+    tab = joined("Alder").open_tab("/")
+    tab.click("Record a pumpkin")
+    tab.type("Weight in pounds", "0")
+    tab.type("Year", "26")
+    tab.type("Mother", "No such pumpkin")
+    tab.press("escape")
+    tab.click("Save pumpkin")
+    expect tab.is_visible("Enter a weight from 1 to 9,999 pounds.")
+    expect tab.is_visible("Enter a year in full, such as 2026.")
+    expect tab.is_visible("Choose a pumpkin from the list, or leave this blank.")
+
+    tab.type("Weight in pounds", "1810.5")
+    tab.type("Year", "2026")
+    pick(tab, "Mother", "1700 Birch 2025")
+    pick(tab, "Pollinator", "2000 Birch 2024")
+    tab.click("Save pumpkin")
+    expect tab.texts(css("h1")) == ["1810.5 Alder 2026"]
+    expect tab.is_visible("1700 Birch 2025 × 2000 Birch 2024")
+  })
+}
+
+test "a grower is stopped from making a loop, and then clears a parent" with test_tabs {
+  play(() => {
+    ann = joined("ann")
+    parent = grow(ann, "700 Alder 2025")
+    id = grow(ann, "800 Alder 2026", parent, parent)
+    _ = grow(ann, "900 Alder 2026", mother: id)
+    tab = ann.open_tab("/pumpkins/{id}")
+    tab.click("Edit")
+    expect tab.value("Mother") == "700 Alder 2025"
+    pick(tab, "Mother", "900 Alder 2026")
+    tab.click("Save changes")
+    expect tab.is_visible("That would make 800 Alder 2026 its own ancestor. Check its parents.")
+    tab.type("Mother", "")
+    tab.press("tab")
+    tab.click("Save changes")
+    expect tab.is_visible("unknown × 700 Alder 2025")
+    expect not joined("bo").open_tab("/pumpkins/{id}").is_visible("Edit")
+  })
+}
+
+test "a grower deletes a pumpkin" with test_tabs {
+  play(() => {
+    ann = joined("ann")
+    tab = ann.open_tab("/pumpkins/{grow(ann, "700 Alder 2025")}/edit")
+    tab.click("Delete")
+    tab.click("Delete it")
+    expect tab.has_text(css("main"), "Nothing on the vine yet.")
   })
 }

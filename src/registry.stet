@@ -1,8 +1,9 @@
 // Looking up anyone's pumpkins.
+import text_search
 import server/backend { User }
 import ./access
 import ./kinship
-import ./state { State }
+import ./state { Pumpkin, State }
 import ./summary { Summary }
 
 // `tree` is in the order of `kinship.tree_of`.
@@ -24,4 +25,23 @@ export query profile(user: User, db: State, id: Text) -> Profile {
     offspring: summary.newest_first(db, offspring),
     may_edit: access.may_edit(user, saved),
   }
+}
+
+const suggestion_count = 20
+
+// The heaviest pumpkins whose names have every word that was typed.
+export query suggest(user: User, db: State, typed: Text) -> List<Summary> {
+  var found = search(db, user, typed)
+  found.sort_by(((_, pumpkin)) => -pumpkin.details.weight.units)
+  found.truncate(suggestion_count)
+  found.map(((id, pumpkin)) => summary.summarize(db, id, pumpkin))
+}
+
+fn search(db: State, user: User, typed: Str) -> List<(Text, Pumpkin)> {
+  // No name is this long, and the limit keeps a huge search from tying up the server.
+  words = typed.first_bytes(200).words().list()
+  access.all_pumpkins(db, user).filter(((_, pumpkin)) => {
+    name = pumpkin.details.name()
+    words.all(word => text_search.contains(name, word))
+  })
 }

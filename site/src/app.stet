@@ -7,6 +7,7 @@ import ./account_screen
 import ./patch_screen
 import ./people_screen
 import ./pumpkin_screen
+import ./record_screens
 import ./reset_screens
 import ./sign_in { SignInForm }
 

@@ -1,4 +1,4 @@
-.family-tree { container-type: inline-size; --vine: 1.5px solid light-dark(#9db072, #5d6d3c); --reach: 0.6rem }
+.family-tree { container-type: inline-size; --vine: 1.5px solid #8a9f5c; --reach: 0.6rem }
 ul { margin: 0; padding: 0; list-style: none }
 li { position: relative; margin: 0 }
 

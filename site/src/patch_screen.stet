@@ -1,4 +1,5 @@
 // A grower's own pumpkins.
+import icons { Icon }
 import locale
 import ../../src/pumpkins
 import ./pumpkin_views { PumpkinArt, PumpkinTitle }
@@ -12,6 +13,7 @@ view PatchScreen() at "/" in Shell {
     <hgroup>
       <h1>"My patch"</h1><p>"The pumpkins you've grown, and the seeds you have to spare."</p>
     </hgroup>
+    <a class="button primary" href="/patch/record"><Icon name={icons.plus}/>"Record a pumpkin"</a>
   </header>
   if @mine.max_by(it => it.weight) is some(best) {
     <dl class="stats">

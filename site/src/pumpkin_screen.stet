@@ -1,4 +1,5 @@
 // One pumpkin, with its ancestors and its offspring.
+import icons { Icon }
 import locale
 import ../../src/details { Pounds }
 import ../../src/registry
@@ -14,6 +15,9 @@ view PumpkinScreen(id: Text) at "/pumpkins/{id}" in Shell {
   <title>{@pumpkin.name}</title>
   <header>
     <Heading pumpkin={@pumpkin}/>
+    if @profile.may_edit {
+      <a class="button" href="/pumpkins/{id}/edit"><Icon name={icons.pencil}/>"Edit"</a>
+    }
   </header>
   if not @profile.notes.is_blank() { <p class="note">{@profile.notes}</p> }
   <section>
