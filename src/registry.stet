@@ -1,5 +1,6 @@
 // Looking up anyone's pumpkins.
 import text_search
+import extra/data_table { Query, ServerPage }
 import server/backend { User }
 import ./access
 import ./kinship
@@ -25,6 +26,17 @@ export query profile(user: User, db: State, id: Text) -> Profile {
     offspring: summary.newest_first(db, offspring),
     may_edit: access.may_edit(user, saved),
   }
+}
+
+export query list(user: User, db: State, query: Query) -> ServerPage<Summary> {
+  var found = search(db, user, query.search)
+  order = query.order("-weight")
+  found.sort_by(((_, pumpkin)) => pumpkin.details.weight.units)
+  if order.field == "year" { found.sort_by(((_, pumpkin)) => pumpkin.details.year) }
+  if order.is_descending { found.reverse() }
+  page = query.page_of(found)
+  rows = page.rows.map(((id, pumpkin)) => summary.summarize(db, id, pumpkin))
+  ServerPage { rows, total: page.total, query: page.query }
 }
 
 const suggestion_count = 20

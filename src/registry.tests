@@ -37,3 +37,30 @@ test "a pumpkin's offspring are listed once each, whichever parent it was" with 
     expect tab.texts(css(".offspring a")) == ["800 Alder 2023", "700 Alder 2022"]
   })
 }
+
+test "the registry lists everyone's pumpkins by weight, and can be searched and sorted"
+    with test_tabs {
+  play(() => {
+    (ann, bo) = (joined("ann"), joined("bo"))
+    tab = ann.open_tab("/pumpkins")
+    expect tab.is_visible("Nobody has recorded a pumpkin yet.")
+    _ = (grow(ann, "950 Alder 2026"), grow(bo, "2000 Birch 2025"), grow(ann, "1100 Alder 2024"))
+    tab.reload()
+    expect tab.texts(css(".pumpkin-name"))
+      == ["2000 Birch 2025", "1100 Alder 2024", "950 Alder 2026"]
+    tab.visit("/pumpkins?sort=year")
+    expect tab.texts(css(".pumpkin-name"))
+      == ["1100 Alder 2024", "2000 Birch 2025", "950 Alder 2026"]
+    tab.visit("/pumpkins?search=2026+alder")
+    expect tab.texts(css("tbody td"))[1..] == ["ann", "2026", "950.0"]
+  })
+}
+
+test "the second page of the registry starts where the first ends" {
+  play(() => {
+    ann = joined("ann")
+    for pounds in 1..=27 { _ = grow(ann, "{pounds} Alder 2026") }
+    second = ann.send(Server.registry.list(Query { page: 2, page_size: 25 }))
+    expect second.total == 27 and second.rows.map(it => it.name) == ["2 Alder 2026", "1 Alder 2026"]
+  })
+}

@@ -8,6 +8,7 @@ import ./patch_screen
 import ./people_screen
 import ./pumpkin_screen
 import ./record_screens
+import ./registry_screen
 import ./reset_screens
 import ./sign_in { SignInForm }
 

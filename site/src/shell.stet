@@ -21,6 +21,7 @@ pub view Shell(children: view()) in Layout {
       <a class="brand" href="/"><PumpkinArt color={:orange}/>"Seed Exchange"</a>
       <nav>
         <NavLink section="" icon={icons.sprout}>"My patch"</NavLink>
+        <NavLink section="pumpkins" icon={icons.book_open}>"Pumpkins"</NavLink>
       </nav>
       <div class="row"><AccountMenu name={@name} is_staff={@is_staff}/></div>
     </header>
