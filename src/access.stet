@@ -2,6 +2,7 @@
 // test the user themselves.
 import calls
 import server/backend { User }
+import ./seeds { Offer }
 import ./state { Pumpkin, State }
 
 pub fn own_pumpkins(db: State, user: User) -> List<(Text, Pumpkin)> {
@@ -25,4 +26,15 @@ pub fn pumpkin_to_edit(db: State, user: User, id: Str) -> Pumpkin {
   }
 
   saved
+}
+
+pub fn is_grower(user: User, saved: Pumpkin) -> Bool { saved.grower_id == user.id }
+
+// Returns none if the user grew the pumpkin, but hasn't offered its seeds.
+pub fn own_offer(db: State, user: User, id: Str) -> Offer? {
+  if not is_grower(user, pumpkin(db, user, id)) {
+    fail calls.forbidden("Only its grower can offer or grant this pumpkin's seeds.")
+  }
+
+  db.offers.get(id)
 }

@@ -3,7 +3,7 @@ import server/access_test { Customer }
 import server/scenarios { TestClient, anonymous }
 import server/two_worlds
 import ./account { joined, signed_in }
-import ./helpers { correct, grow, named }
+import ./helpers { change_offer, correct, grow, named, offer }
 import ./main { play }
 import ./people { invited }
 import ./pumpkins
@@ -16,6 +16,7 @@ test "each route keeps users apart" with scenarios {
     :shared("/_calls/account/join"),
     :shared("/_calls/reset/*"),
     :shared("/_calls/registry/*"),
+    :shared("/_calls/offers/packet"),
     // Anyone's pumpkin may be a parent, and is then named beside its offspring.
     :shared_input("/_calls/pumpkins/record /_calls/pumpkins/update", "mother"),
     :shared_input("/_calls/pumpkins/record /_calls/pumpkins/update", "pollinator"),
@@ -67,6 +68,7 @@ fn set_up_users(name: Str) -> Customer {
 fn use_the_exchange(user: TestClient, name: Str) {
   mistake = "100 {name} 2026"
   user.send(Server.pumpkins.delete(grow(user, mistake), Seen.of(named(mistake))))
-  id = grow(user, "1500 {name} 2026")
+  id = offer(user, "1500 {name} 2026", 500)
+  change_offer(user, id, it => it.note = "Offered by {name}")
   correct(user, id, it => it.notes = "Grown by {name}")
 }

@@ -3,7 +3,9 @@ import calls { Edit }
 import test_tabs { BrowserTab, role }
 import server/scenarios { TestClient }
 import ./details { Details, Weight }
+import ./offers
 import ./pumpkins
+import ./seeds { Terms }
 
 // Reads a name such as "1500 Alder 2026".
 pub fn named(name: Str, mother: Text? = none, pollinator: Text? = none) -> Details {
@@ -27,6 +29,26 @@ pub fn correct(grower: TestClient, id: Str, change: fn(edit Details)) {
   var changed = copy saved
   change(edit changed)
   _ = grower.send(Server.pumpkins.update(id, Edit.of(saved, changed)))
+}
+
+// Records a pumpkin, offers its seeds, and returns its id.
+pub fn offer(
+  grower: TestClient,
+  name: Str,
+  offered: Int,
+  mother: Text? = none,
+  pollinator: Text? = none,
+) -> Text {
+  id = grow(grower, name, mother, pollinator)
+  grower.send(Server.offers.start(id, Terms { offered }))
+  id
+}
+
+pub fn change_offer(grower: TestClient, id: Str, change: fn(edit Terms)) {
+  saved = grower.send(Server.offers.packet(id)).stock?.terms else panic("there's no offer")
+  var changed = copy saved
+  change(edit changed)
+  _ = grower.send(Server.offers.update(id, Edit.of(saved, changed)))
 }
 
 // Chooses a pumpkin in a picker, by typing its weight and clicking its name.

@@ -1,6 +1,6 @@
 // How the saved rows agree with one another. `State.invariants` asks each of these.
 import ./lineage
-import ./state { Pumpkins }
+import ./state { Pumpkins, State }
 
 // A new loop would have to pass through a row that has changed.
 pub fn has_no_loop(before: Pumpkins, after: Pumpkins) -> Bool {
@@ -18,4 +18,17 @@ pub fn parents_exist(before: Pumpkins, after: Pumpkins) -> Bool {
 fn exists_if_known(pumpkins: Pumpkins, parent: Text?) -> Bool {
   id = parent else return true
   pumpkins.has(id)
+}
+
+pub fn offers_have_pumpkins(before: State, after: State) -> Bool {
+  State { pumpkins, offers, .. } = after
+  offers.all_changes(before.offers, (id, _, now) => now is none or pumpkins.has(id))
+    and pumpkins.all_changes(before.pumpkins, (id, _, now) => now is not none or not offers.has(id))
+}
+
+pub fn grants_are_within_offers(before: State, after: State) -> Bool {
+  after.offers.all_changes(before.offers, (_, _, now) => {
+    offer = now else return true
+    offer.granted <= offer.terms.offered
+  })
 }

@@ -5,11 +5,15 @@ import server/backend { Tx, User }
 import ./access
 import ./details { Details }
 import ./lineage
+import ./offers { Stock }
 import ./state { Pumpkin, State }
 import ./summary { Summary }
 
-export query mine(user: User, db: State) -> List<Summary> {
+pub data OwnPumpkin { pumpkin: Summary, stock: Stock? }
+
+export query mine(user: User, db: State) -> List<OwnPumpkin> {
   summary.newest_first(db, access.own_pumpkins(db, user))
+    .map(pumpkin => OwnPumpkin { pumpkin, stock: offers.stock_of(db, pumpkin.id) })
 }
 
 export query to_edit(user: User, db: State, id: Text) -> Details {
@@ -43,6 +47,7 @@ export mutation delete(user: User, edit db: State, id: Text, seen: Seen<Details>
     fail calls.invalid("This pumpkin is another's parent, so it can't be deleted.")
   }
 
+  db.offers.remove(id)
   db.pumpkins.remove(id)
 }
 

@@ -13,7 +13,7 @@ test "a pumpkin is recorded once, however its name is typed" {
     _ = ann.send(Server.pumpkins.record(details))
     expect bo.send(Server.pumpkins.record(Details { ..details, grower_name: " ALDER" })) fails e
       and e.message == "1500 Alder 2026 has already been recorded."
-    expect ann.send(Server.pumpkins.mine()).map(it => it.name) == ["1500 Alder 2026"]
+    expect ann.send(Server.pumpkins.mine()).map(it => it.pumpkin.name) == ["1500 Alder 2026"]
     expect bo.send(Server.pumpkins.mine()).is_empty()
   })
 }
@@ -102,7 +102,7 @@ test "a patch lists its grower's pumpkins and their parents, newest first" with 
     _ = grow(ann, "900 Alder 2024", mother: best, pollinator: best)
     _ = grow(ann, "950 Alder 2024", pollinator: bos)
     tab = ann.open_tab("/")
-    expect tab.texts(css(".stats dd")) == ["1,810.5 lb", "4"]
+    expect tab.texts(css(".stats dd")) == ["1,810.5 lb", "4", "0"]
     expect tab.texts(css(".pumpkin-name"))
       == ["1200 Alder 2026", "950 Alder 2024", "900 Alder 2024", "1810.5 Alder 2023"]
     expect tab.texts(css(".pumpkin-title small")) == [

@@ -13,3 +13,11 @@ pub fn only_own_pumpkins(before: State, after: State, tx: Tx) -> Bool {
     (was is none or was?.grower_id == tx.user_id) and (now is none or now?.grower_id == tx.user_id)
   })
 }
+
+pub fn only_own_offers(before: State, after: State, tx: Tx) -> Bool {
+  after.offers.all_changes(before.offers, (id, _, _) => grew(before, tx.user_id, id))
+}
+
+fn grew(db: State, user_id: Str, pumpkin_id: Str) -> Bool {
+  db.pumpkins.get(pumpkin_id)?.grower_id == user_id
+}

@@ -7,6 +7,7 @@ import ./details { Details }
 import ./invariants
 import ./roles { Role }
 import ./rules
+import ./seeds { Offer }
 
 // A form shows the message that follows each `where`.
 pub type UserName = Text
@@ -34,7 +35,8 @@ pub type Pumpkins = store.Table<Text, Pumpkin, store.InMemory, PumpkinIndexes>
 pub type State {
   // By user id. Show these to others, and not email addresses.
   pub names: store.Table<Text, UserName> = store.Table(),
-  pub pumpkins: Pumpkins = store.Table(),  // by id
+  pub pumpkins: Pumpkins = store.Table(),                // by id
+  pub offers: store.Table<Text, Offer> = store.Table(),  // by pumpkin id
 }
 
 pub State is store.Tables
@@ -61,13 +63,17 @@ pub State is saved_state.Stored {
   // nothing is saved. Each `proved require` has `stet prove` show that no mutation can break it.
   fn rules(before: State, after: State, edit tx: saved_state.Tx) {
     // A new table won't compile until it's listed here. Give it a rule too.
-    State { names: _, pumpkins: _ } = after
+    State { names: _, pumpkins: _, offers: _ } = after
 
     tx.guard_rule("only staff can set someone else's name", rules.only_own_name(before, after, tx))
 
     own_pumpkins = rules.only_own_pumpkins(before, after, tx)
     kept_pumpkins = tx.keeps_rule("only its grower can record or change a pumpkin", own_pumpkins)
     proved require kept_pumpkins
+
+    own_offers = rules.only_own_offers(before, after, tx)
+    kept_offers = tx.keeps_rule("only its grower can offer a pumpkin's seeds", own_offers)
+    proved require kept_offers
   }
 
   // This runs after every change too, and on all the rows when a new release starts.
@@ -78,5 +84,10 @@ pub State is saved_state.Stored {
 
     parents_exist = invariants.parents_exist(before.pumpkins, after.pumpkins)
     checks.guard_rule("a parent is a recorded pumpkin", parents_exist)
+    checks.guard_rule("an offer has a pumpkin", invariants.offers_have_pumpkins(before, after))
+
+    is_within_offers = invariants.grants_are_within_offers(before, after)
+    kept_limit = checks.keeps_rule("grants never exceed the number offered", is_within_offers)
+    proved require kept_limit
   }
 }

@@ -1,12 +1,15 @@
 // These tests break each rule in `State.rules` on purpose. The mutations never do, so nothing else
 // would notice if a rule were weakened or removed.
 import ./details { Weight }
+import ./seeds { Terms }
 
 // Returns whether the rules let `user_id` make this edit, starting from a State in which Ann has
-// one pumpkin.
+// two pumpkins, and offers two seeds from "spare".
 fn is_allowed(user_id: Str, role: Int = 0, make_edit: fn(edit State)) -> Bool {
   var before = State {}
   before.pumpkins.insert("big", grown_by("ann", 2000))
+  before.pumpkins.insert("spare", grown_by("ann", 1000))
+  before.offers.insert("spare", offer_of(2))
   var after = copy before, tx = saved_state.fake_tx(user_id, Moment.epoch(), role)
   make_edit(edit after)
   saved_state.run_rules(before, after, edit tx)
@@ -56,4 +59,18 @@ test "a parent is a recorded pumpkin, and stays one" {
     add_child(edit db)
     db.pumpkins.remove("big")
   })
+}
+
+fn offer_of(offered: Int, granted: Size = 0) -> Offer {
+  Offer { terms: Terms { offered }, granted }
+}
+
+test "only its grower can offer a pumpkin's seeds" {
+  expect is_allowed("ann", db => db.offers.put("big", offer_of(9)))
+  expect not is_allowed("bo", db => db.offers.put("big", offer_of(9)))
+  expect not is_allowed("bo", db => db.offers.remove("spare"))
+}
+
+test "an offer has a pumpkin" {
+  expect not is_allowed("ann", db => db.pumpkins.remove("spare"))
 }

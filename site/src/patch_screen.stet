@@ -3,6 +3,7 @@ import icons { Icon }
 import locale
 import ../../src/pumpkins
 import ./pumpkin_views { PumpkinArt, PumpkinTitle }
+import ./seed_packet { SeedsLeft }
 import ./shell { Shell }
 
 view PatchScreen() at "/" in Shell {
@@ -15,13 +16,23 @@ view PatchScreen() at "/" in Shell {
     </hgroup>
     <a class="button primary" href="/patch/record"><Icon name={icons.plus}/>"Record a pumpkin"</a>
   </header>
-  if @mine.max_by(it => it.weight) is some(best) {
+  if @mine.max_by(it => it.pumpkin.weight) is some(best) {
     <dl class="stats">
-      <div><dt>"Personal best"</dt><dd>"{locale.number(best.weight)} lb"</dd></div>
+      <div><dt>"Personal best"</dt><dd>"{locale.number(best.pumpkin.weight)} lb"</dd></div>
       <div><dt>"Pumpkins"</dt><dd>{@mine.size}</dd></div>
+      <div><dt>"Seeds given"</dt><dd>{@mine.sum(it => it.stock?.granted else 0)}</dd></div>
     </dl>
     <ul class="list">
-      for pumpkin in @mine { <li><PumpkinTitle pumpkin={pumpkin}/></li> }
+      for own in @mine key own.pumpkin.id {
+        <li>
+          <PumpkinTitle pumpkin={own.pumpkin}/>
+          if own.stock is some(stock) {
+            <SeedsLeft stock={stock}/>
+          } else {
+            <span class="muted">"No seeds on offer"</span>
+          }
+        </li>
+      }
     </ul>
   } else {
     <div class="empty">

@@ -2,14 +2,17 @@
 import icons { Icon }
 import locale
 import ../../src/details { Pounds }
+import ../../src/offers
 import ../../src/registry
 import ../../src/summary { Summary }
 import ./family_tree { FamilyTree }
 import ./pumpkin_views { PumpkinArt, PumpkinTitle }
+import ./seed_packet { SeedPacket }
 import ./shell { Shell }
 
 view PumpkinScreen(id: Text) at "/pumpkins/{id}" in Shell {
   live profile = await Server.registry.profile(id)
+  live packet = await Server.offers.packet(id)
   live pumpkin = @profile.pumpkin
 
   <title>{@pumpkin.name}</title>
@@ -20,6 +23,7 @@ view PumpkinScreen(id: Text) at "/pumpkins/{id}" in Shell {
     }
   </header>
   if not @profile.notes.is_blank() { <p class="note">{@profile.notes}</p> }
+  <SeedPacket pumpkin={@pumpkin} packet={@packet}/>
   <section>
     <hgroup>
       <h2>"Family tree"</h2>

@@ -20,8 +20,8 @@ pub view Shell(children: view()) in Layout {
     <header>
       <a class="brand" href="/"><PumpkinArt color={:orange}/>"Seed Exchange"</a>
       <nav>
-        <NavLink section="" icon={icons.sprout}>"My patch"</NavLink>
-        <NavLink section="pumpkins" icon={icons.book_open}>"Pumpkins"</NavLink>
+        <NavLink to="/" icon={icons.sprout}>"My patch"</NavLink>
+        <NavLink to="/pumpkins" icon={icons.book_open}>"Pumpkins"</NavLink>
       </nav>
       <div class="row"><AccountMenu name={@name} is_staff={@is_staff}/></div>
     </header>
@@ -31,10 +31,10 @@ pub view Shell(children: view()) in Layout {
   <toasts.ToastList/>
 }
 
-view NavLink(section: Str, icon: icons.Drawing, children: view()) {
-  live is_current = (router.segments().first() else "") == section
+view NavLink(to: Href, icon: icons.Drawing, children: view()) {
+  live is_current = "/{router.segments().first() else ""}" == "{to}"
 
-  <a href="/{section}" aria-current={if @is_current { "page" }}>
+  <a href={to} aria-current={if @is_current { "page" }}>
     <Icon name={icon}/>children()
   </a>
 }

@@ -1,0 +1,40 @@
+// A pumpkin's seeds: how many are left, and what the person can do about them.
+import icons { Icon }
+import ../../src/offers { Packet, Stock }
+import ../../src/summary { Summary }
+import ./offer_form { OfferDialog }
+
+pub view SeedPacket(pumpkin: Summary, packet: Packet) {
+  var is_offering = false
+
+  <div class="seed-packet">
+    <Icon name={icons.bean} class="emblem"/>
+    <div class="terms">
+      if packet.stock is some(stock) {
+        <SeedsLeft stock={stock}/>
+        <p class="muted">"Up to {stock.terms.most_each} for each request"</p>
+        if not stock.terms.note.is_blank() { <p class="note">{stock.terms.note}</p> }
+      } else {
+        <p class="muted">"No seeds are on offer."</p>
+      }
+    </div>
+    if packet.may_offer {
+      <button class="primary" on.click={@is_offering = true}>
+        if packet.stock is none { "Offer seeds" } else { "Change offer" }
+      </button>
+    }
+  </div>
+  if @is_offering {
+    <OfferDialog pumpkin={pumpkin} saved={packet.stock?.terms} on.close={@is_offering = false}/>
+  }
+}
+
+pub view SeedsLeft(stock: Stock) {
+  <div class="seeds-left">
+    <span>
+      "{stock.left} of {stock.terms.offered.with_noun("seed", "seeds")} left"
+      if stock.terms.is_paused { ", paused" }
+    </span>
+    <div class="gauge"><div style.width="{100 * stock.left / stock.terms.offered}%"></div></div>
+  </div>
+}

@@ -1,0 +1,44 @@
+// Offering a pumpkin's spare seeds. An offer has its pumpkin's id.
+import calls { Edit }
+import server/backend { User }
+import ./access
+import ./seeds { Offer, Terms }
+import ./state { State }
+
+pub data Stock { terms: Terms, granted: Int, left: Int }
+
+pub fn stock_of(db: State, id: Str) -> Stock? {
+  offer = try db.offers.get(id)
+  Stock { terms: offer.terms, granted: offer.granted, left: offer.left() }
+}
+
+// A pumpkin's seeds, and what the user may do about them.
+pub data Packet { stock: Stock?, may_offer: Bool }
+
+export query packet(user: User, db: State, id: Text) -> Packet {
+  pumpkin = access.pumpkin(db, user, id)
+  Packet { stock: stock_of(db, id), may_offer: access.is_grower(user, pumpkin) }
+}
+
+export mutation start(user: User, edit db: State, id: Text, terms: Terms) {
+  if access.own_offer(db, user, id) is not none {
+    fail calls.invalid("You're already offering these seeds. Change that offer instead.")
+  }
+
+  db.offers.insert(id, Offer { terms })
+}
+
+export mutation update(user: User, edit db: State, id: Text, change: Edit<Terms>) -> Terms {
+  saved =
+    access.own_offer(db, user, id) else fail calls.not_found("You haven't offered these seeds.")
+  terms = change.over(saved.terms)
+  if terms.offered < saved.granted {
+    fail calls.invalid(
+      "You've already granted {saved.granted}, so offer at least that many.",
+      field: "offered",
+    )
+  }
+
+  db.offers.put(id, Offer { ..saved, terms })
+  terms
+}

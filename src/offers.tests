@@ -1,0 +1,56 @@
+import calls { Seen }
+import test_tabs { css }
+import server/scenarios
+import ./account { joined, signed_in }
+import ./helpers { grow, named, offer }
+import ./main { play }
+import ./pumpkins
+
+with scenarios
+
+test "a grower offers seeds, and then changes and pauses the offer" with test_tabs {
+  play(() => {
+    ann = joined("ann")
+    tab = ann.open_tab("/pumpkins/{grow(ann, "1500 Alder 2026")}")
+    tab.click("Offer seeds")
+    tab.type("Seeds offered in all", "0")
+    tab.click("Save offer")
+    expect tab.is_visible("Enter a number of seeds from 1 to 2,000.")
+    tab.type("Seeds offered in all", "20")
+    tab.click("Save offer")
+    expect tab.is_visible("20 of 20 seeds left") and tab.is_visible("Up to 3 for each request")
+
+    tab.click("Change offer")
+    tab.type("Seeds offered in all", "12")
+    tab.click("Pause new requests")
+    tab.click("Save offer")
+    tab.click("My patch")
+    expect tab.texts(css(".seeds-left")) == ["12 of 12 seeds left, paused"]
+  })
+}
+
+test "nobody but its grower can offer a pumpkin's seeds, not even an admin" with test_tabs {
+  play(() => {
+    ann = joined("ann")
+    (kept, offered) = (grow(ann, "1500 Alder 2026"), offer(ann, "900 Alder 2026", 5))
+    terms = Terms { offered: 50 }
+    for other in [joined("bo"), signed_in("admin")] {
+      expect other.send(Server.offers.start(kept, terms)) fails e and e.kind is :forbidden
+      expect other.send(Server.offers.update(offered, Edit.of(Terms { offered: 5 }, terms))) fails e
+        and e.kind is :forbidden
+    }
+
+    expect not joined("cy").open_tab("/pumpkins/{kept}").is_visible("Offer seeds")
+    expect ann.send(Server.offers.start(offered, terms)) fails e
+      and e.message.contains("already offering")
+  })
+}
+
+test "an offer goes when its pumpkin is deleted" {
+  play(() => {
+    ann = joined("ann")
+    id = offer(ann, "900 Alder 2026", 5)
+    ann.send(Server.pumpkins.delete(id, Seen.of(named("900 Alder 2026"))))
+    expect ann.send(Server.offers.packet(id)) fails e and e.kind is :not_found
+  })
+}

@@ -1,0 +1,17 @@
+// Offers of seeds, as they're saved.
+import ./details { Note }
+
+pub type SeedCount = Int where 1 <= it <= 2_000, "Enter a number of seeds from 1 to 2,000."
+
+// What the grower chooses. `offered` includes the seeds that have been granted, and `most_each` is
+// the most that one request may ask for.
+pub data Terms {
+  offered: SeedCount,
+  most_each: SeedCount = 3,
+  note: Note = "",
+  is_paused: Bool = false,
+}
+
+pub data Offer { terms: Terms, granted: Size = 0 }
+
+pub fn Offer.left(self) -> Int { @terms.offered - @granted }
