@@ -2,8 +2,10 @@
 // test the user themselves.
 import calls
 import server/backend { User }
-import ./seeds { Offer }
+import ./seeds { Offer, Request }
 import ./state { Pumpkin, State }
+
+// ## Pumpkins and offers
 
 pub fn own_pumpkins(db: State, user: User) -> List<(Text, Pumpkin)> {
   db.pumpkins.all_with_key(it => it.grower, user.id).to_list()
@@ -37,4 +39,21 @@ pub fn own_offer(db: State, user: User, id: Str) -> Offer? {
   }
 
   db.offers.get(id)
+}
+
+// ## Requests
+// A request is between its asker and the grower. Anyone else is told that there's no such thing.
+
+pub fn request_to_answer(db: State, user: User, id: Str) -> Request {
+  if db.requests.get(id) is some(request) and request.grower_id == user.id { return request }
+  fail calls.not_found("There's no such request for your seeds.")
+}
+
+pub fn request_to_withdraw(db: State, user: User, id: Str) -> Request {
+  if db.requests.get(id) is some(request) and request.asker_id == user.id { return request }
+  fail calls.not_found("You've made no such request.")
+}
+
+pub fn is_waiting_for(db: State, user: User, pumpkin_id: Str) -> Bool {
+  db.requests.find(it => it.waiting, (user.id, pumpkin_id)) is not none
 }

@@ -5,6 +5,7 @@ import server/scenarios { TestClient }
 import ./details { Details, Weight }
 import ./offers
 import ./pumpkins
+import ./requests
 import ./seeds { Terms }
 
 // Reads a name such as "1500 Alder 2026".
@@ -49,6 +50,15 @@ pub fn change_offer(grower: TestClient, id: Str, change: fn(edit Terms)) {
   var changed = copy saved
   change(edit changed)
   _ = grower.send(Server.offers.update(id, Edit.of(saved, changed)))
+}
+
+// Returns the new request's id.
+pub fn ask_for(asker: TestClient, pumpkin_id: Str, wanted: Int) -> Text {
+  asker.send(Server.requests.ask(pumpkin_id, wanted, ""))
+}
+
+pub fn seeds_left(member: TestClient, id: Str) -> Int {
+  member.send(Server.offers.packet(id)).stock?.left else panic("there's no offer")
 }
 
 // Chooses a pumpkin in a picker, by typing its weight and clicking its name.

@@ -26,6 +26,17 @@ pub fn offers_have_pumpkins(before: State, after: State) -> Bool {
     and pumpkins.all_changes(before.pumpkins, (id, _, now) => now is not none or not offers.has(id))
 }
 
+pub fn grants_add_up(before: State, after: State) -> Bool {
+  after.requests.totals_match(
+    before.requests,
+    key: request => request.pumpkin_id,
+    amount: request => request.granted,
+    totals: after.offers,
+    totals_before: before.offers,
+    total: offer => offer.granted,
+  )
+}
+
 pub fn grants_are_within_offers(before: State, after: State) -> Bool {
   after.offers.all_changes(before.offers, (_, _, now) => {
     offer = now else return true

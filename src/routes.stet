@@ -7,6 +7,7 @@ import ./offers
 import ./people
 import ./pumpkins
 import ./registry
+import ./requests
 import ./reset
 import ./state { database }
 
@@ -24,6 +25,7 @@ pub fn add(edit router: backend.Router) {
   people.add_routes(edit router)
   pumpkins.add_routes(edit router)
   registry.add_routes(edit router)
+  requests.add_routes(edit router)
   reset.add_routes(edit router)
   backend.add_sign_out(edit router, database)
   router.background(() => account_mail.send_codes(database))

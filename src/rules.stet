@@ -1,6 +1,7 @@
 // Who may change what. `State.rules` asks each of these after every change.
 import server/saved_state { Tx }
 import ./roles { Role }
+import ./seeds { Request }
 import ./state { State }
 
 pub fn only_own_name(before: State, after: State, tx: Tx) -> Bool {
@@ -16,6 +17,33 @@ pub fn only_own_pumpkins(before: State, after: State, tx: Tx) -> Bool {
 
 pub fn only_own_offers(before: State, after: State, tx: Tx) -> Bool {
   after.offers.all_changes(before.offers, (id, _, _) => grew(before, tx.user_id, id))
+}
+
+pub fn only_proper_steps(before: State, after: State, tx: Tx) -> Bool {
+  after.requests.all_changes(before.requests, (_, was, now) => {
+    request = now else return false
+    match was {
+      some(earlier) => is_proper_step(before, tx.user_id, earlier, request)
+      none => request.status is :waiting
+        and request.asker_id == tx.user_id
+        and grew(before, request.grower_id, request.pumpkin_id)
+    }
+  })
+}
+
+fn is_proper_step(db: State, user_id: Str, was: Request, now: Request) -> Bool {
+  if what_was_asked(was) != what_was_asked(now) { return false }
+  match (was.status, now.status) {
+    (:waiting, :withdrawn) => user_id == was.asker_id
+    (:waiting, :granted) => grew(db, user_id, was.pumpkin_id)
+    (:waiting, :declined) | (:granted, :mailed) =>
+      user_id == was.grower_id and now.granted == was.granted
+    else => false
+  }
+}
+
+fn what_was_asked(request: Request) -> Request {
+  Request { ..request, status: :waiting, granted: 0 }
 }
 
 fn grew(db: State, user_id: Str, pumpkin_id: Str) -> Bool {

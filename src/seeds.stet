@@ -1,4 +1,4 @@
-// Offers of seeds, as they're saved.
+// Offers of seeds and requests for them, as they're saved.
 import ./details { Note }
 
 pub type SeedCount = Int where 1 <= it <= 2_000, "Enter a number of seeds from 1 to 2,000."
@@ -15,3 +15,17 @@ pub data Terms {
 pub data Offer { terms: Terms, granted: Size = 0 }
 
 pub fn Offer.left(self) -> Int { @terms.offered - @granted }
+pub fn Offer.most_to_ask(self) -> Int { min(@terms.most_each, @left()) }
+
+pub type Status = waiting | granted | mailed | declined | withdrawn
+
+pub data Request {
+  pumpkin_id: Text,
+  grower_id: Text,
+  asker_id: Text,
+  wanted: SeedCount,
+  message: Note,
+  asked_at: Moment,
+  status: Status = :waiting,
+  granted: Size = 0,
+} where granted <= wanted and (granted > 0) == (status is :granted | :mailed)

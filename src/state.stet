@@ -7,7 +7,7 @@ import ./details { Details }
 import ./invariants
 import ./roles { Role }
 import ./rules
-import ./seeds { Offer }
+import ./seeds { Offer, Request }
 
 // A form shows the message that follows each `where`.
 pub type UserName = Text
@@ -32,11 +32,28 @@ pub PumpkinIndexes is store.Indexes<Text, Pumpkin> {
 
 pub type Pumpkins = store.Table<Text, Pumpkin, store.InMemory, PumpkinIndexes>
 
+pub data RequestIndexes {
+  pumpkin: store.Index<Text>,
+  grower: store.Index<Text>,
+  asker: store.Index<Text>,
+  waiting: store.Index<(Text, Text)>,  // by asker and pumpkin
+}
+
+pub RequestIndexes is store.Indexes<Text, Request> {
+  fn add_keys(edit self, _id: Text, request: Request) {
+    @pumpkin.add(request.pumpkin_id)
+    @grower.add(request.grower_id)
+    @asker.add(request.asker_id)
+    if request.status is :waiting { @waiting.add_unique((request.asker_id, request.pumpkin_id)) }
+  }
+}
+
 pub type State {
   // By user id. Show these to others, and not email addresses.
   pub names: store.Table<Text, UserName> = store.Table(),
   pub pumpkins: Pumpkins = store.Table(),                // by id
   pub offers: store.Table<Text, Offer> = store.Table(),  // by pumpkin id
+  pub requests: store.Table<Text, Request, store.InMemory, RequestIndexes> = store.Table(),
 }
 
 pub State is store.Tables
@@ -63,7 +80,7 @@ pub State is saved_state.Stored {
   // nothing is saved. Each `proved require` has `stet prove` show that no mutation can break it.
   fn rules(before: State, after: State, edit tx: saved_state.Tx) {
     // A new table won't compile until it's listed here. Give it a rule too.
-    State { names: _, pumpkins: _, offers: _ } = after
+    State { names: _, pumpkins: _, offers: _, requests: _ } = after
 
     tx.guard_rule("only staff can set someone else's name", rules.only_own_name(before, after, tx))
 
@@ -74,6 +91,11 @@ pub State is saved_state.Stored {
     own_offers = rules.only_own_offers(before, after, tx)
     kept_offers = tx.keeps_rule("only its grower can offer a pumpkin's seeds", own_offers)
     proved require kept_offers
+
+    proper_steps = rules.only_proper_steps(before, after, tx)
+    kept_requests =
+      tx.keeps_rule("only the grower can answer a request, and only once", proper_steps)
+    proved require kept_requests
   }
 
   // This runs after every change too, and on all the rows when a new release starts.
@@ -85,6 +107,10 @@ pub State is saved_state.Stored {
     parents_exist = invariants.parents_exist(before.pumpkins, after.pumpkins)
     checks.guard_rule("a parent is a recorded pumpkin", parents_exist)
     checks.guard_rule("an offer has a pumpkin", invariants.offers_have_pumpkins(before, after))
+
+    grants_add_up = invariants.grants_add_up(before, after)
+    kept_totals = checks.keeps_rule("an offer counts every seed that's been granted", grants_add_up)
+    proved require kept_totals
 
     is_within_offers = invariants.grants_are_within_offers(before, after)
     kept_limit = checks.keeps_rule("grants never exceed the number offered", is_within_offers)

@@ -1,15 +1,16 @@
 // These tests break each rule in `State.rules` on purpose. The mutations never do, so nothing else
 // would notice if a rule were weakened or removed.
 import ./details { Weight }
-import ./seeds { Terms }
+import ./seeds { Status, Terms }
 
 // Returns whether the rules let `user_id` make this edit, starting from a State in which Ann has
-// two pumpkins, and offers two seeds from "spare".
+// two pumpkins, and offers two seeds from "spare". Bo has asked for three.
 fn is_allowed(user_id: Str, role: Int = 0, make_edit: fn(edit State)) -> Bool {
   var before = State {}
   before.pumpkins.insert("big", grown_by("ann", 2000))
   before.pumpkins.insert("spare", grown_by("ann", 1000))
   before.offers.insert("spare", offer_of(2))
+  before.requests.insert("asked", request_by("bo"))
   var after = copy before, tx = saved_state.fake_tx(user_id, Moment.epoch(), role)
   make_edit(edit after)
   saved_state.run_rules(before, after, edit tx)
@@ -73,4 +74,39 @@ test "only its grower can offer a pumpkin's seeds" {
 
 test "an offer has a pumpkin" {
   expect not is_allowed("ann", db => db.pumpkins.remove("spare"))
+}
+
+fn request_by(asker_id: Str, status: Status = :waiting, granted: Size = 0) -> Request {
+  Request {
+    pumpkin_id: "spare",
+    grower_id: "ann",
+    asker_id,
+    wanted: 3,
+    message: "",
+    asked_at: Moment.epoch(),
+    status,
+    granted,
+  }
+}
+
+fn force_grant(edit db: State, seeds: Size, counted: Size) {
+  db.requests.put("asked", request_by("bo", :granted, seeds))
+  db.offers.put("spare", offer_of(2, counted))
+}
+
+test "grants never exceed the number offered, and every seed is counted" {
+  expect is_allowed("ann", db => force_grant(edit db, 2, counted: 2))
+  expect not is_allowed("ann", db => force_grant(edit db, 3, counted: each(0, 2, 3)))
+  expect not is_allowed("bo", db => force_grant(edit db, 2, counted: 2))
+}
+
+test "a request is made and withdrawn by its asker, and answered by the grower" {
+  user_id = each("ann", "bo", "cy")
+  expect is_allowed(user_id, db => db.requests.put("new", request_by("cy"))) == (user_id == "cy")
+  expect is_allowed(user_id, db => db.requests.put("asked", request_by("bo", :withdrawn)))
+    == (user_id == "bo")
+  expect is_allowed(user_id, db => db.requests.put("asked", request_by("bo", :declined)))
+    == (user_id == "ann")
+  expect not is_allowed(user_id, db => db.requests.put("asked", request_by("cy", :declined)))
+  expect not is_allowed(user_id, db => db.requests.remove("asked"))
 }

@@ -1,0 +1,111 @@
+// Asking for seeds, and answering those who ask.
+import calls { CallError }
+import server/backend { Tx, User }
+import ./access
+import ./details { Note }
+import ./seeds { Offer, Request, SeedCount, Status }
+import ./state { State }
+
+export mutation ask(
+  user: User,
+  edit db: State,
+  edit tx: Tx,
+  pumpkin_id: Text,
+  wanted: SeedCount,
+  message: Note,
+) -> Text {
+  pumpkin = access.pumpkin(db, user, pumpkin_id)
+  offer = db.offers.get(pumpkin_id) else fail calls.invalid("These seeds aren't on offer.")
+  if reason_not_to_ask(db, user, pumpkin_id, offer) is some(reason) { fail calls.invalid(reason) }
+  if wanted > offer.most_to_ask() {
+    fail calls.invalid("You can ask for up to {offer.most_to_ask()}.", field: "wanted")
+  }
+
+  id = tx.new_id()
+  db.requests.insert(id, Request {
+    pumpkin_id,
+    grower_id: pumpkin.grower_id,
+    asker_id: user.id,
+    wanted,
+    message,
+    asked_at: tx.now,
+  })
+
+  id
+}
+
+// The page asks this too, so that it only offers what would be allowed.
+pub fn reason_not_to_ask(db: State, user: User, pumpkin_id: Str, offer: Offer) -> Text? {
+  if access.is_grower(user, access.pumpkin(db, user, pumpkin_id)) {
+    return "These are your own seeds."
+  }
+
+  if access.is_waiting_for(db, user, pumpkin_id) {
+    return "You've asked for these, and are waiting for an answer."
+  }
+
+  if offer.left() == 0 { return "These seeds have run out." }
+  if offer.terms.is_paused { return "The grower has paused this offer." }
+  none
+}
+
+// What was asked for never changes, and a request never returns to waiting. So these decisions need
+// only its id: if it's still waiting, it's as the person saw it.
+export mutation grant(user: User, edit db: State, id: Text, seeds: SeedCount) {
+  request = access.request_to_answer(db, user, id)
+  offer = access.own_offer(db, user, request.pumpkin_id) else panic("a request has an offer")
+  check_grant(offer, request, seeds)
+  db.requests.put(id, Request { ..request, status: :granted, granted: seeds })
+  db.offers.put(request.pumpkin_id, Offer { ..offer, granted: offer.granted + seeds })
+}
+
+// The store's rules would all hold if every grant were refused, so this says when one is accepted.
+fn check_grant(offer: Offer, request: Request, seeds: SeedCount) {
+  claim succeeds
+    == (request.status is :waiting
+      and seeds <= request.wanted
+      and offer.granted + seeds <= offer.terms.offered)
+
+  check_status(request, :waiting)
+  if seeds > request.wanted {
+    fail calls.invalid("They only asked for {request.wanted}.", field: "seeds")
+  }
+
+  if offer.left() == 0 {
+    fail calls.invalid("Your seeds have run out. Offer more, or decline this request.")
+  }
+
+  if seeds > offer.left() {
+    fail calls.invalid("You have only {offer.left()} left.", field: "seeds")
+  }
+}
+
+export mutation decline(user: User, edit db: State, id: Text) {
+  request = access.request_to_answer(db, user, id)
+  check_status(request, :waiting)
+  db.requests.put(id, Request { ..request, status: :declined })
+}
+
+export mutation mark_mailed(user: User, edit db: State, id: Text) {
+  request = access.request_to_answer(db, user, id)
+  check_status(request, :granted)
+  db.requests.put(id, Request { ..request, status: :mailed })
+}
+
+export mutation withdraw(user: User, edit db: State, id: Text) {
+  request = access.request_to_withdraw(db, user, id)
+  check_status(request, :waiting)
+  db.requests.put(id, Request { ..request, status: :withdrawn })
+}
+
+fn check_status(request: Request, needed: Status) {
+  if request.status != needed { fail calls.invalid(explain(request.status)) }
+}
+
+table explain(status: Status) -> Str {
+  :waiting   => "That request hasn't been granted yet."
+  :granted   => "That request has already been granted."
+  :mailed    => "Those seeds have already been mailed."
+  :declined  => "That request has been declined."
+  :withdrawn => "That request has been withdrawn."
+}
