@@ -2,7 +2,8 @@
 // test the user themselves.
 import calls
 import server/backend { User }
-import ./seeds { Offer, Request }
+import server/private_rows { Private }
+import ./seeds { Address, Offer, Request }
 import ./state { Pumpkin, State }
 
 // ## Pumpkins and offers
@@ -44,6 +45,14 @@ pub fn own_offer(db: State, user: User, id: Str) -> Offer? {
 // ## Requests
 // A request is between its asker and the grower. Anyone else is told that there's no such thing.
 
+pub fn requests_to(db: State, user: User) -> List<(Text, Request)> {
+  db.requests.all_with_key(it => it.grower, user.id).to_list()
+}
+
+pub fn requests_from(db: State, user: User) -> List<(Text, Request)> {
+  db.requests.all_with_key(it => it.asker, user.id).to_list()
+}
+
 pub fn request_to_answer(db: State, user: User, id: Str) -> Request {
   if db.requests.get(id) is some(request) and request.grower_id == user.id { return request }
   fail calls.not_found("There's no such request for your seeds.")
@@ -56,4 +65,29 @@ pub fn request_to_withdraw(db: State, user: User, id: Str) -> Request {
 
 pub fn is_waiting_for(db: State, user: User, pumpkin_id: Str) -> Bool {
   db.requests.find(it => it.waiting, (user.id, pumpkin_id)) is not none
+}
+
+// ## Private rows
+// main.stet claims that only `own` and `address_to_mail_to` can look inside one.
+
+pub fn own<T: Copy + Owned>(user: User, stored: Private<T>?) -> T? {
+  claim if result is not none { stored?.owner == user.id }
+
+  row = try stored
+  row.read(private_rows.read_as(user.id))
+}
+
+pub fn own_address(db: State, user: User) -> Address {
+  own(user, db.addresses.get(user.id)) else ""
+}
+
+pub fn address_to_mail_to(db: State, user: User, request_id: Str) -> Address? {
+  claim if result is not none {
+    db.requests.row(request_id) is some(row) and row.grower_id == user.id and row.status is :granted
+  }
+
+  request = try db.requests.get(request_id)
+  if request.grower_id != user.id or request.status is not :granted { return none }
+  stored = try db.addresses.get(request.asker_id)
+  stored.read(private_rows.read_as(request.asker_id))
 }

@@ -1,12 +1,14 @@
-import calls { Seen }
+import calls { Edit, Seen }
 import server/access_test { Customer }
 import server/scenarios { TestClient, anonymous }
 import server/two_worlds
 import ./account { joined, signed_in }
+import ./addresses
 import ./helpers { change_offer, correct, grow, named, offer }
 import ./main { play }
 import ./people { invited }
 import ./pumpkins
+import ./requests
 
 // This fails if a user can see or change what's another's, or use what's only for staff. It finds
 // each export by itself. What the app is meant to share is listed here.
@@ -17,6 +19,9 @@ test "each route keeps users apart" with scenarios {
     :shared("/_calls/reset/*"),
     :shared("/_calls/registry/*"),
     :shared("/_calls/offers/packet"),
+    :shared_input("/_calls/requests/ask", "pumpkin_id"),
+    // Two growers may have the same surname.
+    :shared_input("/_calls/pumpkins/record /_calls/pumpkins/update", "grower_name"),
     // Anyone's pumpkin may be a parent, and is then named beside its offspring.
     :shared_input("/_calls/pumpkins/record /_calls/pumpkins/update", "mother"),
     :shared_input("/_calls/pumpkins/record /_calls/pumpkins/update", "pollinator"),
@@ -31,12 +36,46 @@ test "only staff can tell what a member's email address is" with scenarios {
   set_time_limit(5m)
   two_worlds.run(play, worlds => {
     (admin, (bo, _)) = (signed_in("admin"), invited("bo"))
-    use_the_exchange(bo, "Birch")
+    use_the_exchange(bo, joined("cy"), "Birch")
     _ = worlds.secretly_either(
       owner: admin,
       outsiders: [bo, anonymous()],
       () => admin.post_call(Server.people.invite("Ann", "ann@example.com", :member)),
       () => admin.post_call(Server.people.invite("Ann", "amy@example.com", :member)),
+    )
+  })
+}
+
+test "nobody can tell where a member lives before granting them seeds" with scenarios {
+  set_time_limit(5m)
+  two_worlds.run(
+    play,
+    worlds => {
+      (ann, bo, cy) = (joined("ann"), joined("bo"), joined("cy"))
+      use_the_exchange(ann, cy, "Alder")
+      id = offer(ann, "2000 Alder 2026", 5)
+      _ = worlds.secretly_either(
+        owner: bo,
+        outsiders: [ann, cy, signed_in("admin"), anonymous()],
+        () => bo.post_call(Server.requests.ask(id, 1, "", "1 Vine Lane")),
+        () => bo.post_call(Server.requests.ask(id, 1, "", "2 Gourd Road")),
+      )
+    },
+    except: ["POST /_calls/requests/grant"],
+  )
+}
+
+test "only the grower can tell what a request says" with scenarios {
+  set_time_limit(5m)
+  two_worlds.run(play, worlds => {
+    (ann, bo, cy) = (joined("ann"), joined("bo"), joined("cy"))
+    use_the_exchange(cy, ann, "Cedar")
+    id = offer(ann, "2000 Alder 2026", 5)
+    _ = worlds.secretly_either(
+      owner: bo,
+      outsiders: [cy, signed_in("admin"), anonymous()],
+      () => bo.post_call(Server.requests.ask(id, 1, "Just the one", "1 Vine Lane")),
+      () => bo.post_call(Server.requests.ask(id, 3, "And two spares", "1 Vine Lane")),
     )
   })
 }
@@ -54,9 +93,10 @@ fn set_up_users(name: Str) -> Customer {
   expect signed_out.post("/_calls/sign_out", "").status() == 204
   ((clerk, _), (leaver, leaver_id)) =
     (invited("clerk-{name}", :staff), invited("left-{name}", :staff))
-  use_the_exchange(user, name)
+  neighbor = joined("near-{name}")
+  use_the_exchange(user, neighbor, name)
   Customer {
-    people: [user],
+    people: [user, neighbor],
     staff: [copy admin, copy clerk],  // They may see every user's data.
     staff_only: ["/_calls/people/*"],
     refused: [(signed_out, "/_calls/account/my_name"), (clerk, only_for_admins)],
@@ -65,10 +105,22 @@ fn set_up_users(name: Str) -> Customer {
 }
 
 // Gives these tests an example of each call that they can't make up.
-fn use_the_exchange(user: TestClient, name: Str) {
+fn use_the_exchange(user: TestClient, neighbor: TestClient, name: Str) {
   mistake = "100 {name} 2026"
   user.send(Server.pumpkins.delete(grow(user, mistake), Seen.of(named(mistake))))
   id = offer(user, "1500 {name} 2026", 500)
   change_offer(user, id, it => it.note = "Offered by {name}")
   correct(user, id, it => it.notes = "Grown by {name}")
+  _ = user.send(Server.addresses.update(Edit.of("", "{name} Farm")))
+
+  asking = Server.requests.ask(id, 1, "Please, {name}", "{name} Lane")
+  mailed = neighbor.send(asking)
+  user.send(Server.requests.grant(mailed, 1))
+  user.send(Server.requests.mark_mailed(mailed))
+  user.send(Server.requests.grant(neighbor.send(asking), 1))
+  user.send(Server.requests.decline(neighbor.send(asking)))
+  _ = neighbor.send(asking)
+
+  theirs = offer(neighbor, "1400 {name} 2026", 500)
+  user.send(Server.requests.withdraw(user.send(Server.requests.ask(theirs, 1, "", "{name} Farm"))))
 }

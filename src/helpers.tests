@@ -54,7 +54,7 @@ pub fn change_offer(grower: TestClient, id: Str, change: fn(edit Terms)) {
 
 // Returns the new request's id.
 pub fn ask_for(asker: TestClient, pumpkin_id: Str, wanted: Int) -> Text {
-  asker.send(Server.requests.ask(pumpkin_id, wanted, ""))
+  asker.send(Server.requests.ask(pumpkin_id, wanted, "", "1 Vine Lane"))
 }
 
 pub fn seeds_left(member: TestClient, id: Str) -> Int {

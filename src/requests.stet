@@ -2,8 +2,9 @@
 import calls { CallError }
 import server/backend { Tx, User }
 import ./access
+import ./addresses
 import ./details { Note }
-import ./seeds { Offer, Request, SeedCount, Status }
+import ./seeds { Address, Offer, Request, SeedCount, Status }
 import ./state { State }
 
 export mutation ask(
@@ -13,6 +14,7 @@ export mutation ask(
   pumpkin_id: Text,
   wanted: SeedCount,
   message: Note,
+  address: Address,
 ) -> Text {
   pumpkin = access.pumpkin(db, user, pumpkin_id)
   offer = db.offers.get(pumpkin_id) else fail calls.invalid("These seeds aren't on offer.")
@@ -21,6 +23,11 @@ export mutation ask(
     fail calls.invalid("You can ask for up to {offer.most_to_ask()}.", field: "wanted")
   }
 
+  if address.is_blank() {
+    fail calls.invalid("Say where the seeds should be mailed.", field: "address")
+  }
+
+  addresses.save(edit db, user, address)
   id = tx.new_id()
   db.requests.insert(id, Request {
     pumpkin_id,

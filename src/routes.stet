@@ -3,6 +3,8 @@ import server/backend
 import server/http
 import ./account
 import ./account_mail
+import ./addresses
+import ./mailbox
 import ./offers
 import ./people
 import ./pumpkins
@@ -21,6 +23,8 @@ pub fn config() -> http.Config {
 // A file's add_routes serves its queries and mutations.
 pub fn add(edit router: backend.Router) {
   account.add_routes(edit router)
+  addresses.add_routes(edit router)
+  mailbox.add_routes(edit router)
   offers.add_routes(edit router)
   people.add_routes(edit router)
   pumpkins.add_routes(edit router)

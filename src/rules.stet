@@ -1,5 +1,7 @@
 // Who may change what. `State.rules` asks each of these after every change.
+import server/private_rows { Private }
 import server/saved_state { Tx }
+import server/store
 import ./roles { Role }
 import ./seeds { Request }
 import ./state { State }
@@ -7,6 +9,15 @@ import ./state { State }
 pub fn only_own_name(before: State, after: State, tx: Tx) -> Bool {
   tx.role >= Role.staff.rank()
     or after.names.all_changes(before.names, (id, _, _) => id == tx.user_id)
+}
+
+// For a table that has a private row for each user.
+pub fn only_own_row<T: store.Row + Copy + Owned + Equal>(
+  before: store.Table<Text, Private<T>>,
+  after: store.Table<Text, Private<T>>,
+  tx: Tx,
+) -> Bool {
+  after.all_changes(before, (id, _, now) => id == tx.user_id and (now is none or now?.owner == id))
 }
 
 pub fn only_own_pumpkins(before: State, after: State, tx: Tx) -> Bool {

@@ -2,6 +2,7 @@
 import ./details { Note }
 
 pub type SeedCount = Int where 1 <= it <= 2_000, "Enter a number of seeds from 1 to 2,000."
+pub type Address = Text where it.char_count() <= 300, "Keep the address to 300 characters."
 
 // What the grower chooses. `offered` includes the seeds that have been granted, and `most_each` is
 // the most that one request may ask for.

@@ -1,13 +1,14 @@
 // What the server saves, and the rules that it follows. Rows are held in memory, and each change is
 // synced to a log on disk before the reply is sent.
 import server/members
+import server/private_rows { Private }
 import server/saved_state
 import server/store
 import ./details { Details }
 import ./invariants
 import ./roles { Role }
 import ./rules
-import ./seeds { Offer, Request }
+import ./seeds { Address, Offer, Request }
 
 // A form shows the message that follows each `where`.
 pub type UserName = Text
@@ -54,6 +55,7 @@ pub type State {
   pub pumpkins: Pumpkins = store.Table(),                // by id
   pub offers: store.Table<Text, Offer> = store.Table(),  // by pumpkin id
   pub requests: store.Table<Text, Request, store.InMemory, RequestIndexes> = store.Table(),
+  pub addresses: store.Table<Text, Private<Address>> = store.Table(),  // by user id
 }
 
 pub State is store.Tables
@@ -80,7 +82,7 @@ pub State is saved_state.Stored {
   // nothing is saved. Each `proved require` has `stet prove` show that no mutation can break it.
   fn rules(before: State, after: State, edit tx: saved_state.Tx) {
     // A new table won't compile until it's listed here. Give it a rule too.
-    State { names: _, pumpkins: _, offers: _, requests: _ } = after
+    State { names: _, pumpkins: _, offers: _, requests: _, addresses } = after
 
     tx.guard_rule("only staff can set someone else's name", rules.only_own_name(before, after, tx))
 
@@ -96,6 +98,10 @@ pub State is saved_state.Stored {
     kept_requests =
       tx.keeps_rule("only the grower can answer a request, and only once", proper_steps)
     proved require kept_requests
+
+    own_address = rules.only_own_row(before.addresses, addresses, tx)
+    kept_addresses = tx.keeps_rule("only you can change your address", own_address)
+    proved require kept_addresses
   }
 
   // This runs after every change too, and on all the rows when a new release starts.

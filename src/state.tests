@@ -110,3 +110,9 @@ test "a request is made and withdrawn by its asker, and answered by the grower" 
   expect not is_allowed(user_id, db => db.requests.put("asked", request_by("cy", :declined)))
   expect not is_allowed(user_id, db => db.requests.remove("asked"))
 }
+
+test "only you can change your address" {
+  address: Address = "1 Vine Lane"
+  expect is_allowed("bo", db => db.addresses.put("bo", Private("bo", address)))
+  expect not is_allowed("ann", db => db.addresses.put("bo", Private(each("ann", "bo"), address)))
+}

@@ -1,13 +1,19 @@
 // A user's own account.
+import editing { Draft }
+import widgets/toasts
 import ../../src/account
+import ../../src/addresses
+import ../../src/seeds { Address }
 import ./layout { Field }
 import ./shell { Shell }
 
 view AccountScreen() at "/account" in Shell {
+  live address = await Server.addresses.mine()
   var is_changed = false
 
   <title>"Your account"</title>
   <h1>"Your account"</h1>
+  <AddressForm address={@address}/>
   <form
     class="card short-form"
     on.submit={
@@ -35,5 +41,25 @@ view AccountScreen() at "/account" in Shell {
     <p role="status">
       if @is_changed { "Your password has been changed." }
     </p>
+  </form>
+}
+
+view AddressForm(address: Address) {
+  var draft = Draft.of(address)
+
+  <form
+    class="card short-form"
+    edits={edit @draft}
+    key={1}
+    on.submit={
+      await Server.addresses.update(form)
+      toasts.show("Your address has been saved.", kind: :success)
+    }
+  >
+    <div><label>"Mailing address" <textarea rows="3" value={edit @draft}></textarea></label></div>
+    <p class="muted">
+      "A grower sees this only from when they grant you seeds until they've mailed them."
+    </p>
+    <button>"Save address"</button>
   </form>
 }

@@ -1,0 +1,35 @@
+import test_tabs
+import server/scenarios { TestClient }
+import ./account { joined }
+import ./helpers { offer }
+import ./mailbox
+import ./main { play }
+import ./requests
+
+with scenarios
+
+fn addresses_seen_by(grower: TestClient) -> List<Text?> {
+  grower.send(Server.mailbox.received()).map(letter => letter.address)
+}
+
+test "a grower sees the asker's current address, from the grant until the seeds are mailed"
+    with test_tabs {
+  play(() => {
+    (ann, bo) = (joined("ann"), joined("bo"))
+    pumpkin = offer(ann, "1500 Alder 2026", 5)
+    expect bo.send(Server.requests.ask(pumpkin, 2, "", " ")) fails e
+      and e.message == "Say where the seeds should be mailed."
+    id = bo.send(Server.requests.ask(pumpkin, 2, "", "1 Vine Lane"))
+    expect addresses_seen_by(ann) == [none]
+    ann.send(Server.requests.grant(id, 2))
+    expect addresses_seen_by(ann) == [some("1 Vine Lane")]
+
+    tab = bo.open_tab("/account")
+    expect tab.value("Mailing address") == "1 Vine Lane"
+    tab.type("Mailing address", "2 Gourd Road")
+    tab.click("Save address")
+    expect addresses_seen_by(ann) == [some("2 Gourd Road")]
+    ann.send(Server.requests.mark_mailed(id))
+    expect addresses_seen_by(ann) == [none]
+  })
+}
