@@ -2,6 +2,7 @@
 import calls { Edit }
 import server/backend { User }
 import ./access
+import ./requests
 import ./seeds { Offer, Terms }
 import ./state { State }
 
@@ -13,11 +14,15 @@ pub fn stock_of(db: State, id: Str) -> Stock? {
 }
 
 // A pumpkin's seeds, and what the user may do about them.
-pub data Packet { stock: Stock?, may_offer: Bool }
+pub data Packet { stock: Stock?, may_offer: Bool, reason_not_to_ask: Text? }
 
 export query packet(user: User, db: State, id: Text) -> Packet {
   pumpkin = access.pumpkin(db, user, id)
-  Packet { stock: stock_of(db, id), may_offer: access.is_grower(user, pumpkin) }
+  Packet {
+    stock: stock_of(db, id),
+    may_offer: access.is_grower(user, pumpkin),
+    reason_not_to_ask: requests.reason_not_to_ask(db, user, id),
+  }
 }
 
 export mutation start(user: User, edit db: State, id: Text, terms: Terms) {

@@ -1,5 +1,5 @@
 // Asking for seeds, and answering those who ask.
-import calls { CallError }
+import calls
 import server/backend { Tx, User }
 import ./access
 import ./addresses
@@ -17,8 +17,8 @@ export mutation ask(
   address: Address,
 ) -> Text {
   pumpkin = access.pumpkin(db, user, pumpkin_id)
-  offer = db.offers.get(pumpkin_id) else fail calls.invalid("These seeds aren't on offer.")
-  if reason_not_to_ask(db, user, pumpkin_id, offer) is some(reason) { fail calls.invalid(reason) }
+  if reason_not_to_ask(db, user, pumpkin_id) is some(reason) { fail calls.invalid(reason) }
+  offer = db.offers.get(pumpkin_id) else panic("that would be a reason not to ask")
   if wanted > offer.most_to_ask() {
     fail calls.invalid("You can ask for up to {offer.most_to_ask()}.", field: "wanted")
   }
@@ -42,7 +42,8 @@ export mutation ask(
 }
 
 // The page asks this too, so that it only offers what would be allowed.
-pub fn reason_not_to_ask(db: State, user: User, pumpkin_id: Str, offer: Offer) -> Text? {
+pub fn reason_not_to_ask(db: State, user: User, pumpkin_id: Str) -> Text? {
+  offer = db.offers.get(pumpkin_id) else return "These seeds aren't on offer."
   if access.is_grower(user, access.pumpkin(db, user, pumpkin_id)) {
     return "These are your own seeds."
   }

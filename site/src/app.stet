@@ -9,6 +9,7 @@ import ./people_screen
 import ./pumpkin_screen
 import ./record_screens
 import ./registry_screen
+import ./requests_screen
 import ./reset_screens
 import ./sign_in { SignInForm }
 

@@ -2,10 +2,12 @@
 import icons { Icon }
 import ../../src/offers { Packet, Stock }
 import ../../src/summary { Summary }
+import ./ask_form { AskDialog }
 import ./offer_form { OfferDialog }
 
 pub view SeedPacket(pumpkin: Summary, packet: Packet) {
   var is_offering = false
+  var is_asking = false
 
   <div class="seed-packet">
     <Icon name={icons.bean} class="emblem"/>
@@ -22,8 +24,19 @@ pub view SeedPacket(pumpkin: Summary, packet: Packet) {
       <button class="primary" on.click={@is_offering = true}>
         if packet.stock is none { "Offer seeds" } else { "Change offer" }
       </button>
+    } else if packet.reason_not_to_ask is some(reason) {
+      if packet.stock is not none { <p class="warning">{reason}</p> }
+    } else {
+      <button class="primary" on.click={@is_asking = true}>"Ask for seeds"</button>
     }
   </div>
+  if @is_asking and packet.stock is some(stock) {
+    <AskDialog
+      pumpkin={pumpkin}
+      most={min(stock.terms.most_each, stock.left)}
+      on.close={@is_asking = false}
+    />
+  }
   if @is_offering {
     <OfferDialog pumpkin={pumpkin} saved={packet.stock?.terms} on.close={@is_offering = false}/>
   }

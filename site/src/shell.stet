@@ -6,12 +6,14 @@ import widgets/dialog
 import widgets/menus
 import widgets/toasts
 import ../../src/account
+import ../../src/mailbox
 import ./layout { Layout }
 import ./pumpkin_views { PumpkinArt }
 
 pub view Shell(children: view()) in Layout {
   live name = await Server.account.my_name()
   live is_staff = await Server.account.is_staff()
+  live to_do = await Server.mailbox.to_do_count()
 
   // Keeps each screen up to date with what other growers do.
   task live { await Server.follow_changes() }
@@ -22,6 +24,12 @@ pub view Shell(children: view()) in Layout {
       <nav>
         <NavLink to="/" icon={icons.sprout}>"My patch"</NavLink>
         <NavLink to="/pumpkins" icon={icons.book_open}>"Pumpkins"</NavLink>
+        <NavLink to="/requests" icon={icons.mail}>
+          "Requests"
+          if @to_do > 0 {
+            <span class="badge primary" title="To answer or to mail">{@to_do}</span>
+          }
+        </NavLink>
       </nav>
       <div class="row"><AccountMenu name={@name} is_staff={@is_staff}/></div>
     </header>

@@ -1,0 +1,106 @@
+// One request, as the grower sees it and as its asker does.
+import widgets/dialog
+import widgets/relative_time { RelativeTime }
+import ../../src/mailbox { Letter }
+import ../../src/requests
+import ./pumpkin_views { PumpkinArt }
+
+pub view ReceivedRow(letter: Letter) {
+  <Row letter={letter} who_asked="{letter.asker} asked">
+    match letter.status {
+      :waiting => <AnswerForm letter={letter}/>
+      :granted => <Envelope letter={letter}/>
+      else => <StatusBadge letter={letter}/>
+    }
+  </Row>
+}
+
+pub view SentRow(letter: Letter) {
+  <Row letter={letter} who_asked="You asked {letter.pumpkin.grower}">
+    if letter.status is :waiting {
+      <button
+        class="ghost"
+        aria-label="Withdraw your request for {letter.pumpkin.name}"
+        on.click={await Server.requests.withdraw(letter.id)}
+      >
+        "Withdraw"
+      </button>
+    }
+    <StatusBadge letter={letter}/>
+  </Row>
+}
+
+view Row(letter: Letter, who_asked: Str, children: view()) {
+  <li class="card letter">
+    <PumpkinArt color={letter.pumpkin.color}/>
+    <div class="words">
+      <a class="pumpkin-name" href="/pumpkins/{letter.pumpkin.id}">{letter.pumpkin.name}</a>
+      <p>
+        <span class="what">"{who_asked} for {letter.wanted.with_noun("seed", "seeds")}"</span>
+        <span class="muted">" · " <RelativeTime at={letter.asked_at} is_past={true}/></span>
+      </p>
+      if not letter.message.is_blank() { <p class="note message">"“{letter.message}”"</p> }
+    </div>
+    <div class="row">children()</div>
+  </li>
+}
+
+view AnswerForm(letter: Letter) {
+  live subject = "{letter.asker}'s request for {letter.pumpkin.name}"
+
+  action decline() {
+    skip if running
+
+    if await dialog.confirm("Decline {@subject}?", accept: "Decline it") {
+      await Server.requests.decline(letter.id)
+    }
+  }
+
+  <form class="row" on.submit={await Server.requests.grant(letter.id, form)}>
+    if letter.seeds_left > 0 {
+      <input
+        name="seeds"
+        inputmode="numeric"
+        aria-label="Seeds for {letter.asker}"
+        value="{min(letter.wanted, letter.seeds_left)}"
+        required
+      />
+      <span class="muted">"of {letter.seeds_left} left"</span>
+      <button class="primary" aria-label="Grant {@subject}">"Grant"</button>
+    } else {
+      <span class="badge warning">"No seeds left"</span>
+      <a class="button" href="/pumpkins/{letter.pumpkin.id}">"Offer more"</a>
+    }
+    <button type="button" aria-label="Decline {@subject}" on.click={decline()}>"Decline"</button>
+  </form>
+}
+
+view Envelope(letter: Letter) {
+  <div class="envelope">
+    <small class="muted">"Mail {letter.granted.with_noun("seed", "seeds")} to"</small>
+    if letter.address is some(address) and not address.is_blank() {
+      <p class="note">{address}</p>
+    } else {
+      <p class="warning">"They've removed their address."</p>
+    }
+  </div>
+  <button
+    aria-label="Mark {letter.asker}'s seeds from {letter.pumpkin.name} as mailed"
+    on.click={await Server.requests.mark_mailed(letter.id)}
+  >
+    "Mark as mailed"
+  </button>
+}
+
+view StatusBadge(letter: Letter) {
+  match letter.status {
+    :waiting if letter.seeds_left == 0 => <span class="badge warning">
+      "Waiting, but none are left"
+    </span>
+    :waiting => <span class="badge warning">"Waiting"</span>
+    :granted => <span class="badge success">"{letter.granted} granted"</span>
+    :mailed => <span class="badge success">"{letter.granted} mailed"</span>
+    :declined => <span class="badge">"Declined"</span>
+    :withdrawn => <span class="badge">"Withdrawn"</span>
+  }
+}

@@ -1,0 +1,76 @@
+// Asking for seeds and answering, through the page.
+import test_tabs { css }
+import server/scenarios { becomes_true }
+import ./account { joined }
+import ./helpers { ask_for, offer }
+import ./main { play }
+
+with scenarios
+
+test "seeds are asked for, granted in part and mailed, and both people follow along"
+    with test_tabs {
+  play(() => {
+    ann = joined("ann")
+    id = offer(ann, "1500 Alder 2026", 5)
+    (grower, asker) = (ann.open_tab("/requests"), joined("bo").open_tab("/pumpkins/{id}"))
+    expect grower.is_visible("Nobody has asked for your seeds yet.")
+    asker.click("Ask for seeds")
+    asker.type("How many seeds (up to 3)", "4")
+    asker.type("Message", "For my first patch")
+    asker.type("Mailing address", "2 Gourd Road")
+    asker.click("Send request")
+    expect asker.is_visible("You can ask for up to 3.")
+    asker.type("How many seeds (up to 3)", "3")
+    asker.click("Send request")
+    expect asker.is_visible("You've asked for these, and are waiting for an answer.")
+    asker.visit("/requests?tray=sent")
+    expect asker.texts(css(".what")) == ["You asked ann for 3 seeds"]
+
+    expect becomes_true(15s, () => grower.is_visible("bo asked for 3 seeds"))
+    expect grower.is_visible("“For my first patch”") and grower.texts(css("nav .badge")) == ["1"]
+    expect not grower.received_text().contains("Gourd")
+    grower.type("Seeds for bo", "2")
+    grower.click("Grant bo's request for 1500 Alder 2026")
+    expect grower.is_visible("Mail 2 seeds to") and grower.is_visible("2 Gourd Road")
+    expect grower.texts(css("nav .badge")) == ["1"]
+    expect becomes_true(15s, () => asker.is_visible("2 granted"))
+
+    grower.click("Mark bo's seeds from 1500 Alder 2026 as mailed")
+    expect grower.texts(css("h2")) == ["Done (1)"] and grower.count(css("nav .badge")) == 0
+    expect becomes_true(15s, () => asker.is_visible("2 mailed"))
+    grower.click("My patch")
+    expect grower.is_visible("3 of 5 seeds left") and grower.texts(css(".stats dd"))[2] == "2"
+  })
+}
+
+test "a grower is offered only the seeds that are left, and declines the rest" with test_tabs {
+  play(() => {
+    ann = joined("ann")
+    id = offer(ann, "1500 Alder 2026", 4)
+    for name in ["bo", "cy", "di"] { _ = ask_for(joined(name), id, 3) }
+    tab = ann.open_tab("/requests")
+    expect tab.texts(css(".what")) == ["bo", "cy", "di"].map(name => "{name} asked for 3 seeds")
+    tab.click("Grant cy's request for 1500 Alder 2026")
+    expect tab.value("Seeds for bo") == "1"
+    tab.click("Grant bo's request for 1500 Alder 2026")
+    expect tab.texts(css("h2")) == ["To answer (1)", "To mail (2)"]
+    expect tab.is_visible("No seeds left") and tab.count(css("input[name=seeds]")) == 0
+    tab.click("Decline di's request for 1500 Alder 2026")
+    tab.click("Decline it")
+    expect tab.texts(css("h2")) == ["To mail (2)", "Done (1)"] and tab.is_visible("Declined")
+  })
+}
+
+test "a member withdraws a request, and needn't type their address to ask again" with test_tabs {
+  play(() => {
+    (ann, bo) = (joined("ann"), joined("bo"))
+    _ = ask_for(bo, offer(ann, "1500 Alder 2026", 4), 3)
+    tab = bo.open_tab("/requests")
+    tab.click("Seeds I've asked for")
+    tab.click("Withdraw your request for 1500 Alder 2026")
+    expect tab.is_visible("Withdrawn")
+    tab.click("1500 Alder 2026")
+    tab.click("Ask for seeds")
+    expect tab.value("Mailing address") == "1 Vine Lane"
+  })
+}
