@@ -30,3 +30,91 @@ fn parents_of(pumpkins: Pumpkins, child: Text?) -> (Text?, Text?) {
   if child is some(id) and pumpkins.get(id) is some(pumpkin) { return pumpkin.details.parents() }
   (none, none)
 }
+
+// The pumpkins that are in both trees, nearest to the first tree's own pumpkin first.
+pub fn shared(first: [Text?], second: [Text?]) -> List<Text> {
+  claim every id: Text {
+    result.has(id) == (first.has(some(id)) and second.has(some(id)))
+  }
+
+  // A shared ancestor counts once, however often it appears.
+  claim every j in 0..result.size {
+    every i in 0..j { result[i] != result[j] }
+  }
+
+  var ids = List<Text>()
+  for ancestor in first {
+    if ancestor is some(id) and second.has(ancestor) and not ids.has(id) { ids.push(id) }
+  }
+
+  ids
+}
+
+// What an offered pumpkin is to the one that it would be crossed with, which is its mate.
+pub type Relation =
+  | same
+  | parent
+  | grandparent
+  | great_grandparent
+  | offspring
+  | descendant
+  | sibling
+  | half_sibling
+  | aunt
+  | niece
+  | cousin
+  | distant
+  | unrelated
+
+// `steps` counts the generations up from one pumpkin to the nearest shared ancestor, and down to
+// the other. It's 0 if there's none.
+pub data Kinship { shared_count: Size, steps: Int, relation: Relation }
+
+pub fn between(mate: [Text?], offered: [Text?]) -> Kinship {
+  claim result.shared_count == shared(mate, offered).size
+
+  ids = shared(mate, offered)
+  paths = ids.map(id => (generation_of(mate, id), generation_of(offered, id)))
+
+  // Of two paths that are as long, a direct line of descent says more.
+  (up, down) = paths.min_by(path => (path.0 + path.1, min(path.0, path.1)))
+    else return Kinship { shared_count: 0, steps: 0, relation: :unrelated }
+
+  Kinship {
+    shared_count: ids.size,
+    steps: up + down,
+    relation: relation(up, down, have_same_parents(mate, offered)),
+  }
+}
+
+fn generation_of(tree: [Text?], id: Text) -> Int {
+  match tree.find(some(id)) else panic("a shared ancestor is in both trees") {
+    0 => 0
+    1..=2 => 1
+    3..=6 => 2
+    else => 3
+  }
+}
+
+// A cross and its reverse have the same parents.
+fn have_same_parents(first: [Text?], second: [Text?]) -> Bool {
+  if first[1] is none or first[2] is none { return false }
+  first[1..3] == second[1..3] or (first[1] == second[2] and first[2] == second[1])
+}
+
+// `up` is how far back the nearest shared ancestor is in the mate's tree, and `down` in the
+// other's.
+table relation(up: Int, down: Int, has_same_parents: Bool) -> Relation {
+  0 | 0 | _     => :same
+  1 | 0 | _     => :parent
+  2 | 0 | _     => :grandparent
+  3 | 0 | _     => :great_grandparent
+  0 | 1 | _     => :offspring
+  0 | _ | _     => :descendant
+  1 | 1 | true  => :sibling
+  1 | 1 | false => :half_sibling
+  2 | 1 | _     => :aunt
+  1 | 2 | _     => :niece
+  2 | 2 | _     => :cousin
+  _ | _ | _     => :distant
+}
