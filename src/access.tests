@@ -18,6 +18,7 @@ test "each route keeps users apart" with scenarios {
     :shared("/_calls/account/join"),
     :shared("/_calls/reset/*"),
     :shared("/_calls/registry/*"),
+    :shared("/_calls/crosses/ranking"),
     :shared("/_calls/offers/packet"),
     :shared_input("/_calls/requests/ask", "pumpkin_id"),
     // Two growers may have the same surname.

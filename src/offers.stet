@@ -5,6 +5,7 @@ import ./access
 import ./requests
 import ./seeds { Offer, Terms }
 import ./state { State }
+import ./summary { Summary }
 
 pub data Stock { terms: Terms, granted: Int, left: Int }
 
@@ -13,10 +14,21 @@ pub fn stock_of(db: State, id: Str) -> Stock? {
   Stock { terms: offer.terms, granted: offer.granted, left: offer.left() }
 }
 
+// The offers that have seeds left, and aren't paused.
+pub fn available(db: State) -> List<(Summary, Stock)> {
+  db.offers.all().keys().filter_map(id => {
+    stock = try stock_of(db, id)
+    if stock.left == 0 or stock.terms.is_paused { return none }
+    some((try summary.find(db, id), stock))
+  })
+}
+
 // A pumpkin's seeds, and what the user may do about them.
 pub data Packet { stock: Stock?, may_offer: Bool, reason_not_to_ask: Text? }
 
-export query packet(user: User, db: State, id: Text) -> Packet {
+export query packet(user: User, db: State, id: Text) -> Packet { packet_of(db, user, id) }
+
+pub fn packet_of(db: State, user: User, id: Str) -> Packet {
   pumpkin = access.pumpkin(db, user, id)
   Packet {
     stock: stock_of(db, id),

@@ -4,6 +4,7 @@ import server/http
 import ./account
 import ./account_mail
 import ./addresses
+import ./crosses
 import ./mailbox
 import ./offers
 import ./people
@@ -24,6 +25,7 @@ pub fn config() -> http.Config {
 pub fn add(edit router: backend.Router) {
   account.add_routes(edit router)
   addresses.add_routes(edit router)
+  crosses.add_routes(edit router)
   mailbox.add_routes(edit router)
   offers.add_routes(edit router)
   people.add_routes(edit router)

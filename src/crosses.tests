@@ -1,0 +1,69 @@
+import server/scenarios { TestClient }
+import ./account { joined }
+import ./helpers { ask_for, change_offer, correct, grow, offer }
+import ./main { play }
+import ./requests
+
+with scenarios
+
+pub data Family { mate: Text, sibling: Text, stranger: Text }
+
+// Against the mate, the sibling shares 500, 600 and 700. The cousin shares only 500, though that's
+// in its tree four times, and the half sibling shares only 600. The stranger shares nothing.
+pub fn grow_family(grower: TestClient) -> Family {
+  (founder, pollen) = (grow(grower, "500 Founder 2022"), grow(grower, "600 Pollen 2022"))
+  mother = grow(grower, "700 Mother 2023", founder)
+  selfed = grow(grower, "800 Selfed 2023", founder, founder)
+  _ = offer(grower, "1900 Cousin 2025", 4, selfed, selfed)
+  _ = offer(grower, "1100 Half 2025", 5, pollen)
+  Family {
+    mate: grow(grower, "1000 Mate 2024", mother, pollen),
+    stranger: offer(grower, "2000 Stranger 2025", 6),
+    sibling: offer(grower, "1200 Sibling 2025", 2, pollen, mother),
+  }
+}
+
+fn ranked_names(
+  member: TestClient,
+  mate: Str,
+  order: Order = :closest,
+  page: Int = 1,
+) -> List<Text> {
+  member.send(Server.crosses.ranking(mate, order, page, none)).candidates.map(it => it.pumpkin.name)
+}
+
+test "offers are ranked by shared ancestors, and then by how near those are" {
+  play(() => {
+    (family, bo) = (grow_family(joined("ann")), joined("bo"))
+    closest: List<Text> = [
+      "1200 Sibling 2025", "1100 Half 2025", "1900 Cousin 2025", "2000 Stranger 2025",
+    ]
+    expect ranked_names(bo, family.mate) == closest
+    expect ranked_names(bo, family.mate, :farthest) == closest.reversed()
+    expect ranked_names(bo, "gone") fails e and e.kind is :not_found
+  })
+}
+
+test "the ranking follows a corrected parent, and drops offers that run out or are paused" {
+  play(() => {
+    (ann, bo) = (joined("ann"), joined("bo"))
+    family = grow_family(ann)
+    correct(ann, family.stranger, it => it.mother = family.mate)
+    expect ranked_names(bo, family.mate)[0] == "2000 Stranger 2025"
+    change_offer(ann, family.stranger, it => it.is_paused = true)
+    ann.send(Server.requests.grant(ask_for(bo, family.sibling, 2), 2))
+    expect ranked_names(bo, family.mate) == ["1100 Half 2025", "1900 Cousin 2025"]
+  })
+}
+
+test "offers that tie are ranked by weight, across pages, and a page past the end is the last" {
+  play(() => {
+    ann = joined("ann")
+    mate = grow(ann, "1000 Mate 2024")
+    expect ranked_names(ann, mate, page: -1).is_empty()
+    for pounds in 1..=12 { _ = offer(ann, "{pounds} Alder 2026", 1) }
+    expect ranked_names(ann, mate).last() == "3 Alder 2026"
+    expect ranked_names(ann, mate, each(:closest, :farthest), each(2, 99))
+      == ["2 Alder 2026", "1 Alder 2026"]
+  })
+}
