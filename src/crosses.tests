@@ -1,8 +1,10 @@
-import server/scenarios { TestClient }
+import test_tabs { css }
+import server/scenarios { TestClient, becomes_true }
 import ./account { joined }
-import ./helpers { ask_for, change_offer, correct, grow, offer }
+import ./helpers { ask_for, change_offer, correct, grow, offer, pick }
 import ./main { play }
 import ./requests
+import ./mailbox
 
 with scenarios
 
@@ -65,5 +67,62 @@ test "offers that tie are ranked by weight, across pages, and a page past the en
     expect ranked_names(ann, mate).last() == "3 Alder 2026"
     expect ranked_names(ann, mate, each(:closest, :farthest), each(2, 99))
       == ["2 Alder 2026", "1 Alder 2026"]
+  })
+}
+
+// ## Through the page
+
+test "a grower picks a pumpkin, and sees each offer's count and both trees" with test_tabs {
+  play(() => {
+    _ = grow_family(joined("ann"))
+    tab = joined("bo").open_tab("/cross")
+    pick(tab, "Find a pumpkin", "1000 Mate 2024")
+    expect tab.texts(css(".candidate .shared-count")) == ["3", "1", "1", "0"]
+    expect tab.texts(css(".candidate small")) == [
+      "Full sibling · 2 left",
+      "Half sibling · 5 left",
+      "Cousin · 4 left",
+      "No known link · 6 left",
+    ]
+    expect tab.is_visible("1000 Mate 2024 × 1200 Sibling 2025")
+      and tab.is_visible("3 shared ancestors")
+    expect tab.texts(css(".mate-tree .shared .name"))
+      == ["700 Mother 2023", "500 Founder 2022", "600 Pollen 2022"]
+    expect tab.texts(css(".mate-tree .mark")) == ["A", "C", "B"]
+    expect tab.texts(css(".offered-tree .shared .name"))
+      == ["600 Pollen 2022", "700 Mother 2023", "500 Founder 2022"]
+    expect tab.texts(css(".offered-tree .mark")) == ["B", "A", "C"]
+
+    tab.click(css(".candidate .pumpkin-name", text: "1900 Cousin 2025"))
+    expect tab.is_visible("1 shared ancestor")
+    expect tab.texts(css(".offered-tree .mark")) == ["A", "A", "A", "A"]
+    expect tab.texts(css(".tree-caption small")) == ["3 of 14 places known", "6 of 14 places known"]
+
+    tab.click("Fewest shared")
+    expect tab.texts(css(".candidate .shared-count")) == ["0", "1", "1", "3"]
+    expect tab.is_visible("1000 Mate 2024 × 2000 Stranger 2025") and tab.count(css(".mark")) == 0
+  })
+}
+
+test "a request goes to the offer it was begun for, though another takes first place"
+    with test_tabs {
+  play(() => {
+    (ann, bo) = (joined("ann"), joined("bo"))
+    family = grow_family(ann)
+    tab = bo.open_tab("/cross/{family.mate}")
+    tab.click("Ask for seeds")
+    tab.type("Mailing address", "2 Gourd Road")
+    _ = offer(ann, "2500 Closer 2026", 5, family.mate)
+    expect becomes_true(15s, () => tab.received_text().contains("2500 Closer 2026"))
+    tab.click("Send request")
+    expect bo.send(Server.mailbox.sent()).map(it => it.pumpkin.id) == [family.sibling]
+  })
+}
+
+test "with nothing on offer, the screen says so" with test_tabs {
+  play(() => {
+    ann = joined("ann")
+    expect ann.open_tab("/cross/{grow(ann, "1000 Mate 2024")}")
+      .is_visible("No seeds are on offer right now.")
   })
 }

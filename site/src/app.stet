@@ -4,6 +4,7 @@ import calls { CallError }
 import site
 import ./layout { VisitorLayout }
 import ./account_screen
+import ./cross_screens
 import ./patch_screen
 import ./people_screen
 import ./pumpkin_screen

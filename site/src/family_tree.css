@@ -22,11 +22,33 @@ li { position: relative; margin: 0 }
 .name { color: inherit; text-decoration: none; overflow-wrap: anywhere }
 a.name::after { content: ""; position: absolute; inset: 0 }
 
+.tint-1 { --tint: var(--tint-1); --ink: var(--ink-1) }
+.tint-2 { --tint: var(--tint-2); --ink: var(--ink-2) }
+.tint-3 { --tint: var(--tint-3); --ink: var(--ink-3) }
+.tint-4 { --tint: var(--tint-4); --ink: var(--ink-4) }
+.tint-5 { --tint: var(--tint-5); --ink: var(--ink-5) }
+.tint-6 { --tint: var(--tint-6); --ink: var(--ink-6) }
+.node.shared { border-color: color-mix(in oklab, var(--ink) 50%, transparent); background: var(--tint); color: var(--ink) }
+.mark {
+  display: grid;
+  flex: none;
+  place-items: center;
+  width: 1.1rem;
+  height: 1.1rem;
+  margin-inline-start: auto;
+  border-radius: 50%;
+  background: var(--ink);
+  color: var(--tint);
+  font-size: 0.68rem;
+  font-weight: 700;
+}
+
 /* With room, each generation is a column, and a parent's line curves back to its offspring. */
 @container (width >= 32rem) {
   .branch { display: flex; align-items: center }
   .node { flex: none; width: calc((100cqw - 6 * var(--reach)) / 4); margin-block: 0.12rem }
   div.branch > .node { flex-direction: column; padding: 0.6rem 0.4rem; font-weight: 600; text-align: center; --art-size: 3.5rem }
+  div.branch > .node .mark { position: absolute; top: 0.35rem; right: 0.35rem }
   ul { position: relative; display: grid; grid-template-rows: 1fr 1fr; padding-inline-start: var(--reach) }
   ul::before { content: ""; position: absolute; inset: 50% auto auto 0; width: var(--reach); border-top: var(--vine) }
   li { padding-inline-start: var(--reach) }

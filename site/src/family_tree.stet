@@ -7,28 +7,35 @@ table Parent | word: Str    | sign: Str | offset: Int {
   pollinator | "Pollinator" | "♂"       | 2
 }
 
-// `tree` is in the order of the server's `kinship.tree_of`.
-pub view FamilyTree(tree: [Summary?], ...div) {
+// `tree` is in the order of the server's `kinship.tree_of`. The ids in `shared` are marked, each
+// with a letter and a color of its own.
+pub view FamilyTree(tree: [Summary?], shared: [Text] = [], ...div) {
   <div class="family-tree" ...>
-    <div class="branch"><Branch tree={tree} place={0} role={none}/></div>
+    <div class="branch"><Branch tree={tree} shared={shared} place={0} role={none}/></div>
   </div>
 }
 
-view Branch(tree: [Summary?], place: Int, role: Parent?) {
-  <Node pumpkin={tree[place]} role={role}/>
+view Branch(tree: [Summary?], shared: [Text], place: Int, role: Parent?) {
+  live mark = if tree[place] is some(pumpkin) { shared.find(pumpkin.id) } else { none }
+
+  <Node pumpkin={tree[place]} role={role} mark={@mark}/>
   if tree[place] is not none and 2 * place + 2 < tree.size {
     <ul>
       for parent in Parent.all {
         <li class="branch {parent.name}">
-          <Branch tree={tree} place={2 * place + parent.offset} role={parent}/>
+          <Branch tree={tree} shared={shared} place={2 * place + parent.offset} role={parent}/>
         </li>
       }
     </ul>
   }
 }
 
-view Node(pumpkin: Summary?, role: Parent?) {
-  <div class="node" class.unknown={pumpkin is none}>
+view Node(pumpkin: Summary?, role: Parent?, mark: Int?) {
+  <div
+    class="node tint-{(mark else 0) % 6 + 1}"
+    class.shared={mark is not none}
+    class.unknown={pumpkin is none}
+  >
     if role is some(parent) {
       <span class="sign" role="img" aria-label={parent.word}>{parent.sign}</span>
     } else if pumpkin is some(root) {
@@ -38,6 +45,10 @@ view Node(pumpkin: Summary?, role: Parent?) {
       <a class="name" href="/pumpkins/{known.id}">{known.name}</a>
     } else {
       <span class="name">"Unknown"</span>
+    }
+    if mark is some(number) {
+      letter = "ABCDEFGHIJKLMNO"[number..number + 1]
+      <span class="mark" role="img" aria-label="Shared ancestor {letter}">{letter}</span>
     }
   </div>
 }

@@ -1,9 +1,32 @@
 // Fields for choosing a pumpkin by typing part of its name.
 import calls
+import calls
 import editing { Draft }
 import widgets/combobox { Option }
 import ../../src/registry
 import ../../src/summary { Summary }
+
+// `on.pick` is given the pumpkin's id.
+pub view PumpkinSearch(label: Str, on.pick: Text) {
+  var typed = ""
+  live found = Server.registry.suggest(@typed)
+  live shown = calls.keep_previous(@found)
+
+  <combobox.Combobox
+    aria-label={label}
+    placeholder="{label} by weight, grower or year"
+    text={@typed}
+    options={@shown.value else []}
+    no_options="No pumpkin has that name."
+    on.input={@typed = value}
+    on.pick={
+      @typed = ""
+      on.pick(value.id)
+    }
+  >
+    view row(pumpkin) { {pumpkin.name} }
+  </combobox.Combobox>
+}
 
 // `saved` is the parent that the record has now, which the field shows at first.
 pub view ParentField(label: Str, hint: Str, edit value: Draft<Text?>, saved: Summary?) {

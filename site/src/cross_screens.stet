@@ -1,0 +1,99 @@
+// Picking a pumpkin to cross with, and then the offers ranked against it.
+import router
+import extra/data_table/pagination { Pagination }
+import ../../src/crosses { Candidate, Order }
+import ./comparison { ComparisonCard }
+import ./kinship_views { SharedCount, relation_name }
+import ./pumpkin_picker { PumpkinSearch }
+import ./pumpkin_views { PumpkinArt }
+import ./shell { Shell }
+
+view PickMateScreen() at "/cross" in Shell {
+  <title>"Find a cross"</title>
+  <div class="stack pick-mate">
+    <div class="row couple" aria-hidden="true">
+      <PumpkinArt color={:orange}/>"×"<PumpkinArt color={:cream}/>
+    </div>
+    <hgroup>
+      <h1>"Which pumpkin do you hope to cross with?"</h1>
+      <p>"We'll rank every offer by the ancestors they share, and draw both family trees."</p>
+    </hgroup>
+    <PumpkinSearch label="Find a pumpkin" on.pick={router.push("/cross/{value}")}/>
+  </div>
+}
+
+view CrossScreen(
+  id: Text,
+  edit order: Order = :closest,
+  edit page: Int = 1,
+  edit offer: Text? = none,
+) at "/cross/{id}" in Shell {
+  live ranking = await Server.crosses.ranking(id, @order, @page, @offer)
+  live mate = @ranking.mate
+
+  <title>"Cross with {@mate.name}"</title>
+  <header>
+    <hgroup>
+      <h1>"Cross with {@mate.name}"</h1>
+      <p>"Offers are ranked by the ancestors they share with it, within three generations."</p>
+    </hgroup>
+    <a class="button" href="/cross">"Pick another"</a>
+  </header>
+  <div class="cross">
+    <div class="stack ranking">
+      <OrderButtons order={@order} on.change={(@order, @page, @offer) = (value, 1, none)}/>
+      if @ranking.candidates.is_empty() { <p class="empty">"No seeds are on offer right now."</p> }
+      <ol start={@ranking.first_rank}>
+        for candidate in @ranking.candidates key candidate.pumpkin.id {
+          <CandidateRow
+            candidate={candidate}
+            is_chosen={@ranking.comparison?.pumpkin.id == candidate.pumpkin.id}
+            on.choose={@offer = candidate.pumpkin.id}
+          />
+        }
+      </ol>
+      if @ranking.page_count > 1 {
+        <Pagination
+          page={@ranking.page}
+          page_count={@ranking.page_count}
+          on.change={(@page, @offer) = (value, none)}
+        />
+      }
+    </div>
+    if @ranking.comparison is some(comparison) {
+      // Using the card keeps it here, even if another offer then takes first place.
+      <div on.focusin={@offer = comparison.pumpkin.id}>
+        <ComparisonCard
+          key={comparison.pumpkin.id}
+          mate={@mate}
+          mate_tree={@ranking.mate_tree}
+          comparison={comparison}
+        />
+      </div>
+    }
+  </div>
+}
+
+view OrderButtons(order: Order, on.change: Order) {
+  <div class="segmented" role="group" aria-label="Order">
+    <button aria-pressed={order is :closest} on.click={on.change(:closest)}>"Most shared"</button>
+    <button aria-pressed={order is :farthest} on.click={on.change(:farthest)}>
+      "Fewest shared"
+    </button>
+  </div>
+}
+
+view CandidateRow(candidate: Candidate, is_chosen: Bool, on.choose) {
+  <li>
+    <button class="plain candidate" aria-pressed={is_chosen} on.click={on.choose()}>
+      <PumpkinArt color={candidate.pumpkin.color}/>
+      <span class="words">
+        <span class="pumpkin-name">{candidate.pumpkin.name}</span>
+        <small class="muted">
+          "{relation_name(candidate.kinship.relation)} · {candidate.seeds_left} left"
+        </small>
+      </span>
+      <SharedCount count={candidate.kinship.shared_count}/>
+    </button>
+  </li>
+}
