@@ -4,7 +4,7 @@ import calls
 import server/backend { User }
 import server/private_rows { Private }
 import ./seeds { Address, Offer, Request }
-import ./state { Pumpkin, State }
+import ./state { Plan, Pumpkin, State }
 
 // ## Pumpkins and offers
 
@@ -76,6 +76,8 @@ pub fn own<T: Copy + Owned>(user: User, stored: Private<T>?) -> T? {
   row = try stored
   row.read(private_rows.read_as(user.id))
 }
+
+pub fn own_plan(db: State, user: User) -> Plan { own(user, db.plans.get(user.id)) else [] }
 
 pub fn own_address(db: State, user: User) -> Address {
   own(user, db.addresses.get(user.id)) else ""

@@ -7,6 +7,7 @@ import ./addresses
 import ./helpers { change_offer, correct, grow, named, offer }
 import ./main { play }
 import ./people { invited }
+import ./plans
 import ./pumpkins
 import ./requests
 
@@ -23,6 +24,9 @@ test "each route keeps users apart" with scenarios {
     :shared_input("/_calls/requests/ask", "pumpkin_id"),
     // Two growers may have the same surname.
     :shared_input("/_calls/pumpkins/record /_calls/pumpkins/update", "grower_name"),
+    // A plan names other people's pumpkins. A test below checks that it's still a secret.
+    :shared_input("/_calls/plans/add /_calls/plans/remove", "id"),
+    :shared_reply("/_calls/plans/mine /_calls/plans/offers_against"),
     // Anyone's pumpkin may be a parent, and is then named beside its offspring.
     :shared_input("/_calls/pumpkins/record /_calls/pumpkins/update", "mother"),
     :shared_input("/_calls/pumpkins/record /_calls/pumpkins/update", "pollinator"),
@@ -81,6 +85,20 @@ test "only the grower can tell what a request says" with scenarios {
   })
 }
 
+test "nobody can tell what's in someone else's plan" with scenarios {
+  set_time_limit(5m)
+  two_worlds.run(play, worlds => {
+    (ann, bo, admin) = (joined("ann"), joined("bo"), signed_in("admin"))
+    use_the_exchange(ann, admin, "Alder")
+    id = offer(ann, "2000 Alder 2026", 5)
+    _ = worlds.secretly(
+      owner: bo,
+      outsiders: [ann, admin, anonymous()],
+      () => bo.post_call(Server.plans.add(id)),
+    )
+  })
+}
+
 // List what a lower role may use after `except`, so that a route that's added later is refused too.
 const only_for_admins = """
   /_calls/people/* except /_calls/people/list /_calls/people/invite /_calls/people/withdraw
@@ -123,5 +141,6 @@ fn use_the_exchange(user: TestClient, neighbor: TestClient, name: Str) {
   _ = neighbor.send(asking)
 
   theirs = offer(neighbor, "1400 {name} 2026", 500)
+  user.send(Server.plans.add(theirs))
   user.send(Server.requests.withdraw(user.send(Server.requests.ask(theirs, 1, "", "{name} Farm"))))
 }

@@ -101,7 +101,7 @@ test "a patch lists its grower's pumpkins and their parents, newest first" with 
     _ = grow(ann, "1200 Alder 2026", mother: best, pollinator: bos)
     _ = grow(ann, "900 Alder 2024", mother: best, pollinator: best)
     _ = grow(ann, "950 Alder 2024", pollinator: bos)
-    tab = ann.open_tab("/")
+    tab = ann.open_tab("/patch")
     expect tab.texts(css(".stats dd")) == ["1,810.5 lb", "4", "0"]
     expect tab.texts(css(".pumpkin-name"))
       == ["1200 Alder 2026", "950 Alder 2024", "900 Alder 2024", "1810.5 Alder 2023"]
@@ -118,7 +118,7 @@ test "a grower records a pumpkin and its parents, and has their mistakes explain
   play(() => {
     bo = joined("bo")
     _ = (grow(bo, "2000 Birch 2024"), grow(bo, "1700 Birch 2025"))
-    tab = joined("Alder").open_tab("/")
+    tab = joined("Alder").open_tab("/patch")
     tab.click("Record a pumpkin")
     tab.type("Weight in pounds", "0")
     tab.type("Year", "26")

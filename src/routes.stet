@@ -8,6 +8,7 @@ import ./crosses
 import ./mailbox
 import ./offers
 import ./people
+import ./plans
 import ./pumpkins
 import ./registry
 import ./requests
@@ -29,6 +30,7 @@ pub fn add(edit router: backend.Router) {
   mailbox.add_routes(edit router)
   offers.add_routes(edit router)
   people.add_routes(edit router)
+  plans.add_routes(edit router)
   pumpkins.add_routes(edit router)
   registry.add_routes(edit router)
   requests.add_routes(edit router)

@@ -49,6 +49,11 @@ pub RequestIndexes is store.Indexes<Text, Request> {
   }
 }
 
+pub const most_planned = 12
+
+// The ids of the pumpkins whose seeds someone plans to grow.
+pub type Plan = List<Text> where it.size <= most_planned
+
 pub type State {
   // By user id. Show these to others, and not email addresses.
   pub names: store.Table<Text, UserName> = store.Table(),
@@ -56,6 +61,7 @@ pub type State {
   pub offers: store.Table<Text, Offer> = store.Table(),  // by pumpkin id
   pub requests: store.Table<Text, Request, store.InMemory, RequestIndexes> = store.Table(),
   pub addresses: store.Table<Text, Private<Address>> = store.Table(),  // by user id
+  pub plans: store.Table<Text, Private<Plan>> = store.Table(),         // by user id
 }
 
 pub State is store.Tables
@@ -82,7 +88,7 @@ pub State is saved_state.Stored {
   // nothing is saved. Each `proved require` has `stet prove` show that no mutation can break it.
   fn rules(before: State, after: State, edit tx: saved_state.Tx) {
     // A new table won't compile until it's listed here. Give it a rule too.
-    State { names: _, pumpkins: _, offers: _, requests: _, addresses } = after
+    State { names: _, pumpkins: _, offers: _, requests: _, addresses, plans } = after
 
     tx.guard_rule("only staff can set someone else's name", rules.only_own_name(before, after, tx))
 
@@ -102,6 +108,10 @@ pub State is saved_state.Stored {
     own_address = rules.only_own_row(before.addresses, addresses, tx)
     kept_addresses = tx.keeps_rule("only you can change your address", own_address)
     proved require kept_addresses
+
+    own_plan = rules.only_own_row(before.plans, plans, tx)
+    kept_plans = tx.keeps_rule("only you can change your plan", own_plan)
+    proved require kept_plans
   }
 
   // This runs after every change too, and on all the rows when a new release starts.

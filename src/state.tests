@@ -116,3 +116,9 @@ test "only you can change your address" {
   expect is_allowed("bo", db => db.addresses.put("bo", Private("bo", address)))
   expect not is_allowed("ann", db => db.addresses.put("bo", Private(each("ann", "bo"), address)))
 }
+
+test "only you can change your plan" {
+  plan: Plan = ["big"]
+  expect is_allowed("bo", db => db.plans.put("bo", Private("bo", plan)))
+  expect not is_allowed("ann", db => db.plans.put("bo", Private(each("ann", "bo"), plan)))
+}

@@ -12,6 +12,7 @@ import ./record_screens
 import ./registry_screen
 import ./requests_screen
 import ./reset_screens
+import ./seeds_screen
 import ./sign_in { SignInForm }
 
 // The page's settings, which an ordinary app leaves as they are.

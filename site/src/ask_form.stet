@@ -13,6 +13,7 @@ pub view AskDialog(pumpkin: Summary, most: Int, on.close) {
     <h2>"Ask for seeds from {pumpkin.name}"</h2>
     <form
       on.submit={
+        // allow(unchecked-edit): The asker confirms the address that they can see.
         _ = await Server.requests.ask(pumpkin.id, form)
         toasts.show("Your request has gone to {pumpkin.grower}.", kind: :success)
         on.close()

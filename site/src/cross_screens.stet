@@ -2,13 +2,17 @@
 import router
 import extra/data_table/pagination { Pagination }
 import ../../src/crosses { Candidate, Order }
+import ../../src/plans
 import ./comparison { ComparisonCard }
 import ./kinship_views { SharedCount, relation_name }
+import ./plan_views { PlanButton, PlanList }
 import ./pumpkin_picker { PumpkinSearch }
 import ./pumpkin_views { PumpkinArt }
 import ./shell { Shell }
 
 view PickMateScreen() at "/cross" in Shell {
+  live plan = await Server.plans.mine()
+
   <title>"Find a cross"</title>
   <div class="stack pick-mate">
     <div class="row couple" aria-hidden="true">
@@ -19,6 +23,10 @@ view PickMateScreen() at "/cross" in Shell {
       <p>"We'll rank every offer by the ancestors they share, and draw both family trees."</p>
     </hgroup>
     <PumpkinSearch label="Find a pumpkin" on.pick={router.push("/cross/{value}")}/>
+    if not @plan.is_empty() {
+      <h2>"Or pick from your plan"</h2>
+      <PlanList plan={@plan}/>
+    }
   </div>
 }
 
@@ -29,6 +37,7 @@ view CrossScreen(
   edit offer: Text? = none,
 ) at "/cross/{id}" in Shell {
   live ranking = await Server.crosses.ranking(id, @order, @page, @offer)
+  live plan = await Server.plans.mine()
   live mate = @ranking.mate
 
   <title>"Cross with {@mate.name}"</title>
@@ -37,6 +46,7 @@ view CrossScreen(
       <h1>"Cross with {@mate.name}"</h1>
       <p>"Offers are ranked by the ancestors they share with it, within three generations."</p>
     </hgroup>
+    <PlanButton id={id} plan={@plan}/>
     <a class="button" href="/cross">"Pick another"</a>
   </header>
   <div class="cross">

@@ -6,7 +6,7 @@ import ./pumpkin_views { PumpkinArt, PumpkinTitle }
 import ./seed_packet { SeedsLeft }
 import ./shell { Shell }
 
-view PatchScreen() at "/" in Shell {
+view PatchScreen() at "/patch" in Shell {
   live mine = await Server.pumpkins.mine()
 
   <title>"My patch"</title>

@@ -3,9 +3,11 @@ import icons { Icon }
 import locale
 import ../../src/details { Pounds }
 import ../../src/offers
+import ../../src/plans
 import ../../src/registry
 import ../../src/summary { Summary }
 import ./family_tree { FamilyTree }
+import ./plan_views { PlanButton }
 import ./pumpkin_views { PumpkinArt, PumpkinTitle }
 import ./seed_packet { SeedPacket }
 import ./shell { Shell }
@@ -13,11 +15,14 @@ import ./shell { Shell }
 view PumpkinScreen(id: Text) at "/pumpkins/{id}" in Shell {
   live profile = await Server.registry.profile(id)
   live packet = await Server.offers.packet(id)
+  live plan = await Server.plans.mine()
   live pumpkin = @profile.pumpkin
 
   <title>{@pumpkin.name}</title>
   <header>
     <Heading pumpkin={@pumpkin}/>
+    <a class="button" href="/cross/{id}"><Icon name={icons.git_merge}/>"Cross with this"</a>
+    <PlanButton id={id} plan={@plan}/>
     if @profile.may_edit {
       <a class="button" href="/pumpkins/{id}/edit"><Icon name={icons.pencil}/>"Edit"</a>
     }

@@ -35,7 +35,7 @@ view RecordScreen() at "/patch/record" in Shell {
     <DescriptionFields draft={edit @draft}/>
     <footer>
       <button class="primary">"Save pumpkin"</button>
-      <button type="button" on.click={router.push("/")}>"Cancel"</button>
+      <button type="button" on.click={router.push("/patch")}>"Cancel"</button>
     </footer>
   </form>
 }
@@ -60,7 +60,7 @@ view EditScreen(id: Text) at "/pumpkins/{id}/edit" in Shell {
       is_destructive: true,
     ) {
       await Server.pumpkins.delete(id, @decision.seen)
-      router.push("/")
+      router.push("/patch")
     }
   }
 

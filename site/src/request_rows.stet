@@ -56,6 +56,7 @@ view AnswerForm(letter: Letter) {
     }
   }
 
+  // allow(unchecked-edit): The number is only a suggestion, and replaces nothing.
   <form class="row" on.submit={await Server.requests.grant(letter.id, form)}>
     if letter.seeds_left > 0 {
       <input

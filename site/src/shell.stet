@@ -22,9 +22,10 @@ pub view Shell(children: view()) in Layout {
     <header>
       <a class="brand" href="/"><PumpkinArt color={:orange}/>"Seed Exchange"</a>
       <nav>
-        <NavLink to="/" icon={icons.sprout}>"My patch"</NavLink>
+        <NavLink to="/" icon={icons.bean}>"Seeds"</NavLink>
         <NavLink to="/cross" icon={icons.git_merge}>"Find a cross"</NavLink>
         <NavLink to="/pumpkins" icon={icons.book_open}>"Pumpkins"</NavLink>
+        <NavLink to="/patch" icon={icons.sprout}>"My patch"</NavLink>
         <NavLink to="/requests" icon={icons.mail}>
           "Requests"
           if @to_do > 0 {

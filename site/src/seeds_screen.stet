@@ -1,0 +1,65 @@
+// The first screen: every offer, and how it's related to what the grower plans to grow.
+import extra/data_table { DataTable }
+import ../../src/plans { Listing }
+import ./kinship_views { SharedCount }
+import ./plan_views { PlanBed }
+import ./pumpkin_views { PumpkinTitle }
+import ./shell { Shell }
+
+view SeedsScreen() at "/" in Shell {
+  live plan = await Server.plans.mine()
+  live listings = await Server.plans.offers_against()
+  live columns = [
+    data_table.column("pumpkin.weight", "Seeds from", also_shows: [
+      "pumpkin.name", "pumpkin.cross",
+    ]),
+    data_table.column(
+      "most_shared",
+      "Ancestors shared with my plan",
+      cell_class: "wrap",
+      searchable: false,
+    ),
+    data_table.column("pumpkin.grower", "Grower"),
+    data_table.column("seeds_left", "Seeds left", searchable: false),
+  ]
+  live table = data_table.table(
+    @listings,
+    listing => listing.pumpkin.id,
+    @columns,
+    default_sort: "-most_shared,-pumpkin.weight",
+  )
+
+  <title>"Seeds on offer"</title>
+  <header>
+    <hgroup>
+      <h1>"Seeds on offer"</h1>
+      <p>"Spare seeds from giant pumpkins, offered by the people who grew them."</p>
+    </hgroup>
+    <a class="button" href="/patch">"Offer your own"</a>
+  </header>
+  <PlanBed plan={@plan}/>
+  <DataTable table={@table} label="Offers" empty="No seeds are on offer right now.">
+    view cell(listing, field) {
+      match field {
+        "pumpkin.weight" => <PumpkinTitle pumpkin={listing.pumpkin}/>
+        "most_shared" => <Relatives listing={listing} has_plan={not @plan.is_empty()}/>
+        else => "{@table.cell_text(listing, field)}"
+      }
+    }
+  </DataTable>
+}
+
+view Relatives(listing: Listing, has_plan: Bool) {
+  <div class="relatives">
+    for relative in listing.relatives {
+      <a href="/cross/{relative.id}?offer={listing.pumpkin.id}">
+        <SharedCount count={relative.shared_count}/>" with {relative.name}"
+      </a>
+    }
+    if listing.relatives.is_empty() {
+      <span class="muted">
+        if has_plan { "None known" } else { "No plan yet" }
+      </span>
+    }
+  </div>
+}
