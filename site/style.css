@@ -8,7 +8,15 @@
   --font-size: 15px;
   --radius: 0.625rem;
   --background: light-dark(#fffbf4, #171310);
+  --leaves: color-mix(in oklab, #86a83e 17%, var(--background));
 }
+
+h1, h2 { font-family: var(--font-heading); overflow-wrap: anywhere }
+h2 { font-size: 1.3rem }
+dialog { text-align: start }
+input[role=combobox] { width: 100% }
+main > section { border-top: 1px solid var(--border) }
+nav .badge { min-width: 1.3rem; justify-content: center; border-radius: 1rem; background: var(--primary); color: var(--primary-foreground) }
 
 .brand { font: 700 1.15rem var(--font-heading); --art-size: 2.1rem }
 .account-name { max-width: 10rem; overflow: hidden; text-overflow: ellipsis; white-space: nowrap }

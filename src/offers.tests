@@ -18,13 +18,14 @@ test "a grower offers seeds, and then changes and pauses the offer" with test_ta
     expect tab.is_visible("Enter a number of seeds from 1 to 2,000.")
     tab.type("Seeds offered in all", "20")
     tab.click("Save offer")
-    expect tab.is_visible("20 of 20 seeds left") and tab.is_visible("Up to 3 for each request")
+    expect tab.is_visible("20 of 20 seeds left")
+      and tab.is_visible("From ann, up to 3 for each request")
 
-    tab.click("Change offer")
+    tab.click("My patch")
+    tab.click("Change offer: 1500 Alder 2026")
     tab.type("Seeds offered in all", "12")
     tab.click("Pause new requests")
     tab.click("Save offer")
-    tab.click("My patch")
     expect tab.texts(css(".seeds-left")) == ["12 of 12 seeds left, paused"]
   })
 }

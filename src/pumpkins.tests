@@ -105,7 +105,7 @@ test "a patch lists its grower's pumpkins and their parents, newest first" with 
     expect tab.texts(css(".stats dd")) == ["1,810.5 lb", "4", "0"]
     expect tab.texts(css(".pumpkin-name"))
       == ["1200 Alder 2026", "950 Alder 2024", "900 Alder 2024", "1810.5 Alder 2023"]
-    expect tab.texts(css(".pumpkin-title small")) == [
+    expect tab.texts(css(".patch small")) == [
       "1810.5 Alder 2023 × 2500 Birch 2022",
       "unknown × 2500 Birch 2022",
       "1810.5 Alder 2023 × self",

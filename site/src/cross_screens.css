@@ -26,6 +26,6 @@ li { margin: 0 }
 /* On a narrow screen the offers scroll sideways, so that the trees stay in sight below them. */
 @media (width < 60rem) {
   .cross { grid-template-columns: minmax(0, 1fr) }
-  ol { grid-auto-flow: column; grid-auto-columns: 16.5rem; padding-bottom: 0.5rem; overflow-x: auto }
+  ol { grid-auto-flow: column; grid-auto-columns: 18.5rem; padding-bottom: 0.5rem; overflow-x: auto }
   .candidate { border-color: var(--border) }
 }

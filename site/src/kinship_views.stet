@@ -13,7 +13,7 @@ pub table relation_name(relation: Relation) -> Str {
   :aunt              => "Its aunt"
   :niece             => "Its niece"
   :cousin            => "Cousin"
-  :distant           => "Distant cousin"
+  :distant           => "Distant relative"
   :unrelated         => "No known link"
 }
 

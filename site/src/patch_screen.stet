@@ -1,7 +1,9 @@
 // A grower's own pumpkins.
 import icons { Icon }
 import locale
-import ../../src/pumpkins
+import ../../src/details { Pounds }
+import ../../src/pumpkins { OwnPumpkin }
+import ./offer_form { OfferDialog }
 import ./pumpkin_views { PumpkinArt, PumpkinTitle }
 import ./seed_packet { SeedsLeft }
 import ./shell { Shell }
@@ -22,17 +24,8 @@ view PatchScreen() at "/patch" in Shell {
       <div><dt>"Pumpkins"</dt><dd>{@mine.size}</dd></div>
       <div><dt>"Seeds given"</dt><dd>{@mine.sum(it => it.stock?.granted else 0)}</dd></div>
     </dl>
-    <ul class="list">
-      for own in @mine key own.pumpkin.id {
-        <li>
-          <PumpkinTitle pumpkin={own.pumpkin}/>
-          if own.stock is some(stock) {
-            <SeedsLeft stock={stock}/>
-          } else {
-            <span class="muted">"No seeds on offer"</span>
-          }
-        </li>
-      }
+    <ul class="patch">
+      for own in @mine key own.pumpkin.id { <PatchCard own={own} best={best.pumpkin.weight}/> }
     </ul>
   } else {
     <div class="empty">
@@ -40,4 +33,26 @@ view PatchScreen() at "/patch" in Shell {
       <p>"Nothing on the vine yet. Record a pumpkin that you grew, and you can offer its seeds."</p>
     </div>
   }
+}
+
+// The pumpkin is drawn larger the nearer it comes to the grower's `best`.
+view PatchCard(own: OwnPumpkin, best: Pounds) {
+  live pumpkin = own.pumpkin
+  live verb = if own.stock is none { "Offer seeds" } else { "Change offer" }
+  var is_offering = false
+
+  <li class="card">
+    <div class="plot">
+      <div style.width="{50 + 100 * @pumpkin.weight.units / best.units}px">
+        <PumpkinArt color={@pumpkin.color}/>
+      </div>
+    </div>
+    <a class="pumpkin-name" href="/pumpkins/{@pumpkin.id}">{@pumpkin.name}</a>
+    <small class="muted">{@pumpkin.cross}</small>
+    if own.stock is some(stock) { <SeedsLeft stock={stock}/> }
+    <button aria-label="{@verb}: {@pumpkin.name}" on.click={@is_offering = true}>{@verb}</button>
+    if @is_offering {
+      <OfferDialog pumpkin={@pumpkin} saved={own.stock?.terms} on.close={@is_offering = false}/>
+    }
+  </li>
 }

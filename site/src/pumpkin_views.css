@@ -11,4 +11,5 @@
 .tendril { fill: none; stroke: #748c42; stroke-width: 1.3; stroke-linecap: round }
 
 .pumpkin-title { display: flex; align-items: center; gap: 0.75rem; min-width: 0 }
-.pumpkin-title small { display: block; color: var(--muted-foreground); font-weight: 400; white-space: normal }
+.pumpkin-title small { display: block; color: var(--muted-foreground); font-weight: 400 }
+@media (width < 70rem) { .pumpkin-title small { white-space: normal } }

@@ -9,8 +9,9 @@
   background: color-mix(in oklab, var(--warning-soft) 70%, var(--background));
 }
 .emblem { width: 1.75rem; height: 1.75rem; color: var(--warning) }
-.terms { display: grid; flex: 1 1 12rem; gap: 0.3rem }
-.terms .seeds-left { font-weight: 600 }
+.terms { flex: 1 1 14rem }
+.reason { max-width: 12rem; font-size: 0.9rem; font-weight: 600 }
+.seed-packet .seeds-left { font-weight: 600 }
 
 .seeds-left { display: grid; gap: 0.25rem; white-space: nowrap }
 .gauge { width: 9rem; height: 0.3rem; border-radius: 1rem; background: var(--accent) }

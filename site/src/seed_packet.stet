@@ -11,21 +11,23 @@ pub view SeedPacket(pumpkin: Summary, packet: Packet) {
 
   <div class="seed-packet">
     <Icon name={icons.bean} class="emblem"/>
-    <div class="terms">
-      if packet.stock is some(stock) {
-        <SeedsLeft stock={stock}/>
-        <p class="muted">"Up to {stock.terms.most_each} for each request"</p>
+    if packet.stock is some(stock) {
+      <SeedsLeft stock={stock}/>
+      <div class="terms">
         if not stock.terms.note.is_blank() { <p class="note">{stock.terms.note}</p> }
-      } else {
-        <p class="muted">"No seeds are on offer."</p>
-      }
-    </div>
+        <small class="muted">
+          "From {pumpkin.grower}, up to {stock.terms.most_each} for each request"
+        </small>
+      </div>
+    } else {
+      <p class="terms muted">"No seeds are on offer."</p>
+    }
     if packet.may_offer {
       <button class="primary" on.click={@is_offering = true}>
         if packet.stock is none { "Offer seeds" } else { "Change offer" }
       </button>
     } else if packet.reason_not_to_ask is some(reason) {
-      if packet.stock is not none { <p class="warning">{reason}</p> }
+      if packet.stock is not none { <p class="warning reason">{reason}</p> }
     } else {
       <button class="primary" on.click={@is_asking = true}>"Ask for seeds"</button>
     }

@@ -19,7 +19,7 @@ view SeedsScreen() at "/" in Shell {
       cell_class: "wrap",
       searchable: false,
     ),
-    data_table.column("pumpkin.grower", "Grower"),
+    data_table.column("pumpkin.grower", "Grower", cell_class: "wide-only"),
     data_table.column("seeds_left", "Seeds left", searchable: false),
   ]
   live table = data_table.table(
@@ -38,7 +38,7 @@ view SeedsScreen() at "/" in Shell {
     <a class="button" href="/patch">"Offer your own"</a>
   </header>
   <PlanBed plan={@plan}/>
-  <DataTable table={@table} label="Offers" empty="No seeds are on offer right now.">
+  <DataTable table={@table} label="Offers" class="offers" empty="No seeds are on offer right now.">
     view cell(listing, field) {
       match field {
         "pumpkin.weight" => <PumpkinTitle pumpkin={listing.pumpkin}/>
