@@ -27,6 +27,7 @@ a.pumpkin-name:hover { color: var(--primary-text); text-decoration: underline }
 .note { max-width: 44rem; white-space: pre-line; overflow-wrap: anywhere }
 .field-row { display: grid; grid-template-columns: repeat(auto-fit, minmax(9.5rem, 1fr)); gap: 1rem; align-items: start }
 .letters { margin: 0 0 1rem; padding: 0; list-style: none; --gap: 0.6rem }
+.wide-dialog { width: min(44rem, 100vw - 2rem); max-width: none }
 .long-form { max-width: 46rem }
 .short-form { max-width: 34rem }
 

@@ -1,8 +1,9 @@
 // Who may see and do what. Queries and mutations get their rows from these functions, and don't
 // test the user themselves.
 import calls
-import server/backend { User }
+import server/backend { Staff, User }
 import server/private_rows { Private }
+import ./roles { Role }
 import ./seeds { Address, Offer, Request }
 import ./state { Plan, Pumpkin, State }
 
@@ -20,7 +21,7 @@ pub fn pumpkin(db: State, _user: User, id: Str) -> Pumpkin {
     else fail calls.not_found("That pumpkin isn't here. It may have been deleted.")
 }
 
-pub fn may_edit(user: User, saved: Pumpkin) -> Bool { saved.grower_id == user.id }
+pub fn may_edit(user: User, saved: Pumpkin) -> Bool { saved.is_kept_by(user.id) }
 
 pub fn pumpkin_to_edit(db: State, user: User, id: Str) -> Pumpkin {
   saved = pumpkin(db, user, id)
@@ -31,7 +32,26 @@ pub fn pumpkin_to_edit(db: State, user: User, id: Str) -> Pumpkin {
   saved
 }
 
-pub fn is_grower(user: User, saved: Pumpkin) -> Bool { saved.grower_id == user.id }
+pub fn is_grower(user: User, saved: Pumpkin) -> Bool { saved.is_grown_by(user.id) }
+
+pub fn check_may_change_parents(user: User, saved: Pumpkin) {
+  if not is_grower(user, saved) {
+    fail calls.forbidden("Only its grower can change a pumpkin's parents.")
+  }
+}
+
+pub fn may_hand_over(user: User, saved: Pumpkin) -> Bool {
+  user.role >= Role.staff.rank() and saved.keeper is :recorder(_)
+}
+
+pub fn pumpkin_to_hand_over(db: State, _staff: Staff, id: Str) -> Pumpkin {
+  saved = db.pumpkins.get(id) else fail calls.not_found("That pumpkin has been deleted.")
+  if saved.keeper is :grower(_) {
+    fail calls.forbidden("This pumpkin already belongs to its grower.")
+  }
+
+  saved
+}
 
 // Returns none if the user grew the pumpkin, but hasn't offered its seeds.
 pub fn own_offer(db: State, user: User, id: Str) -> Offer? {

@@ -6,10 +6,14 @@ import ./account { joined, signed_in }
 import ./addresses
 import ./helpers { change_offer, correct, grow, named, offer }
 import ./main { play }
+import ./non_members
 import ./people { invited }
 import ./plans
 import ./pumpkins
 import ./requests
+
+const saving_a_pumpkin =
+  "/_calls/pumpkins/record /_calls/pumpkins/update /_calls/non_members/record"
 
 // This fails if a user can see or change what's another's, or use what's only for staff. It finds
 // each export by itself. What the app is meant to share is listed here.
@@ -23,13 +27,13 @@ test "each route keeps users apart" with scenarios {
     :shared("/_calls/offers/packet"),
     :shared_input("/_calls/requests/ask", "pumpkin_id"),
     // Two growers may have the same surname.
-    :shared_input("/_calls/pumpkins/record /_calls/pumpkins/update", "grower_name"),
+    :shared_input(saving_a_pumpkin, "grower_name"),
     // A plan names other people's pumpkins. A test below checks that it's still a secret.
     :shared_input("/_calls/plans/add /_calls/plans/remove", "id"),
     :shared_reply("/_calls/plans/mine /_calls/plans/offers_against"),
     // Anyone's pumpkin may be a parent, and is then named beside its offspring.
-    :shared_input("/_calls/pumpkins/record /_calls/pumpkins/update", "mother"),
-    :shared_input("/_calls/pumpkins/record /_calls/pumpkins/update", "pollinator"),
+    :shared_input(saving_a_pumpkin, "mother"),
+    :shared_input(saving_a_pumpkin, "pollinator"),
     :shared_reply("/_calls/pumpkins/mine"),
   ])
 }
@@ -117,7 +121,7 @@ fn set_up_users(name: Str) -> Customer {
   Customer {
     people: [user, neighbor],
     staff: [copy admin, copy clerk],  // They may see every user's data.
-    staff_only: ["/_calls/people/*"],
+    staff_only: ["/_calls/people/*", "/_calls/non_members/hand_over"],
     refused: [(signed_out, "/_calls/account/my_name"), (clerk, only_for_admins)],
     leavers: [(leaver, admin.new_call(Server.people.set_disabled(leaver_id, true)))],
   }
@@ -125,6 +129,7 @@ fn set_up_users(name: Str) -> Customer {
 
 // Gives these tests an example of each call that they can't make up.
 fn use_the_exchange(user: TestClient, neighbor: TestClient, name: Str) {
+  _ = user.send(Server.non_members.record(named("2145 {name} 2015")))
   mistake = "100 {name} 2026"
   user.send(Server.pumpkins.delete(grow(user, mistake), Seen.of(named(mistake))))
   id = offer(user, "1500 {name} 2026", 500)

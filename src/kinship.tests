@@ -4,7 +4,7 @@ import ./state { Pumpkin }
 
 fn add(edit pumpkins: Pumpkins, id: Str, mother: Text? = none, pollinator: Text? = none) {
   details = Details { weight: 1000, grower_name: id, year: 2026, mother, pollinator }
-  pumpkins.insert(id, Pumpkin { grower_id: "ann", details })
+  pumpkins.insert(id, Pumpkin { keeper: :grower("ann"), details })
 }
 
 fn family() -> Pumpkins {

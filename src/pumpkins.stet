@@ -21,10 +21,7 @@ export query to_edit(user: User, db: State, id: Text) -> Details {
 }
 
 export mutation record(user: User, edit db: State, edit tx: Tx, details: Details) -> Text {
-  id = tx.new_id()
-  if db.pumpkins.has(id) { panic("a new id is never in use") }
-  save(edit db, id, Pumpkin { grower_id: user.id, details }, tx.now)
-  id
+  add(edit db, edit tx, Pumpkin { keeper: :grower(user.id), details })
 }
 
 export mutation update(
@@ -36,6 +33,7 @@ export mutation update(
 ) -> Details {
   saved = access.pumpkin_to_edit(db, user, id)
   details = change.over(saved.details)
+  if details.parents() != saved.details.parents() { access.check_may_change_parents(user, saved) }
   save(edit db, id, Pumpkin { ..saved, details }, tx.now)
   details
 }
@@ -58,7 +56,14 @@ export mutation delete(user: User, edit db: State, id: Text, seen: Seen<Details>
   db.pumpkins.remove(id)
 }
 
-fn save(edit db: State, id: Str, pumpkin: Pumpkin, now: Moment) {
+pub fn add(edit db: State, edit tx: Tx, pumpkin: Pumpkin) -> Text {
+  id = tx.new_id()
+  if db.pumpkins.has(id) { panic("a new id is never in use") }
+  save(edit db, id, pumpkin, tx.now)
+  id
+}
+
+pub fn save(edit db: State, id: Str, pumpkin: Pumpkin, now: Moment) {
   check_year(pumpkin.details, now)
   check_name(db, id, pumpkin.details)
   check_parents(db, id, pumpkin.details)
@@ -101,7 +106,12 @@ fn check_year(details: Details, now: Moment) {
 
 fn check_name(db: State, id: Str, details: Details) {
   (other_id, other) = db.pumpkins.find(it => it.name, details.name_key()) else return
-  if other_id != id {
-    fail calls.invalid("{other.details.name()} has already been recorded.")
+  if other_id == id { return }
+  advice = if other.keeper is :recorder(_) {
+    " If you grew it, staff can hand it to you."
+  } else {
+    ""
   }
+
+  fail calls.invalid("{other.details.name()} has already been recorded.{advice}")
 }

@@ -14,6 +14,8 @@ pub data Profile {
   tree: List<Summary?>,
   offspring: List<Summary>,
   may_edit: Bool,
+  may_change_parents: Bool,
+  may_hand_over: Bool,
 }
 
 export query profile(user: User, db: State, id: Text) -> Profile {
@@ -25,6 +27,8 @@ export query profile(user: User, db: State, id: Text) -> Profile {
     tree: kinship.tree_of(db.pumpkins, id).map(it => summary.find(db, it)),
     offspring: summary.newest_first(db, offspring),
     may_edit: access.may_edit(user, saved),
+    may_change_parents: access.is_grower(user, saved),
+    may_hand_over: access.may_hand_over(user, saved),
   }
 }
 

@@ -27,11 +27,12 @@ export mutation ask(
     fail calls.invalid("Say where the seeds should be mailed.", field: "address")
   }
 
+  :grower(grower_id) = pumpkin.keeper else panic("only a grower can make an offer")
   addresses.save(edit db, user, address)
   id = tx.new_id()
   db.requests.insert(id, Request {
     pumpkin_id,
-    grower_id: pumpkin.grower_id,
+    grower_id,
     asker_id: user.id,
     wanted,
     message,

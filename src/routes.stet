@@ -6,6 +6,7 @@ import ./account_mail
 import ./addresses
 import ./crosses
 import ./mailbox
+import ./non_members
 import ./offers
 import ./people
 import ./plans
@@ -28,6 +29,7 @@ pub fn add(edit router: backend.Router) {
   addresses.add_routes(edit router)
   crosses.add_routes(edit router)
   mailbox.add_routes(edit router)
+  non_members.add_routes(edit router)
   offers.add_routes(edit router)
   people.add_routes(edit router)
   plans.add_routes(edit router)

@@ -4,7 +4,7 @@ import server/saved_state { Tx }
 import server/store
 import ./roles { Role }
 import ./seeds { Request }
-import ./state { State }
+import ./state { Pumpkin, State }
 
 pub fn only_own_name(before: State, after: State, tx: Tx) -> Bool {
   tx.role >= Role.staff.rank()
@@ -22,7 +22,23 @@ pub fn only_own_row<T: store.Row + Copy + Owned + Equal>(
 
 pub fn only_own_pumpkins(before: State, after: State, tx: Tx) -> Bool {
   after.pumpkins.all_changes(before.pumpkins, (_, was, now) => {
-    (was is none or was?.grower_id == tx.user_id) and (now is none or now?.grower_id == tx.user_id)
+    earlier = was else return now is some(added) and added.is_kept_by(tx.user_id)
+    if now is some(later) and later.keeper != earlier.keeper {
+      return tx.role >= Role.staff.rank() and is_handover(earlier, later)
+    }
+
+    earlier.is_kept_by(tx.user_id)
+  })
+}
+
+fn is_handover(was: Pumpkin, now: Pumpkin) -> Bool {
+  was.keeper is :recorder(_) and now.keeper is :grower(_) and now.details == was.details
+}
+
+pub fn only_grower_changes_parents(before: State, after: State, tx: Tx) -> Bool {
+  after.pumpkins.all_changes(before.pumpkins, (_, was, now) => {
+    (some(earlier), some(later)) = (was, now) else return true
+    earlier.details.parents() == later.details.parents() or earlier.is_grown_by(tx.user_id)
   })
 }
 
@@ -58,5 +74,5 @@ fn what_was_asked(request: Request) -> Request {
 }
 
 fn grew(db: State, user_id: Str, pumpkin_id: Str) -> Bool {
-  db.pumpkins.get(pumpkin_id)?.grower_id == user_id
+  db.pumpkins.get(pumpkin_id) is some(pumpkin) and pumpkin.is_grown_by(user_id)
 }

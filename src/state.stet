@@ -14,7 +14,24 @@ import ./seeds { Address, Offer, Request }
 pub type UserName = Text
   where not it.is_blank() and it.char_count() <= 100, "Enter a name of up to 100 characters."
 
-pub data Pumpkin { grower_id: Text, details: Details }
+// The member who looks after a pumpkin's record. That's its grower, or if they aren't a member,
+// whoever recorded it.
+pub type Keeper = grower(Text) | recorder(Text)
+
+pub data Pumpkin { keeper: Keeper, details: Details }
+
+pub fn Pumpkin.is_grown_by(self, user_id: Str) -> Bool {
+  // The rules and the mutations both call this, so only this claim would notice a mistake in it.
+  claim result == (@keeper == Keeper.grower(user_id))
+
+  @keeper is :grower(id) and id == user_id
+}
+
+pub fn Pumpkin.is_kept_by(self, user_id: Str) -> Bool {
+  match @keeper {
+    :grower(id) | :recorder(id) => id == user_id
+  }
+}
 
 pub data PumpkinIndexes {
   grower: store.Index<Text>,
@@ -24,7 +41,7 @@ pub data PumpkinIndexes {
 
 pub PumpkinIndexes is store.Indexes<Text, Pumpkin> {
   fn add_keys(edit self, _id: Text, pumpkin: Pumpkin) {
-    @grower.add(pumpkin.grower_id)
+    if pumpkin.keeper is :grower(id) { @grower.add(id) }
     @name.add_unique(pumpkin.details.name_key())
     if pumpkin.details.mother is some(mother) { @parent.add(mother) }
     if pumpkin.details.pollinator is some(pollinator) { @parent.add(pollinator) }
@@ -93,8 +110,12 @@ pub State is saved_state.Stored {
     tx.guard_rule("only staff can set someone else's name", rules.only_own_name(before, after, tx))
 
     own_pumpkins = rules.only_own_pumpkins(before, after, tx)
-    kept_pumpkins = tx.keeps_rule("only its grower can record or change a pumpkin", own_pumpkins)
+    kept_pumpkins = tx.keeps_rule("only its keeper can change a pumpkin", own_pumpkins)
     proved require kept_pumpkins
+
+    own_parents = rules.only_grower_changes_parents(before, after, tx)
+    kept_parents = tx.keeps_rule("only its grower can change a pumpkin's parents", own_parents)
+    proved require kept_parents
 
     own_offers = rules.only_own_offers(before, after, tx)
     kept_offers = tx.keeps_rule("only its grower can offer a pumpkin's seeds", own_offers)

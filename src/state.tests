@@ -4,11 +4,13 @@ import ./details { Weight }
 import ./seeds { Status, Terms }
 
 // Returns whether the rules let `user_id` make this edit, starting from a State in which Ann has
-// two pumpkins, and offers two seeds from "spare". Bo has asked for three.
+// two pumpkins, and offers two seeds from "spare". Bo has asked for three, and has recorded a
+// non-member's pumpkin.
 fn is_allowed(user_id: Str, role: Int = 0, make_edit: fn(edit State)) -> Bool {
   var before = State {}
   before.pumpkins.insert("big", grown_by("ann", 2000))
   before.pumpkins.insert("spare", grown_by("ann", 1000))
+  before.pumpkins.insert("famous", Pumpkin { ..grown_by("", 2145), keeper: :recorder("bo") })
   before.offers.insert("spare", offer_of(2))
   before.requests.insert("asked", request_by("bo"))
   var after = copy before, tx = saved_state.fake_tx(user_id, Moment.epoch(), role)
@@ -24,7 +26,10 @@ test "only staff can set someone else's name" {
 }
 
 fn grown_by(grower_id: Str, weight: Weight) -> Pumpkin {
-  Pumpkin { grower_id, details: Details { weight, grower_name: "Alder", year: 2026 } }
+  Pumpkin {
+    keeper: :grower(grower_id),
+    details: Details { weight, grower_name: "Alder", year: 2026 },
+  }
 }
 
 test "only its grower can record or change a pumpkin" {
@@ -37,6 +42,26 @@ test "only its grower can record or change a pumpkin" {
 
 fn set_mother(edit db: State, id: Str, mother: Str) {
   _ = db.pumpkins.update(id, pumpkin => { pumpkin.details.mother = mother })
+}
+
+test "a recorder can't change a pumpkin's parents, or offer its seeds" {
+  expect is_allowed("bo", db => _ = db.pumpkins.update("famous", it => { it.details.year = 2015 }))
+  expect not is_allowed(
+    "bo",
+    each(0, Role.admin.rank()),
+    db => set_mother(edit db, "famous", "big"),
+  )
+  expect not is_allowed("bo", db => db.offers.put("famous", offer_of(9)))
+}
+
+fn hand_to_cy(edit db: State, id: Str) {
+  _ = db.pumpkins.update(id, it => { it.keeper = :grower("cy") })
+}
+
+test "only staff can hand a pumpkin over, and never from its grower" {
+  expect is_allowed("di", Role.staff.rank(), db => hand_to_cy(edit db, "famous"))
+  expect not is_allowed("di", Role.admin.rank(), db => hand_to_cy(edit db, "big"))
+  expect not is_allowed(each("bo", "cy"), db => hand_to_cy(edit db, "famous"))
 }
 
 // Adds "child", whose pollinator is "big".

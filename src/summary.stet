@@ -25,7 +25,10 @@ pub fn summarize(db: State, id: Str, pumpkin: Pumpkin) -> Summary {
     weight: details.weight,
     year: details.year,
     color: details.color,
-    grower: account.name_of(db, pumpkin.grower_id),
+    grower: match pumpkin.keeper {
+      :grower(grower_id) => account.name_of(db, grower_id)
+      :recorder(_) => "{details.grower_name} (not a member)"
+    },
     cross: cross(db, details.mother, details.pollinator),
   }
 }

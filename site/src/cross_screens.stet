@@ -5,6 +5,7 @@ import ../../src/crosses { Candidate, Order }
 import ../../src/plans
 import ./comparison { ComparisonCard }
 import ./kinship_views { SharedCount, relation_name }
+import ./non_member_forms { MissingPumpkin }
 import ./plan_views { PlanButton, PlanList }
 import ./pumpkin_picker { PumpkinSearch }
 import ./pumpkin_views { PumpkinArt }
@@ -23,6 +24,7 @@ view PickMateScreen() at "/cross" in Shell {
       <p>"We'll rank every offer by the ancestors they share, and draw both family trees."</p>
     </hgroup>
     <PumpkinSearch label="Find a pumpkin" on.pick={router.push("/cross/{value}")}/>
+    <MissingPumpkin question="Is it not on record?"/>
     if not @plan.is_empty() {
       <h2>"Or pick from your plan"</h2>
       <PlanList plan={@plan}/>

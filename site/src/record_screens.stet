@@ -7,6 +7,7 @@ import ../../src/account
 import ../../src/details { Details }
 import ../../src/pumpkins
 import ../../src/registry
+import ./non_member_forms { MissingPumpkin }
 import ./pumpkin_fields { DescriptionFields, NameFields, ParentFields }
 import ./shell { Shell }
 
@@ -21,6 +22,7 @@ view RecordScreen() at "/patch/record" in Shell {
     <h1>"Record a pumpkin"</h1>
     <p>"It will be known by its weight, your surname and its year."</p>
   </hgroup>
+  <MissingPumpkin question="Is a parent not on record?"/>
   <form
     class="card long-form"
     edits={edit @draft}
@@ -66,6 +68,7 @@ view EditScreen(id: Text) at "/pumpkins/{id}/edit" in Shell {
 
   <title>"Edit {@profile.pumpkin.name}"</title>
   <h1>"Edit {@profile.pumpkin.name}"</h1>
+  if @profile.may_change_parents { <MissingPumpkin question="Is a parent not on record?"/> }
   <form
     class="card long-form"
     edits={edit @draft}
@@ -76,7 +79,11 @@ view EditScreen(id: Text) at "/pumpkins/{id}/edit" in Shell {
     }
   >
     <NameFields draft={edit @draft}/>
-    <ParentFields draft={edit @draft} mother={@profile.tree[1]} pollinator={@profile.tree[2]}/>
+    if @profile.may_change_parents {
+      <ParentFields draft={edit @draft} mother={@profile.tree[1]} pollinator={@profile.tree[2]}/>
+    } else {
+      <p class="muted">"{@profile.pumpkin.cross}. Only its grower can change that."</p>
+    }
     <DescriptionFields draft={edit @draft}/>
     <footer>
       <button class="primary">"Save changes"</button>
