@@ -38,9 +38,8 @@ test "each route keeps users apart" with scenarios {
   ])
 }
 
-// The test above lets a `:shared` route send anything. This one plays a scene twice, changing only
-// a secret, and fails if any route then sends an outsider something different. Copy it for each
-// thing that your app hides, such as a private title or a bid.
+// The test above lets a `:shared` route send anything. Each of the rest plays a scene twice,
+// changing only a secret, and fails if any route then sends an outsider something different.
 test "only staff can tell what a member's email address is" with scenarios {
   set_time_limit(5m)
   two_worlds.run(play, worlds => {
@@ -116,8 +115,11 @@ fn set_up_users(name: Str) -> Customer {
   expect signed_out.post("/_calls/sign_out", "").status() == 204
   ((clerk, _), (leaver, leaver_id)) =
     (invited("clerk-{name}", :staff), invited("left-{name}", :staff))
-  neighbor = joined("near-{name}")
+  (neighbor, neighbor_id) = invited("near-{name}")
   use_the_exchange(user, neighbor, name)
+  famous: Text = "2009 {name} 2012"
+  famous_id = user.send(Server.non_members.record(named(famous)))
+  clerk.send(Server.non_members.hand_over(famous_id, Seen.of(famous), neighbor_id))
   Customer {
     people: [user, neighbor],
     staff: [copy admin, copy clerk],  // They may see every user's data.

@@ -45,15 +45,19 @@ export mutation delete(user: User, edit db: State, id: Text, seen: Seen<Details>
     fail calls.invalid("This pumpkin is another's parent, so it can't be deleted.")
   }
 
-  if db.requests.count_by(it => it.pumpkin, id) > 0 {
+  if db.offers.has(id) { remove_offer(edit db, user, id) }
+  db.pumpkins.remove(id)
+}
+
+fn remove_offer(edit db: State, user: User, id: Str) {
+  offer = access.own_offer(db, user, id) else return
+  if offer.granted > 0 or db.requests.count_by(it => it.pumpkin, id) > 0 {
     fail calls.invalid(
       "Someone has asked for this pumpkin's seeds, so it can't be deleted. You can pause the offer."
     )
   }
 
-  if (db.offers.get(id)?.granted else 0) > 0 { panic("a grant has a request") }
   db.offers.remove(id)
-  db.pumpkins.remove(id)
 }
 
 pub fn add(edit db: State, edit tx: Tx, pumpkin: Pumpkin) -> Text {
