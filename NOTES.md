@@ -34,6 +34,7 @@ Seeds:
 - You can't ask for your own seeds, and can have one waiting request for each offer, which you can withdraw.
 - A request reserves nothing. The grower may answer in any order, and grant fewer than were asked for.
 - When the seeds run out, the offer leaves the lists. Its requests wait until the grower offers more or declines them.
+- While a grower's account is disabled, their offers leave the lists and take no requests. Their pumpkins stay.
 
 Ranking:
 - Among offers that share as many ancestors, the one whose shared ancestor is fewer generations away is the closer. After that, the heavier pumpkin comes first.

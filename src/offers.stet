@@ -14,11 +14,11 @@ pub fn stock_of(db: State, id: Str) -> Stock? {
   Stock { terms: offer.terms, granted: offer.granted, left: offer.left() }
 }
 
-// The offers that have seeds left, and aren't paused.
+// The offers that are taking requests.
 pub fn available(db: State) -> List<(Summary, Stock)> {
   db.offers.all().keys().filter_map(id => {
     stock = try stock_of(db, id)
-    if stock.left == 0 or stock.terms.is_paused { return none }
+    if stock.left == 0 or stock.terms.is_paused or db.has_grower_left(id) { return none }
     some((try summary.find(db, id), stock))
   })
 }

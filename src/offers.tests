@@ -2,8 +2,10 @@ import calls { Seen }
 import test_tabs { css }
 import server/scenarios
 import ./account { joined, signed_in }
-import ./helpers { grow, named, offer }
+import ./helpers { ask_for, grow, named, offer }
 import ./main { play }
+import ./people { invited }
+import ./plans
 import ./pumpkins
 
 with scenarios
@@ -53,5 +55,17 @@ test "an offer goes when its pumpkin is deleted" {
     id = offer(ann, "900 Alder 2026", 5)
     ann.send(Server.pumpkins.delete(id, Seen.of(named("900 Alder 2026"))))
     expect ann.send(Server.offers.packet(id)) fails e and e.kind is :not_found
+  })
+}
+
+test "a grower's offers are hidden while their account is disabled" {
+  play(() => {
+    ((ann, ann_id), bo, admin) = (invited("ann"), joined("bo"), signed_in("admin"))
+    id = offer(ann, "900 Alder 2026", 5)
+    admin.send(Server.people.set_disabled(ann_id, true))
+    expect bo.send(Server.plans.offers_against()).is_empty()
+    expect ask_for(bo, id, 1) fails e and e.message == "The grower has left the exchange."
+    admin.send(Server.people.set_disabled(ann_id, false))
+    expect bo.send(Server.plans.offers_against()).size == 1
   })
 }

@@ -54,6 +54,7 @@ pub fn reason_not_to_ask(db: State, user: User, pumpkin_id: Str) -> Text? {
   }
 
   if offer.left() == 0 { return "These seeds have run out." }
+  if db.has_grower_left(pumpkin_id) { return "The grower has left the exchange." }
   if offer.terms.is_paused { return "The grower has paused this offer." }
   none
 }

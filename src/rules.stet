@@ -11,6 +11,10 @@ pub fn only_own_name(before: State, after: State, tx: Tx) -> Bool {
     or after.names.all_changes(before.names, (id, _, _) => id == tx.user_id)
 }
 
+pub fn only_staff_disable(before: State, after: State, tx: Tx) -> Bool {
+  after.disabled.all_changes(before.disabled, (_, _, _) => tx.role >= Role.staff.rank())
+}
+
 // For a table that has a private row for each user.
 pub fn only_own_row<T: store.Row + Copy + Owned + Equal>(
   before: store.Table<Text, Private<T>>,

@@ -74,6 +74,8 @@ pub type Plan = List<Text> where it.size <= most_planned
 pub type State {
   // By user id. Show these to others, and not email addresses.
   pub names: store.Table<Text, UserName> = store.Table(),
+  // When staff disabled each account that's disabled now, by user id.
+  pub disabled: store.Table<Text, Moment> = store.Table(),
   pub pumpkins: Pumpkins = store.Table(),                // by id
   pub offers: store.Table<Text, Offer> = store.Table(),  // by pumpkin id
   pub requests: store.Table<Text, Request, store.InMemory, RequestIndexes> = store.Table(),
@@ -82,6 +84,10 @@ pub type State {
 }
 
 pub State is store.Tables
+
+pub fn State.has_grower_left(self, pumpkin_id: Str) -> Bool {
+  @pumpkins.get(pumpkin_id)?.keeper is some(:grower(id)) and @disabled.has(id)
+}
 
 pub const database = saved_state.Database<State>.new()
 
@@ -105,9 +111,10 @@ pub State is saved_state.Stored {
   // nothing is saved. Each `proved require` has `stet prove` show that no mutation can break it.
   fn rules(before: State, after: State, edit tx: saved_state.Tx) {
     // A new table won't compile until it's listed here. Give it a rule too.
-    State { names: _, pumpkins: _, offers: _, requests: _, addresses, plans } = after
+    State { names: _, disabled: _, pumpkins: _, offers: _, requests: _, addresses, plans } = after
 
     tx.guard_rule("only staff can set someone else's name", rules.only_own_name(before, after, tx))
+    tx.guard_rule("only staff can disable a grower", rules.only_staff_disable(before, after, tx))
 
     own_pumpkins = rules.only_own_pumpkins(before, after, tx)
     kept_pumpkins = tx.keeps_rule("only its keeper can change a pumpkin", own_pumpkins)
