@@ -35,6 +35,7 @@ Seeds:
 - A request reserves nothing. The grower may answer in any order, and grant fewer than were asked for.
 - When the seeds run out, the offer leaves the lists. Its requests wait until the grower offers more or declines them.
 - While a grower's account is disabled, their offers leave the lists and take no requests. Their pumpkins stay.
+- A grower is emailed about each request, unless that member asked for the same seeds in the last 24 hours. The asker is emailed when it's granted, mailed or declined.
 
 Ranking:
 - Among offers that share as many ancestors, the one whose shared ancestor is fewer generations away is the closer. After that, the heavier pumpkin comes first.

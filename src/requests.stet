@@ -4,6 +4,7 @@ import server/backend { Tx, User }
 import ./access
 import ./addresses
 import ./details { Note }
+import ./request_mail
 import ./seeds { Address, Offer, Request, SeedCount, Status }
 import ./state { State }
 
@@ -30,6 +31,10 @@ export mutation ask(
   :grower(grower_id) = pumpkin.keeper else panic("only a grower can make an offer")
   addresses.save(edit db, user, address)
   id = tx.new_id()
+  if not has_asked_since(db, user, pumpkin_id, tx.now - 24h) {
+    request_mail.announce(edit tx, id, :waiting)
+  }
+
   db.requests.insert(id, Request {
     pumpkin_id,
     grower_id,
@@ -40,6 +45,11 @@ export mutation ask(
   })
 
   id
+}
+
+fn has_asked_since(db: State, user: User, pumpkin_id: Str, since: Moment) -> Bool {
+  access.requests_from(db, user)
+    .any(((_, it)) => it.pumpkin_id == pumpkin_id and it.asked_at > since)
 }
 
 // The page asks this too, so that it only offers what would be allowed.
@@ -61,12 +71,13 @@ pub fn reason_not_to_ask(db: State, user: User, pumpkin_id: Str) -> Text? {
 
 // What was asked for never changes, and a request never returns to waiting. So these decisions need
 // only its id: if it's still waiting, it's as the person saw it.
-export mutation grant(user: User, edit db: State, id: Text, seeds: SeedCount) {
+export mutation grant(user: User, edit db: State, edit tx: Tx, id: Text, seeds: SeedCount) {
   request = access.request_to_answer(db, user, id)
   offer = access.own_offer(db, user, request.pumpkin_id) else panic("a request has an offer")
   check_grant(offer, request, seeds)
   db.requests.put(id, Request { ..request, status: :granted, granted: seeds })
   db.offers.put(request.pumpkin_id, Offer { ..offer, granted: offer.granted + seeds })
+  request_mail.announce(edit tx, id, :granted)
 }
 
 // The store's rules would all hold if every grant were refused, so this says when one is accepted.
@@ -90,16 +101,18 @@ fn check_grant(offer: Offer, request: Request, seeds: SeedCount) {
   }
 }
 
-export mutation decline(user: User, edit db: State, id: Text) {
+export mutation decline(user: User, edit db: State, edit tx: Tx, id: Text) {
   request = access.request_to_answer(db, user, id)
   check_status(request, :waiting)
   db.requests.put(id, Request { ..request, status: :declined })
+  request_mail.announce(edit tx, id, :declined)
 }
 
-export mutation mark_mailed(user: User, edit db: State, id: Text) {
+export mutation mark_mailed(user: User, edit db: State, edit tx: Tx, id: Text) {
   request = access.request_to_answer(db, user, id)
   check_status(request, :granted)
   db.requests.put(id, Request { ..request, status: :mailed })
+  request_mail.announce(edit tx, id, :mailed)
 }
 
 export mutation withdraw(user: User, edit db: State, id: Text) {

@@ -12,6 +12,7 @@ import ./people
 import ./plans
 import ./pumpkins
 import ./registry
+import ./request_mail
 import ./requests
 import ./reset
 import ./state { database }
@@ -40,6 +41,7 @@ pub fn add(edit router: backend.Router) {
   backend.add_sign_out(edit router, database)
   router.background(() => account_mail.send_codes(database))
   router.background(() => account_mail.send_links(database))
+  router.background(() => request_mail.send_all())
 }
 
 // Says who sent each request.

@@ -1,4 +1,5 @@
 // Offers of seeds and requests for them, as they're saved.
+import json { Json }
 import ./details { Note }
 
 pub type SeedCount = Int where 1 <= it <= 2_000, "Enter a number of seeds from 1 to 2,000."
@@ -19,6 +20,7 @@ pub fn Offer.left(self) -> Int { @terms.offered - @granted }
 pub fn Offer.most_to_ask(self) -> Int { min(@terms.most_each, @left()) }
 
 pub type Status = waiting | granted | mailed | declined | withdrawn
+pub Status is Json
 
 pub data Request {
   pumpkin_id: Text,

@@ -1,0 +1,45 @@
+import server/scenarios { Checkpoint, checkpoint, wait }
+import ./account { joined }
+import ./helpers { ask_for, offer }
+import ./main { play }
+import ./requests
+
+with scenarios
+
+// Waits for the mail to go out, and returns the first line of each that was sent to this member.
+fn news_for(name: Str, since: Checkpoint) -> List<Text> {
+  wait(10s)
+  sent = since.outgoing_calls("MAIL {name}@example.com")
+  sent.map(call => Text(scenarios.last_as_reply([call]).body.lines()[0]))
+}
+
+test "the grower is told of a request, and the asker of each answer" {
+  play(() => {
+    (ann, bo, cy) = (joined("ann"), joined("bo"), joined("cy"))
+    (id, since) = (offer(ann, "1500 Alder 2026", 5), checkpoint())
+    request = ask_for(bo, id, 3)
+    expect news_for("ann", since) == ["A grower has asked for seeds from 1500 Alder 2026."]
+    ann.send(Server.requests.grant(request, 2))
+    expect news_for("bo", since) == ["You've been granted 2 seeds from 1500 Alder 2026."]
+    ann.send(Server.requests.mark_mailed(request))
+    expect news_for("bo", since)[1..] == ["Your seeds from 1500 Alder 2026 are in the mail."]
+    ann.send(Server.requests.decline(ask_for(cy, id, 1)))
+    expect news_for("cy", since) == ["Your request for seeds from 1500 Alder 2026 was declined."]
+  })
+}
+
+test "asking and withdrawing over and over sends the grower one email a day" {
+  play(() => {
+    (ann, bo) = (joined("ann"), joined("bo"))
+    (id, since) = (offer(ann, "1500 Alder 2026", 5), checkpoint())
+    for _ in 0..3 {
+      request = ask_for(bo, id, 1)
+      expect news_for("ann", since).size == 1
+      bo.send(Server.requests.withdraw(request))
+    }
+
+    wait(25h)
+    _ = ask_for(bo, id, 1)
+    expect news_for("ann", since).size == 2
+  })
+}
