@@ -33,9 +33,10 @@ pub view SeedPacket(pumpkin: Summary, packet: Packet) {
     }
   </div>
   if @is_asking and packet.stock is some(stock) {
+    // If the seeds run out meanwhile, the form can still be sent, so that the server can say so.
     <AskDialog
       pumpkin={pumpkin}
-      most={min(stock.terms.most_each, stock.left)}
+      most={stock.left.clamp(1, stock.terms.most_each)}
       on.close={@is_asking = false}
     />
   }
