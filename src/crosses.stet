@@ -33,7 +33,7 @@ pub data Ranking {
 const page_size = 10
 
 // The mate is compared with `chosen`, even if its seeds have just run out, or else with the page's
-// first candidate.
+// first candidate. If `chosen` is a candidate, its page is the one that's sent.
 export query ranking(
   user: User,
   db: State,
@@ -47,7 +47,8 @@ export query ranking(
   ranked = rank(candidates_for(db, mate_tree), order)
 
   page_count = max(1, ranked.size.ceil_div(page_size))
-  shown_page = page.clamp(1, page_count)
+  chosen_place = ranked.find_where(it => chosen == it.pumpkin.id)
+  shown_page = chosen_place.map(place => place / page_size + 1) else page.clamp(1, page_count)
   start = (shown_page - 1) * page_size
   candidates = ranked[start..min(start + page_size, ranked.size)]
   compared = summary.find(db, chosen) else candidates.first()?.pumpkin

@@ -126,3 +126,15 @@ test "with nothing on offer, the screen says so" with test_tabs {
       .is_visible("No seeds are on offer right now.")
   })
 }
+
+test "a link to an offer opens the page of the ranking that it's on" with test_tabs {
+  play(() => {
+    ann = joined("ann")
+    (mate, lightest) = (grow(ann, "1000 Mate 2024"), offer(ann, "1 Alder 2026", 1))
+    for pounds in 2..=11 { _ = offer(ann, "{pounds} Alder 2026", 1) }
+    tab = ann.open_tab("/cross/{mate}?offer={lightest}")
+    expect tab.texts(css(".candidate .pumpkin-name")) == ["1 Alder 2026"]
+    tab.click("Previous page")
+    expect tab.count(css(".candidate")) == 10 and tab.is_visible("1000 Mate 2024 × 11 Alder 2026")
+  })
+}
