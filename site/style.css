@@ -16,20 +16,40 @@ h2 { font-size: 1.3rem }
 dialog { text-align: start }
 input[role=combobox] { width: 100% }
 main > section { border-top: 1px solid var(--border) }
-nav .badge { min-width: 1.3rem; justify-content: center; border-radius: 1rem; background: var(--primary); color: var(--primary-foreground) }
+nav .badge {
+  min-width: 1.3rem;
+  justify-content: center;
+  border-radius: 1rem;
+  background: var(--primary);
+  color: var(--primary-foreground);
+}
 
 .brand { font: 700 1.15rem var(--font-heading); --art-size: 2.1rem }
 .account-name { max-width: 10rem; overflow: hidden; text-overflow: ellipsis; white-space: nowrap }
-.pumpkin-name { color: var(--foreground); font-family: var(--font-heading); font-weight: 700; text-decoration: none }
+.pumpkin-name {
+  color: var(--foreground);
+  font-family: var(--font-heading);
+  font-weight: 700;
+  text-decoration: none;
+}
 a.pumpkin-name:hover { color: var(--primary-text); text-decoration: underline }
 .empty { --art-size: 5rem }
 .portrait { flex-wrap: nowrap; --gap: 1.25rem; --art-size: clamp(4rem, 12vw, 7.5rem) }
 .note { max-width: 44rem; white-space: pre-line; overflow-wrap: anywhere }
-.field-row { display: grid; grid-template-columns: repeat(auto-fit, minmax(9.5rem, 1fr)); gap: 1rem; align-items: start }
+.field-row {
+  display: grid;
+  grid-template-columns: repeat(auto-fit, minmax(9.5rem, 1fr));
+  gap: 1rem;
+  align-items: start;
+}
 .letters { margin: 0 0 1rem; padding: 0; list-style: none; --gap: 0.6rem }
 .wide-dialog { width: min(44rem, 100vw - 2rem); max-width: none }
 .long-form { max-width: 46rem }
 .short-form { max-width: 34rem }
+
+/* On a tablet, the top bar has room for every link only without these. */
+@media (width < 66rem) { .account-name { display: none } }
+@media (48rem <= width < 58rem) { .shell nav svg { display: none } }
 
 .sign-in { width: 100%; max-width: 24rem; margin-inline: auto }
 .signed-out { visibility: hidden }

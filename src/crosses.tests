@@ -138,3 +138,17 @@ test "a link to an offer opens the page of the ranking that it's on" with test_t
     expect tab.count(css(".candidate")) == 10 and tab.is_visible("1000 Mate 2024 × 11 Alder 2026")
   })
 }
+
+test "the links and the trees fit a phone, a tablet and a laptop" with test_tabs {
+  play(() => {
+    ann = joined("ann")
+    family = grow_family(ann)
+    _ = ask_for(joined("bo"), family.sibling, 1)
+    tab = ann.open_tab("/cross/{family.mate}")
+    for width in [360, 700, 768, 820, 940, 1280] {
+      tab.resize(width, 800)
+      expect not tab.overflows_horizontally(css(".shell > header nav"))
+      expect not tab.overflows_horizontally(css("main"))
+    }
+  })
+}

@@ -1,8 +1,18 @@
 .pick-mate { width: 100%; max-width: 42rem; margin: 2rem auto; --gap: 1.25rem }
 .pick-mate hgroup { text-align: center }
-.couple { justify-content: center; color: var(--muted-foreground); font-size: 2rem; --art-size: 6.5rem }
+.couple {
+  justify-content: center;
+  color: var(--muted-foreground);
+  font-size: 2rem;
+  --art-size: 6.5rem;
+}
 
-.cross { display: grid; grid-template-columns: 18.5rem minmax(0, 1fr); gap: 1.25rem; align-items: start }
+.cross {
+  display: grid;
+  grid-template-columns: 18.5rem minmax(0, 1fr);
+  gap: 1.25rem;
+  align-items: start;
+}
 .ranking { min-width: 0 }
 .segmented { width: 100% }
 .segmented button { flex: 1 }
@@ -26,6 +36,11 @@ li { margin: 0 }
 /* On a narrow screen the offers scroll sideways, so that the trees stay in sight below them. */
 @media (width < 60rem) {
   .cross { grid-template-columns: minmax(0, 1fr) }
-  ol { grid-auto-flow: column; grid-auto-columns: 18.5rem; padding-bottom: 0.5rem; overflow-x: auto }
+  ol {
+    grid-auto-flow: column;
+    grid-auto-columns: 18.5rem;
+    padding-bottom: 0.5rem;
+    overflow-x: auto;
+  }
   .candidate { border-color: var(--border) }
 }

@@ -28,7 +28,11 @@ a.name::after { content: ""; position: absolute; inset: 0 }
 .tint-4 { --tint: var(--tint-4); --ink: var(--ink-4) }
 .tint-5 { --tint: var(--tint-5); --ink: var(--ink-5) }
 .tint-6 { --tint: var(--tint-6); --ink: var(--ink-6) }
-.node.shared { border-color: color-mix(in oklab, var(--ink) 50%, transparent); background: var(--tint); color: var(--ink) }
+.node.shared {
+  border-color: color-mix(in oklab, var(--ink) 50%, transparent);
+  background: var(--tint);
+  color: var(--ink);
+}
 .mark {
   display: grid;
   flex: none;
@@ -47,14 +51,42 @@ a.name::after { content: ""; position: absolute; inset: 0 }
 @container (width >= 32rem) {
   .branch { display: flex; align-items: center }
   .node { flex: none; width: calc((100cqw - 6 * var(--reach)) / 4); margin-block: 0.12rem }
-  div.branch > .node { flex-direction: column; padding: 0.6rem 0.4rem; font-weight: 600; text-align: center; --art-size: 3.5rem }
+  div.branch > .node {
+    flex-direction: column;
+    padding: 0.6rem 0.4rem;
+    font-weight: 600;
+    text-align: center;
+    --art-size: 3.5rem;
+  }
   div.branch > .node .mark { position: absolute; top: 0.35rem; right: 0.35rem }
-  ul { position: relative; display: grid; grid-template-rows: 1fr 1fr; padding-inline-start: var(--reach) }
-  ul::before { content: ""; position: absolute; inset: 50% auto auto 0; width: var(--reach); border-top: var(--vine) }
+  ul {
+    position: relative;
+    display: grid;
+    grid-template-rows: 1fr 1fr;
+    padding-inline-start: var(--reach);
+  }
+  ul::before {
+    content: "";
+    position: absolute;
+    inset: 50% auto auto 0;
+    width: var(--reach);
+    border-top: var(--vine);
+  }
   li { padding-inline-start: var(--reach) }
-  li::before { content: ""; position: absolute; left: 0; width: var(--reach); height: 50%; border-left: var(--vine) }
+  li::before {
+    content: "";
+    position: absolute;
+    left: 0;
+    width: var(--reach);
+    height: 50%;
+    border-left: var(--vine);
+  }
   .mother::before { bottom: 0; border-top: var(--vine); border-top-left-radius: var(--reach) }
-  .pollinator::before { top: 0; border-bottom: var(--vine); border-bottom-left-radius: var(--reach) }
+  .pollinator::before {
+    top: 0;
+    border-bottom: var(--vine);
+    border-bottom-left-radius: var(--reach);
+  }
 }
 
 /* On a phone, parents are indented under their offspring. */
@@ -62,6 +94,15 @@ a.name::after { content: ""; position: absolute; inset: 0 }
   .node { width: fit-content; font-size: 0.88rem }
   ul { margin-left: 0.8rem }
   li { padding: 0.3rem 0 0 1rem }
-  li::before { content: ""; position: absolute; inset: 0 auto auto 0; width: 1rem; height: 1.25rem; border-left: var(--vine); border-bottom: var(--vine); border-bottom-left-radius: var(--reach) }
+  li::before {
+    content: "";
+    position: absolute;
+    inset: 0 auto auto 0;
+    width: 1rem;
+    height: 1.25rem;
+    border-left: var(--vine);
+    border-bottom: var(--vine);
+    border-bottom-left-radius: var(--reach);
+  }
   .mother::after { content: ""; position: absolute; inset: 0 auto 0 0; border-left: var(--vine) }
 }
