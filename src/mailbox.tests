@@ -4,6 +4,7 @@ import server/scenarios { becomes_true }
 import ./account { joined }
 import ./helpers { ask_for, offer }
 import ./main { play }
+import ./requests
 
 with scenarios
 
@@ -72,5 +73,23 @@ test "a member withdraws a request, and needn't type their address to ask again"
     tab.click("1500 Alder 2026")
     tab.click("Ask for seeds")
     expect tab.value("Mailing address") == "1 Vine Lane"
+  })
+}
+
+test "after a grant, every screen agrees on how many seeds are left" with test_tabs {
+  play(() => {
+    (ann, bo) = (joined("ann"), joined("bo"))
+    id = offer(ann, "1500 Alder 2026", 10)
+    ann.send(Server.requests.grant(ask_for(bo, id, 3), 2))
+    _ = ask_for(bo, id, 1)
+    expect ann.open_tab("/requests").is_visible("of 8 left")
+
+    tab = bo.open_tab("/")
+    expect tab.texts(css("td:last-child")) == ["8"]
+    tab.visit("/cross/{id}")
+    expect tab.is_visible("The same pumpkin · 8 left") and tab.is_visible("8 of 10 seeds left")
+    expect tab.attribute(css(".gauge > div"), "style") is some(style) and style.contains("80%")
+    tab.visit("/requests?tray=sent")
+    expect tab.texts(css(".letter .badge")) == ["Waiting", "2 granted"]
   })
 }

@@ -133,8 +133,10 @@ test "a grower records a pumpkin and its parents, and has their mistakes explain
     tab.type("Year", "2026")
     pick(tab, "Mother", "1700 Birch 2025")
     pick(tab, "Pollinator", "2000 Birch 2024")
+    tab.click(css("input[value=salmon]"))
     tab.click("Save pumpkin")
     expect tab.texts(css("h1")) == ["1810.5 Alder 2026"]
+    expect tab.count(css(".portrait .skin-salmon")) == 1
     expect tab.is_visible("1700 Birch 2025 × 2000 Birch 2024")
   })
 }

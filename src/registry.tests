@@ -21,6 +21,7 @@ test "a pumpkin's tree has each ancestor in its place, for three generations" wi
       "600 Alder 2021",
     ]
     expect tab.texts(css(".mother .pollinator .mother .name")) == ["700 Alder 2022"]
+    expect tab.texts(css(".node:not(.unknown) .sign")) == ["♀", "♂", "♀", "♂", "♀"]
     expect tab.count(css(".node.unknown")) == 5
     expect tab.is_visible("Nobody has recorded a pumpkin from its seeds yet.")
   })
