@@ -12,7 +12,7 @@
 4. Only a pumpkin's grower can offer its seeds or grant them.
 5. The seeds granted never come to more than the number offered.
 6. Nobody is granted more seeds than they asked for, and a grant is never taken back.
-7. Nobody records a pumpkin or asks for seeds from someone else's account, and a pumpkin is never taken from its grower.
+7. Nobody records a pumpkin or asks for seeds as someone else, and a pumpkin is never taken from its grower.
 8. Only you can see or change your plan.
 9. A request is seen only by the person who asked and the grower.
 10. Only you can change your mailing address. A grower sees it only from when they grant you seeds until they've mailed them.
@@ -25,6 +25,7 @@ Who may see and do what:
 
 Pumpkins:
 - A pumpkin is named as growers do, by its weight in pounds, its grower and its year: 2145 McMullen 2015. No two have the same name, since a duplicate would hide a shared ancestor.
+- Whoever recorded a non-member's pumpkin can correct all but its parents, or delete it while it has no offspring. Nobody can offer its seeds.
 - Either parent may be unknown, and both may be the same pumpkin.
 - A pumpkin's year can't be in the future, and it can't be given a parent from a later year. The same year is allowed, since seeds cross the equator.
 - A pumpkin can't be deleted once anyone has asked for its seeds.
