@@ -24,6 +24,11 @@ pub fn pumpkin(db: State, _user: User, id: Str) -> Pumpkin {
 pub fn may_edit(user: User, saved: Pumpkin) -> Bool { saved.is_kept_by(user.id) }
 
 pub fn pumpkin_to_edit(db: State, user: User, id: Str) -> Pumpkin {
+  claim succeeds
+    == (db.pumpkins.row(id)?.keeper is some(:grower(keeper) | :recorder(keeper))
+      and keeper == user.id)
+  claim if succeeds { db.pumpkins.row(id) == result }
+
   saved = pumpkin(db, user, id)
   if not may_edit(user, saved) {
     fail calls.forbidden("Only its grower can change this pumpkin.")

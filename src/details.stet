@@ -21,7 +21,12 @@ pub data Details {
   pollinator: Text? = none,
 }
 
-pub fn Details.parents(self) -> (Text?, Text?) { (@mother, @pollinator) }
+pub fn Details.parents(self) -> (Text?, Text?) {
+  // If this left one out, neither the rules nor the mutations would see that parent change.
+  claim result.0 == @mother and result.1 == @pollinator
+
+  (@mother, @pollinator)
+}
 
 // Growers know a pumpkin by its weight, its grower and its year, as in "1810.5 Stevens 2010".
 pub fn Details.name(self) -> Text {

@@ -28,6 +28,9 @@ pub fn Pumpkin.is_grown_by(self, user_id: Str) -> Bool {
 }
 
 pub fn Pumpkin.is_kept_by(self, user_id: Str) -> Bool {
+  // The rules and the mutations share this one too.
+  claim result == (@keeper == Keeper.grower(user_id) or @keeper == Keeper.recorder(user_id))
+
   match @keeper {
     :grower(id) | :recorder(id) => id == user_id
   }

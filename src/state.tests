@@ -40,6 +40,16 @@ test "only its grower can record or change a pumpkin" {
   expect not is_allowed("bo", db => db.pumpkins.remove("big"))
 }
 
+test "only its recorder can record, change or delete a non-member's pumpkin" {
+  (user_id, role) = (each("ann", "bo", ""), each(0, Role.admin.rank()))
+  recorded = Pumpkin { ..grown_by("", 900), keeper: :recorder("bo") }
+  for id in ["famous", "new"] {
+    expect is_allowed(user_id, role, db => db.pumpkins.put(id, recorded)) == (user_id == "bo")
+  }
+
+  expect is_allowed(user_id, role, db => db.pumpkins.remove("famous")) == (user_id == "bo")
+}
+
 fn set_mother(edit db: State, id: Str, mother: Str) {
   _ = db.pumpkins.update(id, pumpkin => { pumpkin.details.mother = mother })
 }
@@ -51,6 +61,10 @@ test "a recorder can't change a pumpkin's parents, or offer its seeds" {
     each(0, Role.admin.rank()),
     db => set_mother(edit db, "famous", "big"),
   )
+  expect not is_allowed("bo", db => {
+    _ = db.pumpkins.update("famous", it => { it.details.pollinator = "big" })
+  })
+
   expect not is_allowed("bo", db => db.offers.put("famous", offer_of(9)))
 }
 
