@@ -68,6 +68,16 @@ pub fn add(edit db: State, edit tx: Tx, pumpkin: Pumpkin) -> Text {
 }
 
 pub fn save(edit db: State, id: Str, pumpkin: Pumpkin, now: Moment) {
+  // No pumpkin would be its own ancestor if all were refused, so this says when one is accepted.
+  claim if check_year(pumpkin.details, now) returns _
+      and check_name(old db, id, pumpkin.details) returns _
+      and could_be_parent(old db, pumpkin.details.mother, pumpkin.details.year)
+      and could_be_parent(old db, pumpkin.details.pollinator, pumpkin.details.year) {
+    db.pumpkins.row(id) == pumpkin
+      and db.pumpkins.differs_only_at(old db.pumpkins, id)
+      and fails == lineage.is_ancestor(db.pumpkins, id, id)
+  }
+
   check_year(pumpkin.details, now)
   check_name(db, id, pumpkin.details)
   check_parents(db, id, pumpkin.details)
@@ -78,6 +88,11 @@ pub fn save(edit db: State, id: Str, pumpkin: Pumpkin, now: Moment) {
     name = pumpkin.details.name()
     fail calls.invalid("That would make {name} its own ancestor. Check its parents.")
   }
+}
+
+spec fn could_be_parent(db: State, parent_id: Text?, year: Int) -> Bool {
+  id = parent_id else return true
+  db.pumpkins.row(id) is some(parent) and parent.details.year <= year
 }
 
 fn check_parents(db: State, id: Str, details: Details) {
