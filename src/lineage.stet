@@ -77,6 +77,10 @@ pub spec fn is_ancestor(pumpkins: Pumpkins, ancestor: Str, id: Str) -> Bool {
   any line: Line { leads(pumpkins, line, id, ancestor) }
 }
 
+pub spec fn is_free_of_loops(pumpkins: Pumpkins) -> Bool {
+  every id: Text { not is_ancestor(pumpkins, id, id) }
+}
+
 // However long a line is, the search reaches its end, and so notices if that's where it began.
 pub proof fn finds_every_loop(pumpkins: Pumpkins, line: [Text]) {
   require is_line(pumpkins, line)

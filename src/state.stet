@@ -6,6 +6,7 @@ import server/saved_state
 import server/store
 import ./details { Details }
 import ./invariants
+import ./lineage
 import ./roles { Role }
 import ./rules
 import ./seeds { Address, Offer, Request }
@@ -143,6 +144,14 @@ pub State is saved_state.Stored {
     own_plan = rules.only_own_row(before.plans, plans, tx)
     kept_plans = tx.keeps_rule("only you can change your plan", own_plan)
     proved require kept_plans
+
+    // `invariants` looks for a loop only from the rows that changed. This is about all the rows.
+    if not tx.skips_proof {
+      proof lineage.new_loop_has_changed_row(before.pumpkins, after.pumpkins)
+      proved require if lineage.is_free_of_loops(before.pumpkins) {
+        lineage.is_free_of_loops(after.pumpkins)
+      }
+    }
   }
 
   // This runs after every change too, and on all the rows when a new release starts.
@@ -164,3 +173,5 @@ pub State is saved_state.Stored {
     proved require kept_limit
   }
 }
+
+pub proof fn new_state_has_no_loop() { claim lineage.is_free_of_loops(State {}.pumpkins) }

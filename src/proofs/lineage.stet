@@ -25,3 +25,39 @@ proof fn holds_whole_line(pumpkins: Pumpkins, id: Text, found: Set<Text>, line: 
 
   if line.size > 2 { holds_whole_line(pumpkins, id, found, line[..line.size - 1]) }
 }
+
+spec fn is_changed(before: Pumpkins, after: Pumpkins, id: Text) -> Bool {
+  after.contents().get(id) is not none and before.contents().get(id) != after.contents().get(id)
+}
+
+proof fn loop_begins_anywhere(after: Pumpkins, line: [Text], at: Int, id: Text) {
+  require is_line(after, line), line[0] == line[line.size - 1]
+  require 0 <= at < line.size - 1, line[at] == id
+  claim is_ancestor(after, id, id)
+
+  prove leads(after, Line { ids: line[at..] + line[1..at + 1] }, id, id)
+}
+
+pub proof fn new_loop_has_changed_row(before: Pumpkins, after: Pumpkins) {
+  claim if is_free_of_loops(before)
+      and (every id: Text {
+        if is_changed(before, after, id) { not is_ancestor(after, id, id) }
+      }) {
+    is_free_of_loops(after)
+  } by {
+    prove every id: Text {
+      every line: Line { not leads(after, line, id, id) }
+    } by {
+      if leads(after, line, id, id) {
+        prove every i in 1..line.ids.size { is_parent(before, line.ids[i], line.ids[i - 1]) } by {
+          loop_begins_anywhere(after, line.ids, i - 1, line.ids[i - 1])
+          prove i == 1 or is_parent(after, line.ids[i - 1], line.ids[i - 2])
+          prove not is_changed(before, after, line.ids[i - 1])
+        }
+
+        prove leads(before, line, id, id)
+        prove is_ancestor(before, id, id)
+      }
+    }
+  }
+}
