@@ -42,9 +42,26 @@ export query ranking(
   page: Int,
   chosen: Text?,
 ) -> Ranking {
+  claim succeeds == (db.pumpkins.row(mate_id) is not none)
+
+  // The pages cut the whole ranking into tens, and any of them can be asked for.
+  claim if succeeds { is_page_of(result, ranked_offers(db, mate_id, order)) }
+  claim if succeeds and chosen is none and 1 <= page <= result.page_count { result.page == page }
+
+  claim if succeeds {
+    result.mate.id == mate_id and shows_tree(db, result.mate_tree, mate_id)
+  }
+
+  claim if succeeds and result.comparison is some(it) { is_true_comparison(db, mate_id, it) }
+  spec is_chosen = chosen is some(id) and db.pumpkins.row(id) is not none
+  claim if succeeds {
+    result.comparison?.pumpkin.id
+      == if is_chosen { chosen } else { result.candidates.first()?.pumpkin.id }
+  }
+
   mate = access.pumpkin(db, user, mate_id)
   mate_tree = kinship.tree_of(db.pumpkins, mate_id)
-  ranked = rank(candidates_for(db, mate_tree), order)
+  ranked = ranked_offers(db, mate_id, order)
 
   page_count = max(1, ranked.size.ceil_div(page_size))
   chosen_place = ranked.find_where(it => chosen == it.pumpkin.id)
@@ -63,6 +80,58 @@ export query ranking(
   }
 }
 
+spec fn is_page_of(reply: Ranking, ranked: [Candidate]) -> Bool {
+  start = (reply.page - 1) * 10
+  1 <= reply.page <= reply.page_count
+    and start <= ranked.size <= reply.page_count * 10
+    and reply.first_rank == start + 1
+    and reply.candidates == ranked[start..min(start + 10, ranked.size)]
+}
+
+spec fn shows_tree(db: State, shown: [Summary?], id: Text) -> Bool {
+  tree = kinship.tree_of(db.pumpkins, id)
+  shown.size == tree.size and every place, ancestor in tree {
+    shown[place]?.id
+      == if ancestor is some(known) and db.pumpkins.row(known) is not none {
+        ancestor
+      } else {
+        none
+      }
+  }
+}
+
+spec fn is_true_comparison(db: State, mate_id: Text, comparison: Comparison) -> Bool {
+  comparison.shared == kinship.shared_by(db.pumpkins, mate_id, comparison.pumpkin.id)
+    and comparison.kinship.shared_count == comparison.shared.size
+    and shows_tree(db, comparison.tree, comparison.pumpkin.id)
+}
+
+fn ranked_offers(db: State, mate_id: Text, order: Order) -> List<Candidate> {
+  claim offers.are_the_open_offers(db, result.map(it => it.pumpkin.id))
+  claim every it in result {
+    it.kinship.shared_count == kinship.shared_by(db.pumpkins, mate_id, it.pumpkin.id).size
+  }
+
+  claim is_in_order(result, order)
+
+  candidates = candidates_for(db, kinship.tree_of(db.pumpkins, mate_id))
+  ranked = rank(candidates, order)
+  prove candidates.map(it => it.pumpkin.id)
+    == offers.available(db).map(((pumpkin, _)) => pumpkin.id)
+  prove offers.are_the_open_offers(db, candidates.map(it => it.pumpkin.id))
+  proof permutation_map(ranked, candidates, it => it.pumpkin.id)
+  ranked
+}
+
+spec fn is_in_order(ranked: [Candidate], order: Order) -> Bool {
+  every i in 1..ranked.size {
+    match order {
+      :closest => ranked[i - 1].kinship.shared_count >= ranked[i].kinship.shared_count
+      :farthest => ranked[i - 1].kinship.shared_count <= ranked[i].kinship.shared_count
+    }
+  }
+}
+
 fn candidates_for(db: State, mate_tree: [Text?]) -> List<Candidate> {
   offers.available(db).map(((pumpkin, stock)) => Candidate {
     pumpkin,
@@ -73,12 +142,7 @@ fn candidates_for(db: State, mate_tree: [Text?]) -> List<Candidate> {
 
 fn rank(candidates: [Candidate], order: Order) -> List<Candidate> {
   claim is_permutation(result, candidates)
-  claim every i in 1..result.size {
-    match order {
-      :closest => result[i - 1].kinship.shared_count >= result[i].kinship.shared_count
-      :farthest => result[i - 1].kinship.shared_count <= result[i].kinship.shared_count
-    }
-  }
+  claim is_in_order(result, order)
 
   match order {
     :closest => candidates.sorted_by(

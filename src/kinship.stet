@@ -50,6 +50,11 @@ pub fn shared(first: [Text?], second: [Text?]) -> List<Text> {
   ids
 }
 
+// The ancestors that two saved pumpkins share. Each count that's sent is claimed to be of these.
+pub spec fn shared_by(pumpkins: Pumpkins, first_id: Text, second_id: Text) -> List<Text> {
+  shared(tree_of(pumpkins, first_id), tree_of(pumpkins, second_id))
+}
+
 // What an offered pumpkin is to the one that it would be crossed with, which is its mate.
 pub type Relation =
   | same

@@ -14,11 +14,29 @@ pub fn stock_of(db: State, id: Str) -> Stock? {
   Stock { terms: offer.terms, granted: offer.granted, left: offer.left() }
 }
 
-// The offers that are taking requests.
+// Whether a pumpkin's offer is taking requests.
+pub spec fn is_open(db: State, id: Text) -> Bool {
+  (some(offer), some(pumpkin)) = (db.offers.row(id), db.pumpkins.row(id)) else return false
+  has_left = pumpkin.keeper is :grower(grower_id) and db.disabled.row(grower_id) is not none
+  offer.granted < offer.terms.offered and not offer.terms.is_paused and not has_left
+}
+
+// Whether these are all the open offers, each once, and nothing else.
+pub spec fn are_the_open_offers(db: State, ids: [Text]) -> Bool {
+  (every id: Text { ids.has(id) == is_open(db, id) }) and every j in 0..ids.size {
+    every i in 0..j { ids[i] != ids[j] }
+  }
+}
+
 pub fn available(db: State) -> List<(Summary, Stock)> {
+  claim are_the_open_offers(db, result.map(((pumpkin, _)) => pumpkin.id))
+  claim every (pumpkin, stock) in result {
+    db.offers.row(pumpkin.id) is some(offer) and stock.left == offer.terms.offered - offer.granted
+  }
+
   db.offers.all().keys().filter_map(id => {
     stock = try stock_of(db, id)
-    if stock.left == 0 or stock.terms.is_paused or db.has_grower_left(id) { return none }
+    if stock.left <= 0 or stock.terms.is_paused or db.has_grower_left(id) { return none }
     some((try summary.find(db, id), stock))
   })
 }

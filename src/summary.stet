@@ -35,6 +35,9 @@ pub fn summarize(db: State, id: Str, pumpkin: Pumpkin) -> Summary {
 
 // Every member may see every pumpkin, so this needn't know who is asking.
 pub fn find(db: State, id: Text?) -> Summary? {
+  claim result?.id
+    == if id is some(known) and db.pumpkins.row(known) is not none { id } else { none }
+
   known = try id
   summarize(db, known, try db.pumpkins.get(known))
 }
