@@ -11,6 +11,11 @@ import ./summary { Summary }
 
 // A pumpkin that has been deleted is left out.
 export query mine(user: User, db: State) -> List<Summary> {
+  claim succeeds and every id: Text {
+    result.map(it => it.id).has(id)
+      == (access.own_plan(db, user).has(id) and db.pumpkins.row(id) is not none)
+  }
+
   access.own_plan(db, user).filter_map(id => summary.find(db, id))
 }
 
@@ -40,15 +45,61 @@ pub data Listing { pumpkin: Summary, seeds_left: Int, relatives: List<Relative>,
 pub Listing is fields.Fields
 
 export query offers_against(user: User, db: State) -> List<Listing> {
+  claim succeeds and offers.are_the_open_offers(db, result.map(it => it.pumpkin.id))
+  claim succeeds and every it in result {
+    are_the_relatives(db, access.own_plan(db, user), it.pumpkin.id, it.relatives)
+  }
+
+  claim succeeds and every it in result {
+    it.most_shared == (it.relatives.first()?.shared_count else 0)
+  }
+
   planned = mine(user, db).map(pumpkin => (pumpkin, kinship.tree_of(db.pumpkins, pumpkin.id)))
+  prove planned.map(((pumpkin, _)) => pumpkin.id) == mine(user, db).map(it => it.id)
   offers.available(db).map(((pumpkin, stock)) => {
-    relatives = relatives_among(planned, kinship.tree_of(db.pumpkins, pumpkin.id))
+    relatives = relatives_among(db, planned, pumpkin.id)
     most_shared = relatives.first()?.shared_count else 0
     Listing { pumpkin, seeds_left: stock.left, relatives, most_shared }
   })
 }
 
-fn relatives_among(planned: [(Summary, List<Text?>)], offered_tree: [Text?]) -> List<Relative> {
+// Whether these are just the planned pumpkins that share an ancestor with the offered one, each
+// with the count that the ranking would give it, and the greatest first.
+spec fn are_the_relatives(
+  db: State,
+  plan: [Text],
+  offered_id: Text,
+  relatives: [Relative],
+) -> Bool {
+  are_true = every it in relatives {
+    plan.has(it.id)
+      and it.shared_count > 0
+      and it.shared_count == kinship.shared_by(db.pumpkins, it.id, offered_id).size
+  }
+
+  are_all = every id in plan {
+    if db.pumpkins.row(id) is not none and kinship.shared_by(db.pumpkins, id, offered_id).size > 0 {
+      any it in relatives { it.id == id }
+    }
+  }
+
+  are_true
+    and are_all
+    and every i in 1..relatives.size { relatives[i - 1].shared_count >= relatives[i].shared_count }
+}
+
+fn relatives_among(
+  db: State,
+  planned: [(Summary, List<Text?>)],
+  offered_id: Text,
+) -> List<Relative> {
+  proved require every (pumpkin, tree) in planned {
+    tree == kinship.tree_of(db.pumpkins, pumpkin.id)
+  }
+
+  claim are_the_relatives(db, planned.map(((pumpkin, _)) => pumpkin.id), offered_id, result)
+
+  offered_tree = kinship.tree_of(db.pumpkins, offered_id)
   planned
     .map(((pumpkin, tree)) => Relative {
       id: pumpkin.id,
