@@ -3,6 +3,7 @@
 import calls
 import server/backend { Staff, User }
 import server/private_rows { Private }
+import server/store
 import ./roles { Role }
 import ./seeds { Address, Offer, Request }
 import ./state { Plan, Pumpkin, State }
@@ -102,9 +103,15 @@ pub fn own<T: Copy + Owned>(user: User, stored: Private<T>?) -> T? {
   row.read(private_rows.read_as(user.id))
 }
 
-pub fn own_plan(db: State, user: User) -> Plan { own(user, db.plans.get(user.id)) else [] }
+pub fn own_plan(db: State, user: User) -> Plan {
+  claim result == (saved_by(db.plans, user.id) else [])
+
+  own(user, db.plans.get(user.id)) else []
+}
 
 pub fn own_address(db: State, user: User) -> Address {
+  claim result == (saved_by(db.addresses, user.id) else "")
+
   own(user, db.addresses.get(user.id)) else ""
 }
 
@@ -113,8 +120,23 @@ pub fn address_to_mail_to(db: State, user: User, request_id: Str) -> Address? {
     db.requests.row(request_id) is some(row) and row.grower_id == user.id and row.status is :granted
   }
 
+  // What that grower gets is the address that the asker has saved, and nobody else's.
+  claim if db.requests.row(request_id) is some(row)
+      and row.grower_id == user.id
+      and row.status is :granted {
+    result == saved_by(db.addresses, row.asker_id)
+  }
+
   request = try db.requests.get(request_id)
   if request.grower_id != user.id or request.status is not :granted { return none }
   stored = try db.addresses.get(request.asker_id)
   stored.read(private_rows.read_as(request.asker_id))
+}
+
+spec fn saved_by<T: store.Row + Copy + Owned>(
+  rows: store.Table<Text, Private<T>>,
+  owner: Text,
+) -> T? {
+  stored = rows.row(owner) else return none
+  stored.read(private_rows.read_as(owner))
 }

@@ -33,3 +33,17 @@ test "a grower sees the asker's current address, from the grant until the seeds 
     expect addresses_seen_by(ann) == [none]
   })
 }
+
+test "each granted request has its own asker's address, and only for the grower who granted it" {
+  play(() => {
+    (ann, bo, cy) = (joined("ann"), joined("bo"), joined("cy"))
+    (alder, birch) = (offer(ann, "1500 Alder 2026", 5), offer(bo, "900 Birch 2026", 5))
+    _ = ann.send(Server.requests.ask(birch, 1, "", "1 Alder Farm"))
+    _ = cy.send(Server.requests.ask(birch, 1, "", "3 Cedar Close"))
+    from_bo = bo.send(Server.requests.ask(alder, 1, "", "2 Birch Road"))
+    from_cy = cy.send(Server.requests.ask(alder, 1, "", "3 Cedar Close"))
+    for id in [from_cy, from_bo] { ann.send(Server.requests.grant(id, 1)) }
+    expect addresses_seen_by(ann) == [some("2 Birch Road"), some("3 Cedar Close")]
+    expect addresses_seen_by(bo) == [none, none]
+  })
+}
