@@ -72,24 +72,57 @@ pub fn own_offer(db: State, user: User, id: Str) -> Offer? {
 // A request is between its asker and the grower. Anyone else is told that there's no such thing.
 
 pub fn requests_to(db: State, user: User) -> List<(Text, Request)> {
+  claim every (id, request) in result {
+    db.requests.row(id) == request and request.grower_id == user.id
+  }
+
+  claim every id: Text {
+    if db.requests.row(id)?.grower_id == user.id { result.map(row => row.0).has(id) }
+  }
+
+  claim result.strictly_sorted((a, b) => a.0 < b.0)
+
   db.requests.all_with_key(it => it.grower, user.id).to_list()
 }
 
 pub fn requests_from(db: State, user: User) -> List<(Text, Request)> {
+  claim every (id, request) in result {
+    db.requests.row(id) == request and request.asker_id == user.id
+  }
+
+  claim every id: Text {
+    if db.requests.row(id)?.asker_id == user.id { result.map(row => row.0).has(id) }
+  }
+
+  claim result.strictly_sorted((a, b) => a.0 < b.0)
+
   db.requests.all_with_key(it => it.asker, user.id).to_list()
 }
 
 pub fn request_to_answer(db: State, user: User, id: Str) -> Request {
+  claim succeeds == (db.requests.row(id)?.grower_id == user.id)
+  claim if succeeds { db.requests.row(id) == result }
+
   if db.requests.get(id) is some(request) and request.grower_id == user.id { return request }
   fail calls.not_found("There's no such request for your seeds.")
 }
 
 pub fn request_to_withdraw(db: State, user: User, id: Str) -> Request {
+  claim succeeds == (db.requests.row(id)?.asker_id == user.id)
+  claim if succeeds { db.requests.row(id) == result }
+
   if db.requests.get(id) is some(request) and request.asker_id == user.id { return request }
   fail calls.not_found("You've made no such request.")
 }
 
 pub fn is_waiting_for(db: State, user: User, pumpkin_id: Str) -> Bool {
+  claim result == any id: Text {
+    db.requests.row(id) is some(it)
+      and it.asker_id == user.id
+      and it.pumpkin_id == pumpkin_id
+      and it.status is :waiting
+  }
+
   db.requests.find(it => it.waiting, (user.id, pumpkin_id)) is not none
 }
 

@@ -22,10 +22,22 @@ pub data Letter {
 
 // The oldest come first, so that a grower can answer in turn.
 export query received(user: User, db: State) -> List<Letter> {
+  claim succeeds and every id: Text {
+    result.map(it => it.id).has(id) == (db.requests.row(id)?.grower_id == user.id)
+  }
+
+  claim succeeds and every it in result { is_faithful(db, user, it) }
+
   access.requests_to(db, user).map(((id, request)) => letter(db, user, id, request))
 }
 
 export query sent(user: User, db: State) -> List<Letter> {
+  claim succeeds and every id: Text {
+    result.map(it => it.id).has(id) == (db.requests.row(id)?.asker_id == user.id)
+  }
+
+  claim succeeds and every it in result { is_faithful(db, user, it) }
+
   access.requests_from(db, user).reversed().map(((id, request)) => letter(db, user, id, request))
 }
 
@@ -48,4 +60,17 @@ fn letter(db: State, user: User, id: Str, request: Request) -> Letter {
     seeds_left: offer.left(),
     address: access.address_to_mail_to(db, user, id),
   }
+}
+
+// Whether all that's private in a letter comes from the request that it's about.
+spec fn is_faithful(db: State, user: User, shown: Letter) -> Bool {
+  db.requests.row(shown.id) is some(request)
+    and shown.pumpkin.id == request.pumpkin_id
+    and shown.asker == (db.names.row(request.asker_id) else "")
+    and shown.wanted == request.wanted
+    and shown.message == request.message
+    and shown.asked_at == request.asked_at
+    and shown.status == request.status
+    and shown.granted == request.granted
+    and shown.address == access.address_to_mail_to(db, user, shown.id)
 }
