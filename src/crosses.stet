@@ -71,7 +71,7 @@ export query ranking(
   compared = summary.find(db, chosen) else candidates.first()?.pumpkin
   Ranking {
     mate: summary.summarize(db, mate_id, mate),
-    mate_tree: mate_tree.map(id => summary.find(db, id)),
+    mate_tree: summary.of_tree(db, mate_tree),
     candidates,
     first_rank: start + 1,
     page: shown_page,
@@ -158,7 +158,7 @@ fn compare(db: State, user: User, mate_tree: [Text?], pumpkin: Summary) -> Compa
   tree = kinship.tree_of(db.pumpkins, pumpkin.id)
   Comparison {
     pumpkin,
-    tree: tree.map(id => summary.find(db, id)),
+    tree: summary.of_tree(db, tree),
     kinship: kinship.between(mate_tree, tree),
     shared: kinship.shared(mate_tree, tree),
     packet: offers.packet_of(db, user, pumpkin.id),

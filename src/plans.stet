@@ -16,7 +16,7 @@ export query mine(user: User, db: State) -> List<Summary> {
       == (access.own_plan(db, user).has(id) and db.pumpkins.row(id) is not none)
   }
 
-  access.own_plan(db, user).filter_map(id => summary.find(db, id))
+  summary.find_all(db, access.own_plan(db, user))
 }
 
 export mutation add(user: User, edit db: State, id: Text) {
@@ -54,8 +54,15 @@ export query offers_against(user: User, db: State) -> List<Listing> {
     it.most_shared == (it.relatives.first()?.shared_count else 0)
   }
 
-  planned = mine(user, db).map(pumpkin => (pumpkin, kinship.tree_of(db.pumpkins, pumpkin.id)))
-  prove planned.map(((pumpkin, _)) => pumpkin.id) == mine(user, db).map(it => it.id)
+  listings_for(db, mine(user, db))
+}
+
+fn listings_for(db: State, plan: [Summary]) -> List<Listing> {
+  spec ids = plan.map(it => it.id)
+  claim every it in result { are_the_relatives(db, ids, it.pumpkin.id, it.relatives) }
+
+  planned = plan.map(pumpkin => (pumpkin, kinship.tree_of(db.pumpkins, pumpkin.id)))
+  prove planned.map(((pumpkin, _)) => pumpkin.id) == ids
   offers.available(db).map(((pumpkin, stock)) => {
     relatives = relatives_among(db, planned, pumpkin.id)
     most_shared = relatives.first()?.shared_count else 0

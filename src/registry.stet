@@ -24,7 +24,7 @@ export query profile(user: User, db: State, id: Text) -> Profile {
   Profile {
     pumpkin: summary.summarize(db, id, saved),
     notes: saved.details.notes,
-    tree: kinship.tree_of(db.pumpkins, id).map(it => summary.find(db, it)),
+    tree: summary.of_tree(db, kinship.tree_of(db.pumpkins, id)),
     offspring: summary.newest_first(db, offspring),
     may_edit: access.may_edit(user, saved),
     may_change_parents: access.is_grower(user, saved),

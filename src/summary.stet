@@ -42,6 +42,10 @@ pub fn find(db: State, id: Text?) -> Summary? {
   summarize(db, known, try db.pumpkins.get(known))
 }
 
+pub fn find_all(db: State, ids: [Text]) -> List<Summary> { ids.filter_map(id => find(db, id)) }
+
+pub fn of_tree(db: State, tree: [Text?]) -> List<Summary?> { tree.map(id => find(db, id)) }
+
 pub fn newest_first(db: State, rows: [(Text, Pumpkin)]) -> List<Summary> {
   rows
     .map(((id, pumpkin)) => summarize(db, id, pumpkin))
