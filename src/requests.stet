@@ -72,6 +72,13 @@ pub fn reason_not_to_ask(db: State, user: User, pumpkin_id: Str) -> Text? {
 // What was asked for never changes, and a request never returns to waiting. So these decisions need
 // only its id: if it's still waiting, it's as the person saw it.
 export mutation grant(user: User, edit db: State, edit tx: Tx, id: Text, seeds: SeedCount) {
+  claim if succeeds {
+    db.requests.row(id) is some(row)
+      and row.status is :granted
+      and row.granted == seeds
+      and seeds <= row.wanted
+  }
+
   request = access.request_to_answer(db, user, id)
   offer = access.own_offer(db, user, request.pumpkin_id) else panic("a request has an offer")
   check_grant(offer, request, seeds)

@@ -77,6 +77,14 @@ fn what_was_asked(request: Request) -> Request {
   Request { ..request, status: :waiting, granted: 0 }
 }
 
+// No step above takes a grant back. This says so apart from them, in case one is added or loosened.
+pub fn grants_stand(before: State, after: State) -> Bool {
+  after.requests.all_changes(before.requests, (_, was, now) => {
+    earlier = was else return true
+    earlier.granted == 0 or (now?.granted == earlier.granted and now?.asker_id == earlier.asker_id)
+  })
+}
+
 fn grew(db: State, user_id: Str, pumpkin_id: Str) -> Bool {
   db.pumpkins.get(pumpkin_id) is some(pumpkin) and pumpkin.is_grown_by(user_id)
 }

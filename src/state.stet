@@ -132,6 +132,10 @@ pub State is saved_state.Stored {
     kept_offers = tx.keeps_rule("only its grower can offer a pumpkin's seeds", own_offers)
     proved require kept_offers
 
+    grants_stand = rules.grants_stand(before, after)
+    kept_grants = tx.keeps_rule("a grant is never taken back", grants_stand)
+    proved require kept_grants
+
     proper_steps = rules.only_proper_steps(before, after, tx)
     kept_requests =
       tx.keeps_rule("only the grower can answer a request, and only once", proper_steps)
@@ -162,7 +166,10 @@ pub State is saved_state.Stored {
 
     parents_exist = invariants.parents_exist(before.pumpkins, after.pumpkins)
     checks.guard_rule("a parent is a recorded pumpkin", parents_exist)
-    checks.guard_rule("an offer has a pumpkin", invariants.offers_have_pumpkins(before, after))
+
+    has_pumpkins = invariants.offers_have_pumpkins(before, after)
+    kept_offers = checks.keeps_rule("an offer has a pumpkin", has_pumpkins)
+    proved require kept_offers
 
     grants_add_up = invariants.grants_add_up(before, after)
     kept_totals = checks.keeps_rule("an offer counts every seed that's been granted", grants_add_up)

@@ -3,26 +3,39 @@
 import ./details { Weight }
 import ./seeds { Status, Terms }
 
-// Returns whether the rules let `user_id` make this edit, starting from a State in which Ann has
-// two pumpkins, and offers two seeds from "spare". Bo has asked for three, and has recorded a
-// non-member's pumpkin.
-fn is_allowed(user_id: Str, role: Int = 0, make_edit: fn(edit State)) -> Bool {
+// Ann has two pumpkins, and offers two seeds from "spare". Bo has asked for three, and has recorded
+// a non-member's pumpkin.
+fn small_exchange() -> State {
   var before = State {}
   before.pumpkins.insert("big", grown_by("ann", 2000))
   before.pumpkins.insert("spare", grown_by("ann", 1000))
   before.pumpkins.insert("famous", Pumpkin { ..grown_by("", 2145), keeper: :recorder("bo") })
   before.offers.insert("spare", offer_of(2))
   before.requests.insert("asked", request_by("bo"))
+  before
+}
+
+// Returns the name of the first rule that `user_id` would break by making this edit.
+fn broken_rule(before: State, user_id: Str, role: Int = 0, make_edit: fn(edit State)) -> Text? {
   var after = copy before, tx = saved_state.fake_tx(user_id, Moment.epoch(), role)
   make_edit(edit after)
   saved_state.run_rules(before, after, edit tx)
-  tx.broken_rule is none  // It's an Error, whose text() is the rule's message, or else its name.
+  tx.broken_rule.map(rule => Text(rule.text()))
+}
+
+fn is_allowed(user_id: Str, role: Int = 0, make_edit: fn(edit State)) -> Bool {
+  broken_rule(small_exchange(), user_id, role, make_edit) is none
 }
 
 test "only staff can set someone else's name" {
   expect is_allowed("ann", current => current.names.put("ann", "Ann"))
   expect not is_allowed("bo", current => current.names.put("ann", "Ann"))
   expect is_allowed("bo", Role.staff.rank(), current => current.names.put("ann", "Ann"))
+}
+
+test "only staff can disable a grower" {
+  role = each(0, Role.staff.rank())
+  expect is_allowed("bo", role, db => db.disabled.put("ann", Moment.epoch())) == (role > 0)
 }
 
 fn grown_by(grower_id: Str, weight: Weight) -> Pumpkin {
@@ -148,6 +161,55 @@ test "a request is made and withdrawn by its asker, and answered by the grower" 
     == (user_id == "ann")
   expect not is_allowed(user_id, db => db.requests.put("asked", request_by("cy", :declined)))
   expect not is_allowed(user_id, db => db.requests.remove("asked"))
+}
+
+// Gives Bo's request this status, with one seed if it has been granted.
+fn set_status(edit db: State, status: Status) {
+  seeds = if status is :granted | :mailed { 1 } else { 0 }
+  db.requests.put("asked", request_by("bo", status, seeds))
+  db.offers.put("spare", offer_of(2, seeds))
+}
+
+test "of all the steps that anyone could give a request, only four are allowed" {
+  var allowed = List<Text>()
+  for was in Status.all {
+    var before = small_exchange()
+    set_status(edit before, was)
+    for now in Status.all.filter(status => status != was) {
+      for user_id in ["ann", "bo", "cy"] {
+        if broken_rule(before, user_id, Role.admin.rank(), db => set_status(edit db, now)) is none {
+          allowed.push("{user_id}: {was.name} to {now.name}")
+        }
+      }
+    }
+  }
+
+  expect allowed == [
+    "ann: waiting to granted",
+    "ann: waiting to declined",
+    "bo: waiting to withdrawn",
+    "ann: granted to mailed",
+  ]
+}
+
+test "a grant can't be cut, undone or passed to someone else" {
+  var before = small_exchange()
+  force_grant(edit before, 2, counted: 2)
+  request = each(request_by("bo", :mailed, 1), request_by("bo"), request_by("cy", :granted, 2))
+  expect broken_rule(before, "ann", db => db.requests.put("asked", request))
+    == "a grant is never taken back"
+}
+
+// The rule about offers would refuse a whole grant too, and so hide a mistake in this one.
+test "an asker can't mark their own request as granted" {
+  granted = request_by("bo", :granted, 1)
+  expect broken_rule(small_exchange(), "bo", db => db.requests.put("asked", granted))
+    == "only the grower can answer a request, and only once"
+}
+
+test "a request can only be sent to the pumpkin's grower" {
+  misdirected = Request { ..request_by("cy"), grower_id: each("bo", "cy") }
+  expect not is_allowed("cy", db => db.requests.put("new", misdirected))
 }
 
 test "only you can change your address" {
