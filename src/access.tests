@@ -4,7 +4,7 @@ import server/scenarios { TestClient, anonymous }
 import server/two_worlds
 import ./account { joined, signed_in }
 import ./addresses
-import ./helpers { change_offer, correct, grow, named, offer }
+import ./helpers { correct, grow, named, offer }
 import ./main { play }
 import ./non_members
 import ./people { invited }
@@ -117,9 +117,12 @@ fn set_up_users(name: Str) -> Customer {
     (invited("clerk-{name}", :staff), invited("left-{name}", :staff))
   (neighbor, neighbor_id) = invited("near-{name}")
   use_the_exchange(user, neighbor, name)
-  famous: Text = "2009 {name} 2012"
-  famous_id = user.send(Server.non_members.record(named(famous)))
-  clerk.send(Server.non_members.hand_over(famous_id, Seen.of(famous), neighbor_id))
+  for (pounds, grower_id) in [(2009, neighbor_id), (1818, leaver_id)] {
+    famous: Text = "{pounds} {name} 2012"
+    famous_id = user.send(Server.non_members.record(named(famous)))
+    clerk.send(Server.non_members.hand_over(famous_id, Seen.of(famous), grower_id))
+  }
+
   Customer {
     people: [user, neighbor],
     staff: [copy admin, copy clerk],  // They may see every user's data.
@@ -129,13 +132,13 @@ fn set_up_users(name: Str) -> Customer {
   }
 }
 
-// Gives these tests an example of each call that they can't make up.
+// Gives these tests an example of each call that they can't make up. They do make up offers/update,
+// and an example of it only stops the access test from trying it.
 fn use_the_exchange(user: TestClient, neighbor: TestClient, name: Str) {
   _ = user.send(Server.non_members.record(named("2145 {name} 2015")))
   mistake = "100 {name} 2026"
   user.send(Server.pumpkins.delete(grow(user, mistake), Seen.of(named(mistake))))
   id = offer(user, "1500 {name} 2026", 500)
-  change_offer(user, id, it => it.note = "Offered by {name}")
   correct(user, id, it => it.notes = "Grown by {name}")
   _ = user.send(Server.addresses.update(Edit.of("", "{name} Farm")))
 
