@@ -1,9 +1,10 @@
 import calls { Edit, Seen }
 import server/access_test { Customer }
-import server/scenarios { TestClient, anonymous }
+import server/scenarios { TestClient, anonymous, checkpoint }
 import server/two_worlds
-import ./account { joined, signed_in }
+import ./account { joined, mailed_code, signed_in }
 import ./addresses
+import ./crosses { Order }
 import ./helpers { correct, grow, named, offer }
 import ./main { play }
 import ./non_members
@@ -11,6 +12,7 @@ import ./people { invited }
 import ./plans
 import ./pumpkins
 import ./requests
+import ./reset
 
 const saving_a_pumpkin =
   "/_calls/pumpkins/record /_calls/pumpkins/update /_calls/non_members/record"
@@ -41,65 +43,112 @@ test "each route keeps users apart" with scenarios {
 // The test above lets a `:shared` route send anything. Each of the rest plays a scene twice,
 // changing only a secret, and fails if any route then sends an outsider something different.
 test "only staff can tell what a member's email address is" with scenarios {
-  set_time_limit(5m)
+  set_time_limit(10m)
   two_worlds.run(play, worlds => {
     (admin, (bo, _)) = (signed_in("admin"), invited("bo"))
     use_the_exchange(bo, joined("cy"), "Birch")
+    outsiders = [bo, anonymous()]
     _ = worlds.secretly_either(
       owner: admin,
-      outsiders: [bo, anonymous()],
+      outsiders: outsiders,
       () => admin.post_call(Server.people.invite("Ann", "ann@example.com", :member)),
       () => admin.post_call(Server.people.invite("Ann", "amy@example.com", :member)),
     )
+
+    pry(outsiders)
   })
 }
 
 test "nobody can tell where a member lives before granting them seeds" with scenarios {
-  set_time_limit(5m)
+  set_time_limit(10m)
   two_worlds.run(
     play,
     worlds => {
       (ann, bo, cy) = (joined("ann"), joined("bo"), joined("cy"))
       use_the_exchange(ann, cy, "Alder")
       id = offer(ann, "2000 Alder 2026", 5)
+      outsiders = [ann, cy, signed_in("admin"), anonymous()]
       _ = worlds.secretly_either(
         owner: bo,
-        outsiders: [ann, cy, signed_in("admin"), anonymous()],
+        outsiders: outsiders,
         () => bo.post_call(Server.requests.ask(id, 1, "", "1 Vine Lane")),
         () => bo.post_call(Server.requests.ask(id, 1, "", "2 Gourd Road")),
       )
+
+      pry(outsiders)
     },
     except: ["POST /_calls/requests/grant"],
   )
 }
 
 test "only the grower can tell what a request says" with scenarios {
-  set_time_limit(5m)
+  set_time_limit(10m)
   two_worlds.run(play, worlds => {
     (ann, bo, cy) = (joined("ann"), joined("bo"), joined("cy"))
     use_the_exchange(cy, ann, "Cedar")
     id = offer(ann, "2000 Alder 2026", 5)
+    outsiders = [cy, signed_in("admin"), anonymous()]
     _ = worlds.secretly_either(
       owner: bo,
-      outsiders: [cy, signed_in("admin"), anonymous()],
+      outsiders: outsiders,
       () => bo.post_call(Server.requests.ask(id, 1, "Just the one", "1 Vine Lane")),
       () => bo.post_call(Server.requests.ask(id, 3, "And two spares", "1 Vine Lane")),
     )
+
+    pry(outsiders)
+  })
+}
+
+test "only the grower can tell that anyone has asked for their seeds" with scenarios {
+  set_time_limit(10m)
+  two_worlds.run(play, worlds => {
+    (ann, bo, cy) = (joined("ann"), joined("bo"), joined("cy"))
+    use_the_exchange(cy, ann, "Cedar")
+    id = offer(ann, "2000 Alder 2026", 5)
+    outsiders = [cy, signed_in("admin"), anonymous()]
+    _ = worlds.secretly(
+      owner: bo,
+      outsiders: outsiders,
+      () => bo.post_call(Server.requests.ask(id, 1, "", "1 Vine Lane")),
+    )
+
+    pry(outsiders)
   })
 }
 
 test "nobody can tell what's in someone else's plan" with scenarios {
-  set_time_limit(5m)
+  set_time_limit(10m)
   two_worlds.run(play, worlds => {
     (ann, bo, admin) = (joined("ann"), joined("bo"), signed_in("admin"))
     use_the_exchange(ann, admin, "Alder")
     id = offer(ann, "2000 Alder 2026", 5)
-    _ = worlds.secretly(
-      owner: bo,
-      outsiders: [ann, admin, anonymous()],
-      () => bo.post_call(Server.plans.add(id)),
-    )
+    outsiders = [ann, admin, anonymous()]
+    _ = worlds.secretly(owner: bo, outsiders: outsiders, () => bo.post_call(Server.plans.add(id)))
+    pry(outsiders)
   })
+}
+
+// Makes the calls that two_worlds can't cover by itself: the ranking has too many combinations of
+// arguments, and a password can only be set with a mailed code. The first outsider is a member.
+fn pry(outsiders: [TestClient]) {
+  ids = outsiders[0].send(Server.plans.offers_against()).map(it => it.pumpkin.id)
+  for n, outsider in outsiders {
+    for mate_id in ids {
+      for order in Order.all {
+        _ = outsider.post_call(Server.crosses.ranking(mate_id, order, 1, none))
+        for id in ids {
+          _ = outsider.post_call(Server.crosses.ranking(mate_id, order, 1, id))
+        }
+      }
+    }
+
+    // It's a spare account's password, since setting their own would sign them out.
+    spare: Text = "spare-{n}"
+    _ = joined(spare)
+    since = checkpoint()
+    outsider.send(Server.reset.send_link("{spare}@example.com"))
+    outsider.send(Server.reset.set_password(mailed_code(spare, since), "another-password"))
+  }
 }
 
 // List what a lower role may use after `except`, so that a route that's added later is refused too.
