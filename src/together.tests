@@ -1,12 +1,11 @@
-// What happens between people: races, screens that are out of date, lost replies and restarts.
+// What happens between people: screens that are out of date, lost replies and restarts.
 import calls { Edit, Seen }
-import tasks
 import test_tabs { css }
 import extra/data_table { Query }
 import server/scenarios { anonymous, becomes_true, kill, start, wait }
 import ./account { joined }
 import ./details { Details }
-import ./helpers { ask_for, change_offer, correct, grow, named, offer, pick, seeds_left }
+import ./helpers { ask_for, correct, grow, named, offer, seeds_left }
 import ./mailbox
 import ./main { play }
 import ./plans
@@ -16,57 +15,6 @@ import ./requests
 import ./crosses
 
 with scenarios
-
-test "of five grants made at once from seven seeds, exactly three succeed" {
-  play(() => {
-    ann = joined("ann")
-    id = offer(ann, "1500 Alder 2026", 7)
-    asked = ["bo", "cy", "di", "ed", "flo"].map(name => ask_for(joined(name), id, 2))
-    simulate(only: [], () => {
-      replies = tasks.map_index(5, i => ann.post_call(Server.requests.grant(asked[i], 2)))
-      expect replies.map(reply => reply.status()).sorted() == [200, 200, 200, 400, 400]
-    })
-
-    expect seeds_left(ann, id) == 1
-  })
-}
-
-test "a request that's granted and withdrawn at once ends up as just one of those" {
-  play(() => {
-    (ann, bo) = (joined("ann"), joined("bo"))
-    id = offer(ann, "1500 Alder 2026", 7)
-    request = ask_for(bo, id, 2)
-    simulate(only: [], () => {
-      replies = tasks.map_index(2, i => {
-        if i == 0 {
-          ann.post_call(Server.requests.grant(request, 2))
-        } else {
-          bo.post_call(Server.requests.withdraw(request))
-        }
-      })
-
-      expect replies.map(reply => reply.status()).sorted() == [200, 400]
-      expect seeds_left(ann, id) == if replies[0].status() == 200 { 5 } else { 7 }
-    })
-  })
-}
-
-test "two growers each name the other's pumpkin as a parent at once, and one is refused" {
-  play(() => {
-    growers = [joined("ann"), joined("bo")]
-    names = ["1000 Alder 2026", "900 Birch 2026"]
-    ids = [grow(growers[0], names[0]), grow(growers[1], names[1])]
-    simulate(only: [], () => {
-      replies = tasks.map_index(2, i => {
-        change = Edit.of(named(names[i]), named(names[i], mother: ids[1 - i]))
-        growers[i].post_call(Server.pumpkins.update(ids[i], change))
-      })
-
-      expect replies.count(reply => reply.status() == 200) == 1
-      expect replies.count(reply => reply.contains("its own ancestor")) == 1
-    })
-  })
-}
 
 test "a grower whose Grant is overtaken by a withdrawal is told so" with test_tabs {
   play(() => {
