@@ -118,7 +118,6 @@ fn ranked_offers(db: State, mate_id: Text, order: Order) -> List<Candidate> {
   ranked = rank(candidates, order)
   prove candidates.map(it => it.pumpkin.id)
     == offers.available(db).map(((pumpkin, _)) => pumpkin.id)
-  prove offers.are_the_open_offers(db, candidates.map(it => it.pumpkin.id))
   proof permutation_map(ranked, candidates, it => it.pumpkin.id)
   ranked
 }

@@ -32,6 +32,8 @@ fn ancestors(pumpkins: Pumpkins, id: Str) -> Set<Text> {
   while not waiting.is_empty() {
     invariant has_parents(pumpkins, id, found, waiting)
     invariant every ancestor in found { has_parents(pumpkins, ancestor, found, waiting) }
+
+    // Only ancestors are ever put in either list.
     invariant every ancestor in found { is_ancestor(pumpkins, ancestor, id) }
     invariant every ancestor in waiting { is_ancestor(pumpkins, ancestor, id) }
     decreases (pumpkins.entries().count(row => not found.has(row.0)), waiting.size)

@@ -30,14 +30,16 @@ spec fn is_changed(before: Pumpkins, after: Pumpkins, id: Text) -> Bool {
   after.contents().get(id) is not none and before.contents().get(id) != after.contents().get(id)
 }
 
-proof fn loop_begins_anywhere(after: Pumpkins, line: [Text], at: Int, id: Text) {
-  require is_line(after, line), line[0] == line[line.size - 1]
+proof fn loop_begins_anywhere(pumpkins: Pumpkins, line: [Text], at: Int, id: Text) {
+  require is_line(pumpkins, line), line[0] == line[line.size - 1]
   require 0 <= at < line.size - 1, line[at] == id
-  claim is_ancestor(after, id, id)
+  claim is_ancestor(pumpkins, id, id)
 
-  prove leads(after, Line { ids: line[at..] + line[1..at + 1] }, id, id)
+  prove leads(pumpkins, Line { ids: line[at..] + line[1..at + 1] }, id, id)
 }
 
+// Every pumpkin in a loop is its own ancestor. So if no changed row is, all the rows in a loop are
+// as they were, and it isn't new.
 pub proof fn new_loop_has_changed_row(before: Pumpkins, after: Pumpkins) {
   claim if is_free_of_loops(before)
       and (every id: Text {
@@ -51,12 +53,7 @@ pub proof fn new_loop_has_changed_row(before: Pumpkins, after: Pumpkins) {
       if leads(after, line, id, id) {
         prove every i in 1..line.ids.size { is_parent(before, line.ids[i], line.ids[i - 1]) } by {
           loop_begins_anywhere(after, line.ids, i - 1, line.ids[i - 1])
-          prove i == 1 or is_parent(after, line.ids[i - 1], line.ids[i - 2])
-          prove not is_changed(before, after, line.ids[i - 1])
         }
-
-        prove leads(before, line, id, id)
-        prove is_ancestor(before, id, id)
       }
     }
   }
