@@ -34,6 +34,8 @@ Seeds:
 - A pumpkin has one offer, with a limit for each request. Its grower can pause it, which stops new requests but not answers.
 - You can't ask for your own seeds, and can have one waiting request for each offer, which you can withdraw.
 - A request reserves nothing. The grower may answer in any order, and grant fewer than were asked for.
+- Every member sees how many of an offer's seeds have been granted, but not to whom.
+- A member has one mailing address. The one that they give with a new request replaces it, even for seeds that were granted earlier and haven't been mailed.
 - When the seeds run out, the offer leaves the lists. Its requests wait until the grower offers more or declines them.
 - While a grower's account is disabled, their offers leave the lists and take no requests. Their pumpkins stay.
 - A grower is emailed about each request, unless that member asked for the same seeds in the last 24 hours. The asker is emailed when it's granted, mailed or declined.

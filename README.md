@@ -11,27 +11,40 @@ Those need Node 22.15 or later, and the tests need Chromium and Python 3. Anyone
 src/ is the server, and site/ is the page. Start at src/state.stet for the data and its rules, src/access.stet for who may see what, and src/kinship.stet for how pumpkins are related. After changing a saved type, run `stet accept`.
 
 ## What's proved
+The proofs are about the server, and not the page. They trust Stet's store and its sign-in, and say nothing of a call that panics.
+
 For every mutation:
+- No pumpkin becomes its own ancestor, however many generations back.
+- Only a pumpkin's grower can correct or delete it, or for a non-member's pumpkin, whoever recorded it.
 - Only a pumpkin's grower can change its parents, offer its seeds or grant them, and a pumpkin is never taken from its grower. Who grew it is on the word of whoever recorded it, or of the staff who handed it over.
-- An offer counts every seed that's granted, and those never exceed the number offered.
-- A request is made and withdrawn only by its asker, and is answered only once.
+- An offer has a pumpkin. It counts every seed that's granted, and those never exceed the number offered.
+- A request is made and withdrawn only by its asker, goes to the pumpkin's grower, and is answered only once. A grant is never taken back.
 - Only you can change your plan or your address.
 
-For the functions that decide. That the queries and mutations use them rightly is only tested.
+Those would all hold if every call were refused, so two decisions are proved as well. That the mutations act on them, and accept other good calls, is only tested.
 - A grant is accepted exactly when the request is waiting, asked for at least that many, and enough are left.
-- A family tree has the pumpkin and exactly three generations, each in its place.
-- The shared ancestors are just those in both trees, and each counts once.
-- Ranking puts the offers in order of that count, and drops none. Finding the offers, breaking ties and paging are only tested.
-- Only two functions can look inside a saved plan or address. One answers only its owner, and the other only a grower with granted seeds to mail. That the second gives the right person's address is only tested.
+- If a pumpkin's name and year pass their checks, and its parents are recorded and from no later year, it's refused only if it really would be its own ancestor.
+
+For what the queries send:
+- The ranking has every open offer once, and no other, in order of how many ancestors each shares with the chosen pumpkin. Its pages leave none out. Breaking ties, and finding the page of a linked offer, are only tested.
+- Its two trees are those of the two pumpkins. Each has the pumpkin and exactly three generations, each in its place. The shared ancestors are just those in both trees, and each counts once.
+- The first screen has every open offer once too. Beside each are just the planned pumpkins that share an ancestor with it, with the same counts.
+- You're sent just the requests that you've made or received. With one that you've granted and not yet mailed, you get the address that its asker has saved.
+- No query's reply or refusal depends on other people's requests or plans, or on any address but those and your own. This covers the queries that src/privacy.stet lists, which are all but the staff's list of people and the two that give your role. It doesn't cover mutations, emails or how long a reply takes.
 
 ## What's checked on every change
-- No pumpkin is its own ancestor. It's proved that no mutation saves a pumpkin that the search finds among its own ancestors, and that the search misses no loop, however long.
-- A parent is a recorded pumpkin and stays one, no two pumpkins have the same name, and nobody gets more seeds than they asked for.
+- A parent is a recorded pumpkin and stays one, and no two pumpkins have the same name.
+- Nobody gets more seeds than they asked for, or has two waiting requests for one offer.
+- Only staff can set someone else's name, or mark a grower as disabled.
+
+Rows that another release saved are checked at the start, for loops, missing pumpkins and wrong totals.
 
 ## What's only tested
-- That no reply gives away a plan, an address, an email address or what a request says.
-- Everything that the page shows, the names of relations, the rules about years, and the emails.
-- Races, screens that are out of date, lost replies, crashes and restarts.
+- That no mutation gives away a plan, an address or a request, and that no reply gives an email address to anyone but staff.
+- Everything that the page shows. The proofs know a pumpkin by its id, so also the names and weights that are sent with it, and the tree on a pumpkin's own screen.
+- The seeds left that are shown, the names of relations, the rules about years, accounts and roles, and the emails.
+- Which requests and answers are accepted, against a plain model.
+- Races, screens that are out of date, lost replies, crashes and restarts. Each race is run about 200 times, which isn't every order.
 - An exchange of 2,000 offers. The first screen loads every offer, so it would need paging on the server to go far past that.
 
 ## Stet's page parts
