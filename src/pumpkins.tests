@@ -3,6 +3,7 @@ import server/scenarios
 import ./account { joined, signed_in }
 import ./helpers { correct, grow, named, pick }
 import ./main { play }
+import ./non_members
 
 with scenarios
 
@@ -15,6 +16,19 @@ test "a pumpkin is recorded once, however its name is typed" {
       and e.message == "1500 Alder 2026 has already been recorded."
     expect ann.send(Server.pumpkins.mine()).map(it => it.pumpkin.name) == ["1500 Alder 2026"]
     expect bo.send(Server.pumpkins.mine()).is_empty()
+  })
+}
+
+test "a name that's typed on a phone, or pasted from a web page, isn't a second pumpkin" {
+  play(() => {
+    (ann, bo) = (joined("ann"), joined("bo"))
+    (typed, again) =
+      each(("O'Brien", "O\u{2019}Brien"), ("van Dam", "van\u{a0}Dam"), ("Alder", "Alder\u{200b}"))
+
+    details = Details { weight: 1500, grower_name: typed, year: 2026 }
+    _ = ann.send(Server.pumpkins.record(details))
+    expect bo.send(Server.non_members.record(Details { ..details, grower_name: again })) fails e
+      and e.message == "1500 {typed} 2026 has already been recorded."
   })
 }
 
