@@ -33,7 +33,7 @@ For what the queries send:
 - No query's reply or refusal depends on other people's requests or plans, or on any address but those and your own. This covers the queries that src/privacy.stet lists, which are all but the staff's list of people and the two that give your role. It doesn't cover mutations, emails or how long a reply takes.
 
 ## What's checked on every change
-- A parent is a recorded pumpkin and stays one, and no two pumpkins have the same name.
+- A parent is a recorded pumpkin and stays one, and no pumpkin is given another's name.
 - Nobody gets more seeds than they asked for, or has two waiting requests for one offer.
 - Only staff can set someone else's name, or mark a grower as disabled.
 
@@ -42,7 +42,7 @@ Rows that another release saved are checked at the start, for loops, missing pum
 ## What's only tested
 - That no mutation gives away a plan, an address or a request, and that no reply gives an email address to anyone but staff.
 - Everything that the page shows. The proofs know a pumpkin by its id, so also the names and weights that are sent with it, and the tree on a pumpkin's own screen.
-- The seeds left that are shown, the names of relations, the rules about years, accounts and roles, and the emails.
+- The seeds left that are shown, which names count as the same, the names of relations, the rules about years, accounts and roles, and the emails.
 - Which requests and answers are accepted, against a plain model.
 - Races, screens that are out of date, lost replies, crashes and restarts. Each race is run about 200 times, which isn't every order.
 - An exchange of 2,000 offers. The first screen loads every offer, so it would need paging on the server to go far past that.

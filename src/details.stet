@@ -36,7 +36,28 @@ pub fn Details.name(self) -> Text {
 }
 
 // Two records with the same key are taken to be the same pumpkin.
-pub fn Details.name_key(self) -> Text { unicode.name_key(@name()) }
+pub fn Details.name_key(self) -> Text { key_of_name(@name()) }
+
+// Names that read the same have the same key, whichever keyboard or web page they came from.
+pub fn key_of_name(name: Str) -> Text {
+  var plain = ""
+  for c in name.chars {
+    if as_read(c) is some(seen) { plain.push_char(seen) }
+  }
+
+  unicode.name_key(unicode.nfkc(plain).words().list().join(" "))
+}
+
+// Returns none for a character that can't be seen.
+fn as_read(c: Char) -> Char? {
+  if c.is_space() { return ' ' }
+  if c is '\u{2018}' | '\u{2019}' | '\u{2bc}' | '`' | '\u{b4}' { return '\'' }
+  match unicode.category(c) {
+    :dash_punctuation => '-'
+    :control => none
+    else => if unicode.is_default_ignorable(c) { none } else { c }
+  }
+}
 
 test "a name has a fraction of a pound only if there is one, and no stray spaces" {
   whole = Details { weight: 2000, grower_name: " van  Dam ", year: 2025 }

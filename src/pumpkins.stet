@@ -124,8 +124,9 @@ fn check_year(details: Details, now: Moment) {
 }
 
 fn check_name(db: State, id: Str, details: Details) {
-  (other_id, other) = db.pumpkins.find(it => it.name, details.name_key()) else return
-  if other_id == id { return }
+  namesakes = db.pumpkins.all_with_key(it => it.name, details.name_key()).to_list()
+  if namesakes.any(((other_id, _)) => other_id == id) { return }
+  (_, other) = namesakes.first() else return
   advice = if other.keeper is :recorder(_) {
     " If you grew it, staff can hand it to you."
   } else {

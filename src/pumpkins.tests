@@ -32,6 +32,14 @@ test "a name that's typed on a phone, or pasted from a web page, isn't a second 
   })
 }
 
+test "two pumpkins that an earlier release saved under one name can still be corrected" {
+  var db = State {}, twin = Pumpkin { keeper: :grower("ann"), details: named("1500 Alder 1950") }
+  for id in ["first", "second"] { db.pumpkins.insert(id, twin) }
+  twin.details.notes = "Recorded twice"
+  save(edit db, each("first", "second"), twin, Moment.epoch())
+  expect save(edit db, "third", twin, Moment.epoch()) fails _
+}
+
 test "a pumpkin can be from this year, but not from the next" {
   play(() => {
     ann = joined("ann")

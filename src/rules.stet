@@ -35,6 +35,14 @@ pub fn only_own_pumpkins(before: State, after: State, tx: Tx) -> Bool {
   })
 }
 
+pub fn only_free_names(before: State, after: State) -> Bool {
+  after.pumpkins.all_new_values(
+    before.pumpkins,
+    pumpkin => pumpkin.details.name_key(),
+    name => after.pumpkins.count_by(it => it.name, name) == 1,
+  )
+}
+
 fn is_handover(was: Pumpkin, now: Pumpkin) -> Bool {
   was.keeper is :recorder(_) and now.keeper is :grower(_) and now.details == was.details
 }

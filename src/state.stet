@@ -46,7 +46,10 @@ pub data PumpkinIndexes {
 pub PumpkinIndexes is store.Indexes<Text, Pumpkin> {
   fn add_keys(edit self, _id: Text, pumpkin: Pumpkin) {
     if pumpkin.keeper is :grower(id) { @grower.add(id) }
-    @name.add_unique(pumpkin.details.name_key())
+
+    // A rule keeps names unique. If this index did, the server wouldn't start on two names that an
+    // earlier release took to be different.
+    @name.add(pumpkin.details.name_key())
     if pumpkin.details.mother is some(mother) { @parent.add(mother) }
     if pumpkin.details.pollinator is some(pollinator) { @parent.add(pollinator) }
   }
@@ -119,6 +122,7 @@ pub State is saved_state.Stored {
 
     tx.guard_rule("only staff can set someone else's name", rules.only_own_name(before, after, tx))
     tx.guard_rule("only staff can disable a grower", rules.only_staff_disable(before, after, tx))
+    tx.guard_rule("a pumpkin is never given another's name", rules.only_free_names(before, after))
 
     own_pumpkins = rules.only_own_pumpkins(before, after, tx)
     kept_pumpkins = tx.keeps_rule("only its keeper can change a pumpkin", own_pumpkins)

@@ -63,6 +63,17 @@ test "only its recorder can record, change or delete a non-member's pumpkin" {
   expect is_allowed(user_id, role, db => db.pumpkins.remove("famous")) == (user_id == "bo")
 }
 
+test "a pumpkin is never given another's name, though two that already share one can be edited" {
+  var before = small_exchange()
+  before.pumpkins.insert("twin", grown_by("ann", 2000))
+  expect broken_rule(
+    before,
+    "ann",
+    db => db.pumpkins.put(each("new", "twin"), grown_by("ann", 1000)),
+  ) == "a pumpkin is never given another's name"
+  expect broken_rule(before, "ann", db => set_mother(edit db, "twin", "spare")) is none
+}
+
 fn set_mother(edit db: State, id: Str, mother: Str) {
   _ = db.pumpkins.update(id, pumpkin => { pumpkin.details.mother = mother })
 }
