@@ -1,4 +1,4 @@
-import server/scenarios { Checkpoint, checkpoint, wait }
+import server/scenarios { Checkpoint, checkpoint, set_peer, wait }
 import ./account { joined }
 import ./helpers { ask_for, offer }
 import ./main { play }
@@ -41,5 +41,19 @@ test "asking and withdrawing over and over sends the grower one email a day" {
     wait(25h)
     _ = ask_for(bo, id, 1)
     expect news_for("ann", since).size == 2
+  })
+}
+
+test "a grower hears of a request that's withdrawn and made again while the mail is down" {
+  play(() => {
+    (ann, bo) = (joined("ann"), joined("bo"))
+    (id, since) = (offer(ann, "1500 Alder 2026", 5), checkpoint())
+    set_peer("smtp", :down)
+    bo.send(Server.requests.withdraw(ask_for(bo, id, 1)))
+    _ = ask_for(bo, id, 3)
+    wait(1m)
+    set_peer("smtp", :ok)
+    wait(15m)
+    expect news_for("ann", since) == ["A grower has asked for seeds from 1500 Alder 2026."]
   })
 }
