@@ -1,4 +1,4 @@
-import server/scenarios { Checkpoint, checkpoint, set_peer, wait }
+import server/scenarios { Checkpoint, checkpoint, kill, set_peer, start, wait }
 import ./account { joined }
 import ./helpers { ask_for, offer }
 import ./main { play }
@@ -55,5 +55,52 @@ test "a grower hears of a request that's withdrawn and made again while the mail
     set_peer("smtp", :ok)
     wait(15m)
     expect news_for("ann", since) == ["A grower has asked for seeds from 1500 Alder 2026."]
+  })
+}
+
+type Ending = withdrawn | declined | granted | mailed
+type Endings = List<Ending> where it.size <= 6
+
+// Bo asks for the same seeds once for each ending, and then once more, all in one day.
+test "everyone gets each email that's due, however late it's sent" (
+  endings: Endings,
+  is_mail_down: Bool,
+) {
+  set_time_limit(2m)
+  play(() => {
+    (ann, bo) = (joined("ann"), joined("bo"))
+    (id, since) = (offer(ann, "1500 Alder 2026", 50), checkpoint())
+    if is_mail_down { set_peer("smtp", :down) }
+    var due_to_bo = List<Text>()
+    for ending in endings {
+      request = ask_for(bo, id, 3)
+      if ending is :withdrawn { bo.send(Server.requests.withdraw(request)) }
+      if ending is :declined {
+        ann.send(Server.requests.decline(request))
+        due_to_bo.push("Your request for seeds from 1500 Alder 2026 was declined.")
+      }
+
+      if ending is :granted | :mailed {
+        ann.send(Server.requests.grant(request, 2))
+        due_to_bo.push("You've been granted 2 seeds from 1500 Alder 2026.")
+      }
+
+      if ending is :mailed {
+        ann.send(Server.requests.mark_mailed(request))
+        due_to_bo.push("Your seeds from 1500 Alder 2026 are in the mail.")
+      }
+    }
+
+    _ = ask_for(bo, id, 3)
+    if is_mail_down {
+      wait(1m)
+      kill()
+      start([])
+      set_peer("smtp", :ok)
+    }
+
+    wait(15m)
+    expect news_for("ann", since) == ["A grower has asked for seeds from 1500 Alder 2026."]
+    expect news_for("bo", since).sorted() == due_to_bo.sorted()
   })
 }
