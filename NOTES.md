@@ -39,7 +39,7 @@ Seeds:
 - A member has one mailing address. The one that they give with a new request replaces it, even for seeds that were granted earlier and haven't been mailed.
 - When the seeds run out, the offer leaves the lists. Its requests wait until the grower offers more or declines them.
 - While a grower's account is disabled, their offers leave the lists and take no requests. Their pumpkins stay.
-- A grower is emailed about each request, unless that member asked for the same seeds in the last 24 hours. The asker is emailed when it's granted, mailed or declined.
+- A grower is emailed about each request, unless that member asked for the same seeds in the last 24 hours. The asker is emailed when it's granted, mailed or declined. An email that's delayed is still sent, even if the request has moved on, and may come out of order. A disabled account gets none.
 
 Ranking:
 - Among offers that share as many ancestors, the one whose shared ancestor is fewer generations away is the closer. After that, the heavier pumpkin comes first.

@@ -6,7 +6,7 @@ import server/backend { Tx }
 import server/jobs
 import server/mail
 import ./mail_settings
-import ./seeds { Request, Status }
+import ./seeds { Status }
 import ./state { database }
 
 // `status` is the one that the request had just been given.
@@ -31,13 +31,14 @@ pub fn send_all() {
   Outbox {}.run_calls(database, :one_peer, job => send(mailer, site_url, job.value))
 }
 
+// This sends the news even if the request has moved on since, as it may have while the relay was
+// down. `requests.ask` counts on that when it holds back a second email.
 fn send(mailer: mail_settings.Mailer, site_url: Href, news: News) {
   request = database.state().requests.get(news.request_id) else return
-  if request.status != news.status { return }  // It's old news by now.
   pumpkin = database.state().pumpkins.get(request.pumpkin_id) else return
-  subject = subject_for(request, pumpkin.details.name()) else return
+  subject = subject_for(news.status, request.granted, pumpkin.details.name()) else return
 
-  is_for_grower = request.status is :waiting
+  is_for_grower = news.status is :waiting
   reader_id = if is_for_grower { request.grower_id } else { request.asker_id }
   reader = database.members().get(reader_id) else return
   if reader.disabled { return }
@@ -56,10 +57,10 @@ fn send(mailer: mail_settings.Mailer, site_url: Href, news: News) {
   with mail.Transport = mailer.relay { jobs.require_sent(mail.try_send("", message)) }
 }
 
-fn subject_for(request: Request, name: Str) -> Text? {
-  match request.status {
+fn subject_for(status: Status, granted: Int, name: Str) -> Text? {
+  match status {
     :waiting => "A grower has asked for seeds from {name}"
-    :granted => "You've been granted {request.granted.with_noun("seed", "seeds")} from {name}"
+    :granted => "You've been granted {granted.with_noun("seed", "seeds")} from {name}"
     :mailed => "Your seeds from {name} are in the mail"
     :declined => "Your request for seeds from {name} was declined"
     :withdrawn => none
