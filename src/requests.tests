@@ -2,6 +2,7 @@ import calls { Seen }
 import server/scenarios { TestClient }
 import ./account { joined, signed_in }
 import ./helpers { ask_for, change_offer, grow, named, offer, seeds_left }
+import ./mailbox
 import ./main { play }
 import ./pumpkins
 
@@ -46,6 +47,27 @@ test "a request that can't be made is refused with the reason" {
     change_offer(ann, id, it => it.is_paused = true)
     expect ask_for(cy, id, 1) fails e and e.message == "The grower has paused this offer."
     ann.send(Server.requests.grant(second, 2))
+  })
+}
+
+test "a member can't bury a grower in requests by asking and withdrawing" {
+  play(() => {
+    (ann, bo) = (joined("ann"), joined("bo"))
+    id = offer(ann, "1500 Alder 2026", 50)
+
+    // Requests that the grower has answered don't count.
+    for _ in 0..12 {
+      ann.send(Server.requests.grant(ask_for(bo, id, 1), 1))
+      ann.send(Server.requests.decline(ask_for(bo, id, 1)))
+    }
+
+    for _ in 0..10 { bo.send(Server.requests.withdraw(ask_for(bo, id, 1))) }
+    expect ask_for(bo, id, 1) fails e
+      and e.message == "You've withdrawn 10 requests for these seeds, so you can't ask again."
+    expect ann.send(Server.mailbox.received()).size == 34
+
+    _ = ask_for(joined("cy"), id, 1)
+    _ = ask_for(bo, offer(ann, "900 Alder 2026", 5), 1)
   })
 }
 
