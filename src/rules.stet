@@ -3,7 +3,7 @@ import server/private_rows { Private }
 import server/saved_state { Tx }
 import server/store
 import ./roles { Role }
-import ./seeds { Request }
+import ./seeds { Request, most_withdrawn }
 import ./state { Pumpkin, State }
 
 pub fn only_own_name(before: State, after: State, tx: Tx) -> Bool {
@@ -91,6 +91,15 @@ pub fn grants_stand(before: State, after: State) -> Bool {
     earlier = was else return true
     earlier.granted == 0 or (now?.granted == earlier.granted and now?.asker_id == earlier.asker_id)
   })
+}
+
+// A grower has a say in how many requests they answer, but none in how many of the rest there are.
+pub fn few_unanswered(before: State, after: State) -> Bool {
+  after.requests.all_new_values(
+    before.requests,
+    request => (request.asker_id, request.pumpkin_id),
+    pair => after.requests.count_by(it => it.unanswered, pair) <= most_withdrawn,
+  )
 }
 
 fn grew(db: State, user_id: Str, pumpkin_id: Str) -> Bool {

@@ -22,6 +22,9 @@ pub fn Offer.most_to_ask(self) -> Int { min(@terms.most_each, @left()) }
 pub type Status = waiting | granted | mailed | declined | withdrawn
 pub Status is Json
 
+// How many requests for one offer a member may withdraw. Each stays in the grower's mailbox.
+pub const most_withdrawn = 10
+
 pub data Request {
   pumpkin_id: Text,
   grower_id: Text,

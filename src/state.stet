@@ -61,7 +61,8 @@ pub data RequestIndexes {
   pumpkin: store.Index<Text>,
   grower: store.Index<Text>,
   asker: store.Index<Text>,
-  waiting: store.Index<(Text, Text)>,  // by asker and pumpkin
+  waiting: store.Index<(Text, Text)>,     // by asker and pumpkin
+  unanswered: store.Index<(Text, Text)>,  // by asker and pumpkin
 }
 
 pub RequestIndexes is store.Indexes<Text, Request> {
@@ -70,6 +71,9 @@ pub RequestIndexes is store.Indexes<Text, Request> {
     @grower.add(request.grower_id)
     @asker.add(request.asker_id)
     if request.status is :waiting { @waiting.add_unique((request.asker_id, request.pumpkin_id)) }
+    if request.status is :waiting | :withdrawn {
+      @unanswered.add((request.asker_id, request.pumpkin_id))
+    }
   }
 }
 
@@ -123,6 +127,7 @@ pub State is saved_state.Stored {
     tx.guard_rule("only staff can set someone else's name", rules.only_own_name(before, after, tx))
     tx.guard_rule("only staff can disable a grower", rules.only_staff_disable(before, after, tx))
     tx.guard_rule("a pumpkin is never given another's name", rules.only_free_names(before, after))
+    tx.guard_rule("nobody can bury a grower in requests", rules.few_unanswered(before, after))
 
     own_pumpkins = rules.only_own_pumpkins(before, after, tx)
     kept_pumpkins = tx.keeps_rule("only its keeper can change a pumpkin", own_pumpkins)

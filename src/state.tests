@@ -223,6 +223,19 @@ test "a request can only be sent to the pumpkin's grower" {
   expect not is_allowed("cy", db => db.requests.put("new", misdirected))
 }
 
+test "nobody can bury a grower in requests" {
+  var before = small_exchange()
+  earlier = each(9, 10, 11)
+  for n in 0..earlier { before.requests.insert("{n}", request_by("cy", :withdrawn)) }
+  expect (broken_rule(before, "cy", db => db.requests.put("new", request_by("cy"))) is none)
+    == (earlier < 10)
+
+  // One that an earlier release let in can still be answered.
+  before.requests.insert("last", request_by("cy"))
+  expect broken_rule(before, "ann", db => db.requests.put("last", request_by("cy", :declined)))
+    is none
+}
+
 test "only you can change your address" {
   address: Address = "1 Vine Lane"
   expect is_allowed("bo", db => db.addresses.put("bo", Private("bo", address)))
