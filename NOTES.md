@@ -33,7 +33,7 @@ Pumpkins:
 
 Seeds:
 - A pumpkin has one offer, with a limit for each request. Its grower can pause it, which stops new requests but not answers.
-- You can't ask for your own seeds, and can have one waiting request for each offer, which you can withdraw.
+- You can't ask for your own seeds, and can have one waiting request for each offer, which you can withdraw. Once you've withdrawn ten for one offer you can't ask for it again, so that nobody can bury a grower in requests.
 - A request reserves nothing. The grower may answer in any order, and grant fewer than were asked for.
 - Every member sees how many of an offer's seeds have been granted, but not to whom.
 - A member has one mailing address. The one that they give with a new request replaces it, even for seeds that were granted earlier and haven't been mailed.

@@ -35,6 +35,7 @@ For what the queries send:
 ## What's checked on every change
 - A parent is a recorded pumpkin and stays one, and no pumpkin is given another's name.
 - Nobody gets more seeds than they asked for, or has two waiting requests for one offer.
+- Nobody can leave more than ten waiting or withdrawn requests for one offer.
 - Only staff can set someone else's name, or mark a grower as disabled.
 
 Rows that another release saved are checked at the start, for loops, missing pumpkins and wrong totals.

@@ -39,7 +39,8 @@ fn Model.left(self) -> Int { @offered - @asked.sum(it => it.granted) }
 
 fn Model.may_ask(self, asker: Member, wanted: Int) -> Bool {
   is_waiting = @asked.any(it => it.asker == asker and it.status is :waiting)
-  asker != :ann and not is_waiting and not @is_paused and wanted <= @left()
+  withdrawn = @asked.count(it => it.asker == asker and it.status is :withdrawn)
+  asker != :ann and not is_waiting and withdrawn < 10 and not @is_paused and wanted <= @left()
 }
 
 // Returns none if the answer should be refused.

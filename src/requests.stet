@@ -5,7 +5,7 @@ import ./access
 import ./addresses
 import ./details { Note }
 import ./request_mail
-import ./seeds { Address, Offer, Request, SeedCount, Status }
+import ./seeds { Address, Offer, Request, SeedCount, Status, most_withdrawn }
 import ./state { State }
 
 export mutation ask(
@@ -61,6 +61,12 @@ pub fn reason_not_to_ask(db: State, user: User, pumpkin_id: Str) -> Text? {
 
   if access.is_waiting_for(db, user, pumpkin_id) {
     return "You've asked for these, and are waiting for an answer."
+  }
+
+  withdrawn = access.requests_from(db, user)
+    .count(((_, it)) => it.pumpkin_id == pumpkin_id and it.status is :withdrawn)
+  if withdrawn >= most_withdrawn {
+    return "You've withdrawn {withdrawn} requests for these seeds, so you can't ask again."
   }
 
   if offer.left() == 0 { return "These seeds have run out." }
