@@ -86,6 +86,25 @@ test "a parent has to be recorded, and can't be from a later year" {
   })
 }
 
+test "a grower can still correct their pumpkin after someone else changes a parent's year" {
+  play(() => {
+    (ann, bo) = (joined("ann"), joined("bo"))
+    (mother, pollinator) = (grow(ann, "700 Alder 2020"), grow(bo, "710 Birch 2020"))
+    id = grow(bo, "900 Birch 2022", mother)
+    correct(ann, mother, it => it.year = 2026)
+
+    correct(bo, id, it => it.pollinator = pollinator)
+    correct(bo, id, it => it.year = 2021)
+    expect bo.send(Server.pumpkins.to_edit(id)) == named("900 Birch 2021", mother, pollinator)
+
+    expect correct(bo, id, it => it.year = 2019) fails e
+      and e.message == "710 Birch 2020 had no seeds yet in 2019."
+    later = grow(ann, "800 Alder 2026")
+    expect correct(bo, id, it => it.mother = later) fails e
+      and e.message == "800 Alder 2026 had no seeds yet in 2021."
+  })
+}
+
 test "nobody but its grower can change or delete a pumpkin, not even an admin" {
   play(() => {
     id = grow(joined("ann"), "1000 Alder 2026")
