@@ -52,7 +52,7 @@ fn add_parents(pumpkins: Pumpkins, id: Str, edit ids: List<Text>) {
   if pumpkin.details.pollinator is some(pollinator) { ids.push(pollinator) }
 }
 
-spec fn is_parent(pumpkins: Pumpkins, parent: Str, child: Str) -> Bool {
+pub spec fn is_parent(pumpkins: Pumpkins, parent: Str, child: Str) -> Bool {
   pumpkins.contents().get(child) is some(row)
     and (row.details.mother == parent or row.details.pollinator == parent)
 }

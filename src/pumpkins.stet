@@ -71,8 +71,8 @@ pub fn save(edit db: State, id: Str, pumpkin: Pumpkin, now: Moment) {
   // No pumpkin would be its own ancestor if all were refused, so this says when one is accepted.
   claim if check_year(pumpkin.details, now) returns _
       and check_name(old db, id, pumpkin.details) returns _
-      and could_be_parent(old db, pumpkin.details.mother, pumpkin.details.year)
-      and could_be_parent(old db, pumpkin.details.pollinator, pumpkin.details.year) {
+      and could_be_parent(old db, id, pumpkin.details.mother, pumpkin.details.year)
+      and could_be_parent(old db, id, pumpkin.details.pollinator, pumpkin.details.year) {
     db.pumpkins.row(id) == pumpkin
       and db.pumpkins.differs_only_at(old db.pumpkins, id)
       and fails == lineage.is_ancestor(db.pumpkins, id, id)
@@ -90,9 +90,14 @@ pub fn save(edit db: State, id: Str, pumpkin: Pumpkin, now: Moment) {
   }
 }
 
-spec fn could_be_parent(db: State, parent_id: Text?, year: Int) -> Bool {
+// A parent that's already from a later year isn't this change's doing.
+spec fn could_be_parent(db: State, child_id: Text, parent_id: Text?, year: Int) -> Bool {
   id = parent_id else return true
-  db.pumpkins.row(id) is some(parent) and parent.details.year <= year
+  parent = db.pumpkins.row(id) else return false
+  parent.details.year <= year
+    or (lineage.is_parent(db.pumpkins, id, child_id)
+      and db.pumpkins.row(child_id) is some(child)
+      and child.details.year < parent.details.year)
 }
 
 fn check_parents(db: State, id: Str, details: Details) {
