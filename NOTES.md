@@ -28,7 +28,7 @@ Pumpkins:
 - Names that differ only in case, in invisible characters, or in the kind of space, apostrophe or hyphen are the same name. Accents and spelling count. Two that an earlier release saved both stay, and can still be corrected.
 - Whoever recorded a non-member's pumpkin can correct all but its parents, or delete it while it has no offspring. Nobody can offer its seeds.
 - Either parent may be unknown, and both may be the same pumpkin.
-- A pumpkin's year can't be in the future, and it can't be given a parent from a later year. The same year is allowed, since seeds cross the equator.
+- A pumpkin's year can't be in the future, and it can't be given a parent from a later year. The same year is allowed, since seeds cross the equator. A parent's keeper may still move its year past its offspring's, which then keep it and can be corrected as before.
 - A pumpkin can't be deleted once anyone has asked for its seeds.
 
 Seeds:

@@ -23,7 +23,7 @@ For every mutation:
 
 Those would all hold if every call were refused, so two decisions are proved as well. That the mutations act on them, and accept other good calls, is only tested.
 - A grant is accepted exactly when the request is waiting, asked for at least that many, and enough are left.
-- If a pumpkin's name and year pass their checks, and its parents are recorded and from no later year, it's refused only if it really would be its own ancestor.
+- If a pumpkin's name and year pass their checks, and its parents are recorded, and the change doesn't put one in a later year than its own, it's refused only if it really would be its own ancestor.
 
 For what the queries send:
 - The ranking has every open offer once, and no other, in order of how many ancestors each shares with the chosen pumpkin. Its pages leave none out. Breaking ties, and finding the page of a linked offer, are only tested.

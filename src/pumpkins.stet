@@ -80,7 +80,8 @@ pub fn save(edit db: State, id: Str, pumpkin: Pumpkin, now: Moment) {
 
   check_year(pumpkin.details, now)
   check_name(db, id, pumpkin.details)
-  check_parents(db, id, pumpkin.details)
+  check_parent(db, id, pumpkin.details.mother, pumpkin.details.year, "mother")
+  check_parent(db, id, pumpkin.details.pollinator, pumpkin.details.year, "pollinator")
   db.pumpkins.put(id, pumpkin)
 
   // Failing undoes the whole mutation, including the line above.
@@ -100,22 +101,18 @@ spec fn could_be_parent(db: State, child_id: Text, parent_id: Text?, year: Int) 
       and child.details.year < parent.details.year)
 }
 
-fn check_parents(db: State, id: Str, details: Details) {
-  // A parent's grower may have changed its year since. That shouldn't stop a change to the notes.
-  if db.pumpkins.get(id) is some(saved)
-      and saved.details.year == details.year
-      and saved.details.parents() == details.parents() {
-    return
-  }
-
-  check_parent(db, details.mother, details.year, "mother")
-  check_parent(db, details.pollinator, details.year, "pollinator")
-}
-
-fn check_parent(db: State, parent_id: Text?, year: Int, field: Str) {
+fn check_parent(db: State, child_id: Str, parent_id: Text?, year: Int, field: Str) {
   id = parent_id else return
   parent =
     db.pumpkins.get(id) else fail calls.invalid("That parent has been deleted.", field: field)
+
+  // The parent's keeper may have changed its year since, and only they can put that right.
+  if db.pumpkins.get(child_id)?.details is some(saved)
+      and (saved.mother == id or saved.pollinator == id)
+      and parent.details.year > saved.year {
+    return
+  }
+
   if parent.details.year > year {
     fail calls.invalid("{parent.details.name()} had no seeds yet in {year}.", field: field)
   }
