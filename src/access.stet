@@ -126,6 +126,11 @@ pub fn is_waiting_for(db: State, user: User, pumpkin_id: Str) -> Bool {
   db.requests.find(it => it.waiting, (user.id, pumpkin_id)) is not none
 }
 
+pub fn withdrawn_count(db: State, user: User, pumpkin_id: Str) -> Int {
+  requests_from(db, user)
+    .count(((_, it)) => it.pumpkin_id == pumpkin_id and it.status is :withdrawn)
+}
+
 // ## Private rows
 // main.stet claims that only `own` and `address_to_mail_to` can look inside one.
 

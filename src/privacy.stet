@@ -14,6 +14,7 @@ import ./offers { Packet }
 import ./plans { Listing }
 import ./pumpkins { OwnPumpkin }
 import ./registry { Profile }
+import ./requests
 import ./seeds { Request }
 import ./state { State }
 import ./summary { Summary }
@@ -121,6 +122,7 @@ pub proof fn secrets_change_no_reply(user: User, first: State, second: State, qu
     cases query
   }
 
+  same_reasons_not_to_ask(user, first, second)
   access_gives_same_rows(user, first, second)
 }
 
@@ -131,6 +133,10 @@ proof fn access_gives_same_rows(user: User, first: State, second: State) {
   claim identical(access.own_plan(first, user), access.own_plan(second, user))
   claim every id: Text {
     access.is_waiting_for(first, user, id) == access.is_waiting_for(second, user, id)
+  }
+
+  claim every id: Text {
+    access.withdrawn_count(first, user, id) == access.withdrawn_count(second, user, id)
   }
 
   claim every id: Text {
@@ -147,4 +153,16 @@ proof fn access_gives_same_rows(user: User, first: State, second: State) {
     access.requests_from(second, user),
     (a, b) => a.0 < b.0,
   )
+}
+
+proof fn same_reasons_not_to_ask(user: User, first: State, second: State) {
+  require differ_only_in_secrets(user, first, second)
+  claim every id: Text {
+    if requests.reason_not_to_ask(first, user, id) returns one
+        and requests.reason_not_to_ask(second, user, id) returns other {
+      identical(one, other)
+    }
+  }
+
+  access_gives_same_rows(user, first, second)
 }

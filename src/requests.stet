@@ -63,8 +63,7 @@ pub fn reason_not_to_ask(db: State, user: User, pumpkin_id: Str) -> Text? {
     return "You've asked for these, and are waiting for an answer."
   }
 
-  withdrawn = access.requests_from(db, user)
-    .count(((_, it)) => it.pumpkin_id == pumpkin_id and it.status is :withdrawn)
+  withdrawn = access.withdrawn_count(db, user, pumpkin_id)
   if withdrawn >= most_withdrawn {
     return "You've withdrawn {withdrawn} requests for these seeds, so you can't ask again."
   }
