@@ -1,4 +1,4 @@
-import test_tabs { css }
+import test_tabs { css, role }
 import server/scenarios
 import ./account { joined }
 import ./helpers { grow }
@@ -63,5 +63,19 @@ test "the second page of the registry starts where the first ends" {
     for pounds in 1..=27 { _ = grow(ann, "{pounds} Alder 2026") }
     second = ann.send(Server.registry.list(Query { page: 2, page_size: 25 }))
     expect second.total == 27 and second.rows.map(it => it.name) == ["2 Alder 2026", "1 Alder 2026"]
+  })
+}
+
+test "a light pumpkin can be chosen as a parent, though twenty heavier ones match its name"
+    with test_tabs {
+  play(() => {
+    ann = joined("ann")
+    for pounds in 1000..1020 { _ = grow(ann, "{pounds} Smith 2025") }
+    _ = grow(ann, "202 Smith 2025")
+    tab = ann.open_tab("/pumpkins/{grow(ann, "900 Smith 2026")}/edit")
+    tab.type("Mother", "202 Smith 2025")
+    tab.click(role(:option, "202 Smith 2025"))
+    tab.click("Save changes")
+    expect tab.is_visible("202 Smith 2025 × unknown")
   })
 }
