@@ -26,6 +26,7 @@ Who may see and do what:
 Pumpkins:
 - A pumpkin is named as growers do, by its weight in pounds, its grower and its year: 2145 McMullen 2015. No two have the same name, since a duplicate would hide a shared ancestor.
 - Names that differ only in case, in invisible characters, or in the kind of space, apostrophe or hyphen are the same name. Accents and spelling count. Two that an earlier release saved both stay, and can still be corrected.
+- A picker suggests up to twenty pumpkins: the one whose whole name was typed, and then the heaviest that have each typed word.
 - Whoever recorded a non-member's pumpkin can correct all but its parents, or delete it while it has no offspring. Nobody can offer its seeds.
 - Either parent may be unknown, and both may be the same pumpkin.
 - A pumpkin's year can't be in the future, and it can't be given a parent from a later year. The same year is allowed, since seeds cross the equator. A parent's keeper may still move its year past its offspring's, which then keep it and can be corrected as before.

@@ -122,6 +122,7 @@ pub proof fn secrets_change_no_reply(user: User, first: State, second: State, qu
     cases query
   }
 
+  same_rankings(user, first, second, query)
   same_reasons_not_to_ask(user, first, second)
   access_gives_same_rows(user, first, second)
 }
@@ -165,4 +166,16 @@ proof fn same_reasons_not_to_ask(user: User, first: State, second: State) {
   }
 
   access_gives_same_rows(user, first, second)
+}
+
+// The ranking reads the most, so it's proved apart from the other queries.
+proof fn same_rankings(user: User, first: State, second: State, query: Query) {
+  require differ_only_in_secrets(user, first, second)
+  claim if query is :ranking(_, _, _, _)
+      and reply_to(user, first, query) returns one
+      and reply_to(user, second, query) returns other {
+    identical(one, other)
+  }
+
+  same_reasons_not_to_ask(user, first, second)
 }

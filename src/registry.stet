@@ -3,8 +3,9 @@ import text_search
 import extra/data_table { Query, ServerPage }
 import server/backend { User }
 import ./access
+import ./details
 import ./kinship
-import ./state { Pumpkin, State }
+import ./state { Pumpkin, Pumpkins, State }
 import ./summary { Summary }
 
 // `tree` is in the order of `kinship.tree_of`.
@@ -45,17 +46,27 @@ export query list(user: User, db: State, query: Query) -> ServerPage<Summary> {
 
 const suggestion_count = 20
 
-// The heaviest pumpkins whose names have every word that was typed.
+// No name is this long, and the limit keeps a huge search from tying up the server.
+const most_typed_bytes = 200
+
 export query suggest(user: User, db: State, typed: Text) -> List<Summary> {
-  var found = search(db, user, typed)
-  found.sort_by(((_, pumpkin)) => -pumpkin.details.weight.units)
-  found.truncate(suggestion_count)
-  found.map(((id, pumpkin)) => summary.summarize(db, id, pumpkin))
+  best_matches(db.pumpkins, typed, search(db, user, typed))
+    .map(((id, pumpkin)) => summary.summarize(db, id, pumpkin))
+}
+
+// The pumpkin with just the name that was typed, and then the heaviest of the others.
+fn best_matches(pumpkins: Pumpkins, typed: Str, found: [(Text, Pumpkin)]) -> List<(Text, Pumpkin)> {
+  name = details.key_of_name(typed.first_bytes(most_typed_bytes))
+  named = pumpkins.all_with_key(it => it.name, name).to_list()
+  var others = found.filter(((id, _)) => not named.any(row => row.0 == id))
+  others.sort_by(((_, pumpkin)) => -pumpkin.details.weight.units)
+  var best = named + others
+  best.truncate(suggestion_count)
+  best
 }
 
 fn search(db: State, user: User, typed: Str) -> List<(Text, Pumpkin)> {
-  // No name is this long, and the limit keeps a huge search from tying up the server.
-  words = typed.first_bytes(200).words().list()
+  words = typed.first_bytes(most_typed_bytes).words().list()
   access.all_pumpkins(db, user).filter(((_, pumpkin)) => {
     name = pumpkin.details.name()
     words.all(word => text_search.contains(name, word))
