@@ -4,6 +4,11 @@
 - **Does a pumpkin count in its own family tree?** We say yes, since what gets crossed are plants grown from its seeds. A tree is the pumpkin, its parents, its grandparents and its great-grandparents, and whatever is in both trees is shared. Otherwise a pumpkin and its own mother could be shown as having nothing in common.
 - **Is a close relative good or bad?** Growers want both. Offers are ranked with the most shared ancestors first, and one press turns that round.
 - **What about a parent whose grower isn't a member?** Any member may record it, or most trees would be empty. Since only a grower may change parents, its parents are then fixed, even for whoever recorded it, until staff hand it to its grower. Should the recorder be allowed to correct them?
+- **Should staff be able to undo a false claim?** Any member can record a famous pumpkin as their own, and offer its seeds. Its real grower then can't record it, and staff can't take it away or delete it, even once that member is disabled. Two records of one pumpkin, under different spellings, can't be merged either.
+- **Should a pumpkin's name be fixed once it's a parent?** Today its keeper can change its weight, surname and year to anything, which rewrites other growers' trees without telling them, and can leave a parent younger than its offspring. Fixing the name would let a stranger freeze a typo by recording an offspring.
+- **Should a grower's sight of an address run out?** One who never marks seeds as mailed sees every address that the asker saves from then on. The asker can't end that, except by leaving it blank.
+- **What happens to a disabled member's requests?** They stay waiting, with no sign that the asker has left. A grower can spend seeds on one for good, and is shown an address that its owner can no longer change. They could be declined or marked instead.
+- **Should one member's pumpkins be limited?** Nothing limits them, and staff can't remove junk. The check for loops at a new release's first start grows with the square of a line's length: 16 made-up lines of 1,250 generations took 14 seconds.
 
 ## Rules that always hold
 1. No pumpkin is its own ancestor, however many generations back.

@@ -16,21 +16,21 @@ The proofs are about the server, and not the page. They trust Stet's store and i
 For every mutation:
 - No pumpkin becomes its own ancestor, however many generations back.
 - Only a pumpkin's grower can correct or delete it, or for a non-member's pumpkin, whoever recorded it.
-- Only a pumpkin's grower can change its parents, offer its seeds or grant them, and a pumpkin is never taken from its grower. Who grew it is on the word of whoever recorded it, or of the staff who handed it over.
+- Only a pumpkin's grower can change its parents, offer its seeds or grant them, and a pumpkin is never taken from its grower. Who grew it is on the word of whoever recorded it, or of the staff who handed it over. A parent's own keeper can still rename it.
 - An offer has a pumpkin. It counts every seed that's granted, and those never exceed the number offered.
 - A request is made and withdrawn only by its asker, goes to the pumpkin's grower, and is answered only once. A grant is never taken back.
 - Only you can change your plan or your address.
 
 Those would all hold if every call were refused, so two decisions are proved as well. That the mutations act on them, and accept other good calls, is only tested.
 - A grant is accepted exactly when the request is waiting, asked for at least that many, and enough are left.
-- If a pumpkin's name and year pass their checks, and its parents are recorded, and the change doesn't put one in a later year than its own, it's refused only if it really would be its own ancestor.
+- If a pumpkin's name and year pass their checks, and its parents are recorded and from no later year, it's refused only if it really would be its own ancestor. That also goes for a parent that it keeps, which was already from a later year.
 
 For what the queries send:
 - The ranking has every open offer once, and no other, in order of how many ancestors each shares with the chosen pumpkin. Its pages leave none out. Breaking ties, and finding the page of a linked offer, are only tested.
-- Its two trees are those of the two pumpkins. Each has the pumpkin and exactly three generations, each in its place. The shared ancestors are just those in both trees, and each counts once.
+- Its two trees are those of the two pumpkins. Each has the pumpkin and exactly three generations, each in its place. The shared ancestors are just those in both trees, and each counts once. A pumpkin that was recorded under two spellings is taken for two.
 - The first screen has every open offer once too. Beside each are just the planned pumpkins that share an ancestor with it, with the same counts.
 - You're sent just the requests that you've made or received. With one that you've granted and not yet mailed, you get the address that its asker has saved.
-- No query's reply or refusal depends on other people's requests or plans, or on any address but those and your own. This covers the queries that src/privacy.stet lists, which are all but the staff's list of people and the two that give your role. It doesn't cover mutations, emails or how long a reply takes.
+- No query's reply or refusal depends on other people's requests or plans, or on any address but those and your own, except that everyone sees how many of an offer's seeds have been granted. This covers the queries that src/privacy.stet lists, which are all but the staff's list of people and the two that give your role. It doesn't cover mutations, emails or how long a reply takes.
 
 ## What's checked on every change
 - A parent is a recorded pumpkin and stays one, and no pumpkin is given another's name.
@@ -43,7 +43,7 @@ Rows that another release saved are checked at the start, for loops, missing pum
 ## What's only tested
 - That no mutation gives away a plan, an address or a request, and that no reply gives an email address to anyone but staff.
 - Everything that the page shows. The proofs know a pumpkin by its id, so also the names and weights that are sent with it, and the tree on a pumpkin's own screen.
-- The seeds left that are shown, which names count as the same, the names of relations, the rules about years, accounts and roles, and the emails.
+- The seeds left that are shown, which names count as the same, what a picker suggests, the names of relations, that a wrong year is refused, accounts and roles, and the emails.
 - Which requests and answers are accepted, against a plain model.
 - Races, screens that are out of date, lost replies, crashes and restarts. Each race is run about 200 times, which isn't every order.
 - An exchange of 2,000 offers. The first screen loads every offer, so it would need paging on the server to go far past that.
