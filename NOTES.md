@@ -1,14 +1,9 @@
 # Notes
 
 ## Open questions
-- **Does a pumpkin count in its own family tree?** We say yes, since what gets crossed are plants grown from its seeds. A tree is the pumpkin, its parents, its grandparents and its great-grandparents, and whatever is in both trees is shared. Otherwise a pumpkin and its own mother could be shown as having nothing in common.
-- **Is a close relative good or bad?** Growers want both. Offers are ranked with the most shared ancestors first, and one press turns that round.
-- **What about a parent whose grower isn't a member?** Any member may record it, or most trees would be empty. Since only a grower may change parents, its parents are then fixed, even for whoever recorded it, until staff hand it to its grower. Should the recorder be allowed to correct them?
-- **Should staff be able to undo a false claim?** Any member can record a famous pumpkin as their own, and offer its seeds. Its real grower then can't record it, and staff can't take it away or delete it, even once that member is disabled. Two records of one pumpkin, under different spellings, can't be merged either.
-- **Should a pumpkin's name be fixed once it's a parent?** Today its keeper can change its weight, surname and year to anything, which rewrites other growers' trees without telling them, and can leave a parent younger than its offspring. Fixing the name would let a stranger freeze a typo by recording an offspring.
+- **Should staff be able to undo a false claim?** Any member can record a famous pumpkin as their own, and offer its seeds. Its real grower then can't record it, and staff can't take it away or delete it, even once that member is disabled.
 - **Should a grower's sight of an address run out?** One who never marks seeds as mailed sees every address that the asker saves from then on. The asker can't end that, except by leaving it blank.
 - **What happens to a disabled member's requests?** They stay waiting, with no sign that the asker has left. A grower can spend seeds on one for good, and is shown an address that its owner can no longer change. They could be declined or marked instead.
-- **Should one member's pumpkins be limited?** Nothing limits them, and staff can't remove junk. The check for loops at a new release's first start grows with the square of a line's length: 16 made-up lines of 1,250 generations took 14 seconds.
 
 ## Rules that always hold
 1. No pumpkin is its own ancestor, however many generations back.
@@ -31,8 +26,11 @@ Who may see and do what:
 Pumpkins:
 - A pumpkin is named as growers do, by its weight in pounds, its grower and its year: 2145 McMullen 2015. No two have the same name, since a duplicate would hide a shared ancestor.
 - Names that differ only in case, in invisible characters, or in the kind of space, apostrophe or hyphen are the same name. Accents and spelling count. Two that an earlier release saved both stay, and can still be corrected.
+- Two records of one pumpkin are never merged.
+- A member may record any number of pumpkins.
 - A picker suggests up to twenty pumpkins: the one whose whole name was typed, and then the heaviest that have each typed word.
-- Whoever recorded a non-member's pumpkin can correct all but its parents, or delete it while it has no offspring. Nobody can offer its seeds.
+- Any member may record a non-member's pumpkin. Its recorder can correct all but its parents, or delete it while it has no offspring. Its parents stay fixed, and nobody can offer its seeds, until staff hand it to its grower.
+- A pumpkin's keeper, who is its grower or else its recorder, may correct its name even once it's a parent. Other growers' trees then show the new name.
 - Either parent may be unknown, and both may be the same pumpkin.
 - A pumpkin's year can't be in the future, and it can't be given a parent from a later year. The same year is allowed, since seeds cross the equator. A parent's keeper may still move its year past its offspring's, which then keep it and can be corrected as before.
 - A pumpkin can't be deleted once anyone has asked for its seeds.
@@ -48,5 +46,7 @@ Seeds:
 - A grower is emailed about each request, unless that member asked for the same seeds in the last 24 hours. The asker is emailed when it's granted, mailed or declined. An email that's delayed is still sent, even if the request has moved on, and may come out of order. A disabled account gets none.
 
 Ranking:
+- A pumpkin counts in its own tree, since what gets crossed are plants grown from its seeds. A tree is the pumpkin, its parents, its grandparents and its great-grandparents, and whatever is in both trees is shared.
+- The offers with the most shared ancestors come first, and one press reverses that.
 - Among offers that share as many ancestors, the one whose shared ancestor is fewer generations away is the closer. After that, the heavier pumpkin comes first.
 - A plan has up to 12 pumpkins.
