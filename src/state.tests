@@ -102,6 +102,40 @@ test "only staff can hand a pumpkin over, and never from its grower" {
   expect not is_allowed(each("bo", "cy"), db => hand_to_cy(edit db, "famous"))
 }
 
+fn describe(keeper: Keeper) -> Text {
+  match keeper {
+    :grower(id) => "grower {id}"
+    :recorder(id) => "recorder {id}"
+  }
+}
+
+// Everyone tries to give "big" to everyone, as its grower and as its recorder. Sue is staff.
+fn changes_of_hands(before: State) -> List<Text> {
+  people: List<Text> = ["ann", "bo", "sue"]
+  var allowed = List<Text>()
+  for user_id in people {
+    role = if user_id == "sue" { Role.staff.rank() } else { Role.member.rank() }
+    for keeper in people.map(id => Keeper.grower(id)) + people.map(id => Keeper.recorder(id)) {
+      if before.pumpkins.get("big")?.keeper == keeper { continue }
+      moved = Pumpkin { ..grown_by("", 2000), keeper }
+      if broken_rule(before, user_id, role, db => db.pumpkins.put("big", moved)) is none {
+        allowed.push("{user_id}: to {describe(keeper)}")
+      }
+    }
+  }
+
+  allowed
+}
+
+test "of all the ways that a pumpkin could change hands, only these are allowed" {
+  var before = small_exchange()
+  expect changes_of_hands(before) == ["ann: to recorder ann"]
+
+  _ = before.pumpkins.update("big", it => { it.keeper = :recorder("ann") })
+  handovers: List<Text> = ["sue: to grower ann", "sue: to grower bo", "sue: to grower sue"]
+  expect changes_of_hands(before) == handovers
+}
+
 // Adds "child", whose pollinator is "big".
 fn add_child(edit db: State) {
   var child = grown_by("ann", 900)
