@@ -8,13 +8,13 @@
 ## Rules that always hold
 1. No pumpkin is its own ancestor, however many generations back.
 2. A shared ancestor counts once, however often it appears in either tree.
-3. Only a pumpkin's grower can change its parents. So a pumpkin that is another's parent can't be deleted.
-4. Only a pumpkin's grower can offer its seeds or grant them.
+3. Only a pumpkin's present grower can change its parents. So a pumpkin that is another's parent can't be deleted.
+4. Only a pumpkin's present grower can offer its seeds or grant them.
 5. The seeds granted never come to more than the number offered.
 6. Nobody is granted more seeds than they asked for, and a grant is never taken back.
-7. Nobody records a pumpkin or asks for seeds as someone else, and a pumpkin is never taken from its grower.
+7. Nobody records a pumpkin or asks for seeds as someone else. A grower never loses a pumpkin except by their own act, and no change of hands alters a family tree.
 8. Only you can see or change your plan.
-9. A request is seen only by the person who asked and the grower.
+9. A request is seen only by the person who asked and the member who received it.
 10. Only you can change your mailing address. A grower sees it only from when they grant you seeds until they've mailed them.
 
 ## Other rules
@@ -33,7 +33,12 @@ Pumpkins:
 - A pumpkin's keeper, who is its grower or else its recorder, may correct its name even once it's a parent. Other growers' trees then show the new name.
 - Either parent may be unknown, and both may be the same pumpkin.
 - A pumpkin's year can't be in the future, and it can't be given a parent from a later year. The same year is allowed, since seeds cross the equator. A parent's keeper may still move its year past its offspring's, which then keep it and can be corrected as before.
-- A pumpkin can't be deleted once anyone has asked for its seeds.
+- A pumpkin can't be deleted once anyone has asked for its seeds, whoever its grower was then.
+
+Undoing a false claim:
+- A grower can give up a pumpkin, from its screen, after a confirmation. It becomes a non-member's, with them as its recorder, and can be corrected, deleted or handed over like any other. Its name, parents, offspring and places in plans stay.
+- Its waiting requests are declined, with the usual email. Its offer is hidden and takes no requests until a new grower opens it, with terms of their own.
+- Earlier grants stand, and count toward the number that the new grower offers. The member who made them can still mark them as mailed.
 
 Seeds:
 - A pumpkin has one offer, with a limit for each request. Its grower can pause it, which stops new requests but not answers.

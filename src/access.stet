@@ -6,7 +6,7 @@ import server/private_rows { Private }
 import server/store
 import ./roles { Role }
 import ./seeds { Address, Offer, Request }
-import ./state { Plan, Pumpkin, State }
+import ./state { Keeper, Plan, Pumpkin, State }
 
 // ## Pumpkins and offers
 
@@ -46,6 +46,18 @@ pub fn check_may_change_parents(user: User, saved: Pumpkin) {
   }
 }
 
+pub fn pumpkin_to_give_up(db: State, user: User, id: Str) -> Pumpkin {
+  claim succeeds == (db.pumpkins.row(id)?.keeper == Keeper.grower(user.id))
+  claim if succeeds { db.pumpkins.row(id) == result }
+
+  saved = pumpkin(db, user, id)
+  if not is_grower(user, saved) {
+    fail calls.forbidden("Only its grower can give up a pumpkin.")
+  }
+
+  saved
+}
+
 pub fn may_hand_over(user: User, saved: Pumpkin) -> Bool {
   user.role >= Role.staff.rank() and saved.keeper is :recorder(_)
 }
@@ -69,7 +81,8 @@ pub fn own_offer(db: State, user: User, id: Str) -> Offer? {
 }
 
 // ## Requests
-// A request is between its asker and the grower. Anyone else is told that there's no such thing.
+// A request is between its asker and the member who received it, even once the pumpkin has changed
+// hands. Anyone else is told that there's no such thing.
 
 pub fn requests_to(db: State, user: User) -> List<(Text, Request)> {
   claim every (id, request) in result {

@@ -5,7 +5,7 @@ import server/two_worlds
 import ./account { joined, mailed_code, signed_in }
 import ./addresses
 import ./crosses { Order }
-import ./helpers { correct, grow, named, offer }
+import ./helpers { correct, give_up, grow, named, offer }
 import ./main { play }
 import ./non_members
 import ./people { invited }
@@ -187,6 +187,7 @@ fn use_the_exchange(user: TestClient, neighbor: TestClient, name: Str) {
   _ = user.send(Server.non_members.record(named("2145 {name} 2015")))
   mistake = "100 {name} 2026"
   user.send(Server.pumpkins.delete(grow(user, mistake), Seen.of(named(mistake))))
+  give_up(user, grow(user, "200 {name} 2026"))
   id = offer(user, "1500 {name} 2026", 500)
   correct(user, id, it => it.notes = "Grown by {name}")
   _ = user.send(Server.addresses.update(Edit.of("", "{name} Farm")))

@@ -1,17 +1,22 @@
 // Undoing a false claim to have grown a pumpkin.
-import calls { Seen }
+import calls { Edit, Seen }
 import test_tabs { css }
-import server/scenarios { TestClient }
+import server/scenarios { TestClient, checkpoint }
 import ./account { joined, signed_in }
-import ./helpers { ask_for, change_offer, correct, grow, offer, seeds_left }
+import ./helpers {
+  ask_for, change_offer, correct, give_up, grow, hand_over, listed, named, offer, seeds_left,
+}
+import ./crosses
+import ./mailbox
 import ./main { play }
-import ./non_members
 import ./offers
 import ./people { invited }
 import ./plans
+import ./pumpkins
 import ./registry
+import ./request_mail { news_for }
 import ./requests
-import ./seeds { Terms }
+import ./seeds { Status, Terms }
 
 with scenarios
 
@@ -35,6 +40,91 @@ test "a grower gives up a pumpkin, after being told what will happen" with test_
     expect tab.texts(css(".seed-packet")) == ["No seeds are on offer."]
     expect tab.is_visible("Edit") and not tab.is_visible("I didn't grow this")
     expect tab.texts(css(".offspring a")) == ["1500 Cy 2020"]
+  })
+}
+
+fn received_by(member: TestClient) -> List<(Text, Status, Text?)> {
+  member.send(Server.mailbox.received()).map(it => (it.asker, it.status, it.address))
+}
+
+test "a pumpkin that's given up and handed on keeps its grants, and its requests stay private" {
+  play(() => {
+    ((ann, ann_id), bo, cy, di) = (invited("ann"), joined("bo"), joined("cy"), joined("di"))
+    admin = signed_in("admin")
+    id = grow(bo, "2145 McMullen 2015")
+    terms = Terms { offered: 10, most_each: 5 }
+    bo.send(Server.offers.start(id, terms))
+    child = grow(cy, "1500 Cy 2020", mother: id)
+    cy.send(Server.plans.add(id))
+    to_cy = ask_for(cy, id, 3)
+    bo.send(Server.requests.grant(to_cy, 3))
+    to_di = ask_for(di, id, 2)
+    expect give_up(cy, id) fails e and e.kind is :forbidden
+    expect listed(cy) == [("2145 McMullen 2015", 7)]
+    expect received_by(bo) == [("cy", :granted, some("1 Vine Lane")), ("di", :waiting, none)]
+
+    since = checkpoint()
+    give_up(bo, id)
+    expect cy.send(Server.registry.profile(id)).pumpkin.grower == "McMullen (not a member)"
+    expect listed(cy).is_empty() and bo.send(Server.pumpkins.mine()).is_empty()
+    expect cy.send(Server.crosses.ranking(child, :closest, 1, none)).candidates.is_empty()
+    expect news_for("di", since) == ["Your request for seeds from 2145 McMullen 2015 was declined."]
+    expect ask_for(di, id, 2) fails e and e.message == "These seeds aren't on offer."
+    elder = grow(bo, "900 Birch 2010")
+    expect correct(bo, id, it => it.mother = elder) fails e and e.kind is :forbidden
+    expect bo.send(Server.offers.start(id, terms)) fails e and e.kind is :forbidden
+    raising = Server.offers.update(id, Edit.of(terms, Terms { offered: 20 }))
+    expect bo.send(raising) fails e and e.kind is :forbidden
+    expect bo.send(Server.requests.grant(to_di, 1)) fails e and e.kind is :forbidden
+    expect received_by(bo) == [("cy", :granted, some("1 Vine Lane")), ("di", :declined, none)]
+    bo.send(Server.requests.mark_mailed(to_cy))
+    expect cy.send(Server.registry.profile(child)).tree[1]?.id == id
+    expect cy.send(Server.plans.mine()).map(it => it.id) == [id]
+
+    hand_over(admin, id, ann_id)
+    expect listed(cy).is_empty() and received_by(ann).is_empty() and received_by(admin).is_empty()
+    expect ask_for(di, id, 2) fails e and e.message == "These seeds aren't on offer."
+    expect ann.send(raising) fails e and e.message == "You haven't offered these seeds."
+    expect ann.send(Server.offers.start(id, Terms { offered: 2 })) fails e
+      and e.message == "An earlier offer granted 3, so offer at least that many."
+    ann.send(Server.offers.start(id, Terms { offered: 8 }))
+    expect listed(cy) == [("2145 McMullen 2015", 5)]
+    _ = ask_for(bo, id, 1)
+    expect received_by(ann) == [("bo", :waiting, none)]
+    expect received_by(bo) == [("cy", :mailed, none), ("di", :declined, none)]
+  })
+}
+
+test "a new grower makes their own offer, and is told what was granted earlier" with test_tabs {
+  play(() => {
+    ((ann, ann_id), bo) = (invited("ann"), joined("bo"))
+    id = offer(bo, "2145 McMullen 2015", 10)
+    change_offer(bo, id, it => it.note = "Send me $50")
+    bo.send(Server.requests.grant(ask_for(joined("cy"), id, 3), 3))
+    give_up(bo, id)
+    hand_over(signed_in("admin"), id, ann_id)
+
+    tab = ann.open_tab("/pumpkins/{id}")
+    tab.click("Offer seeds")
+    expect tab.has_text(css("dialog"), "An earlier offer granted 3 seeds")
+    tab.type("Seeds offered in all", "2")
+    tab.click("Save offer")
+    expect tab.is_visible("An earlier offer granted 3, so offer at least that many.")
+    tab.type("Seeds offered in all", "8")
+    tab.click("Save offer")
+    expect tab.is_visible("5 of 8 seeds left") and not tab.received_text().contains("$50")
+  })
+}
+
+test "a pumpkin that was given up can be deleted, unless someone asked for its seeds" {
+  play(() => {
+    bo = joined("bo")
+    (unwanted, wanted) = (offer(bo, "5 Junk 2026", 10), offer(bo, "6 Junk 2026", 10))
+    _ = ask_for(joined("cy"), wanted, 1)
+    for id in [copy unwanted, copy wanted] { give_up(bo, id) }
+    bo.send(Server.pumpkins.delete(unwanted, Seen.of(named("5 Junk 2026"))))
+    expect bo.send(Server.pumpkins.delete(wanted, Seen.of(named("6 Junk 2026")))) fails e
+      and e.message == "Someone has asked for this pumpkin's seeds, so it can't be deleted."
   })
 }
 
@@ -72,7 +162,7 @@ test "whatever has been done with a falsely claimed pumpkin, its real grower can
     tab = bo.open_tab("/pumpkins/{id}")
     tab.click("I didn't grow this")
     tab.click("Give it up")
-    admin.send(Server.non_members.hand_over(id, Seen.of(before.pumpkin.name), ann_id))
+    hand_over(admin, id, ann_id)
 
     after = ann.send(Server.registry.profile(id))
     expect after.tree[1..] == before.tree[1..] and after.offspring == before.offspring

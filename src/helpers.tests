@@ -1,10 +1,13 @@
 // Steps that many scenes share. Each makes the calls that the page would.
-import calls { Edit }
+import calls { Edit, Seen }
 import test_tabs { BrowserTab, role }
 import server/scenarios { TestClient }
 import ./details { Details, Weight }
+import ./non_members
 import ./offers
+import ./plans
 import ./pumpkins
+import ./registry
 import ./requests
 import ./seeds { Terms }
 
@@ -59,6 +62,23 @@ pub fn ask_for(asker: TestClient, pumpkin_id: Str, wanted: Int) -> Text {
 
 pub fn seeds_left(member: TestClient, id: Str) -> Int {
   member.send(Server.offers.packet(id)).stock?.left else panic("there's no offer")
+}
+
+// The name of each offer on the first screen, and its seeds left.
+pub fn listed(member: TestClient) -> List<(Text, Int)> {
+  member.send(Server.plans.offers_against()).map(it => (it.pumpkin.name, it.seeds_left))
+}
+
+pub fn seen_name(member: TestClient, id: Str) -> Seen<Text> {
+  Seen.of(member.send(Server.registry.profile(id)).pumpkin.name)
+}
+
+pub fn give_up(grower: TestClient, id: Str) {
+  grower.send(Server.non_members.give_up(id, seen_name(grower, id)))
+}
+
+pub fn hand_over(staff: TestClient, id: Str, grower_id: Str) {
+  staff.send(Server.non_members.hand_over(id, seen_name(staff, id), grower_id))
 }
 
 // Chooses a pumpkin in a picker, by typing its weight and clicking its name.

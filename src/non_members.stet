@@ -1,10 +1,12 @@
 // Pumpkins whose growers aren't members. They're recorded so that family trees can go back through
-// them, and staff hand one over if its grower joins.
+// them, and staff hand one over if its grower joins. A false claim is undone by making it one.
 import calls { Seen }
 import server/backend { Staff, Tx, User }
 import ./access
 import ./details { Details }
+import ./offers
 import ./pumpkins
+import ./requests
 import ./state { Pumpkin, State }
 
 export mutation record(user: User, edit db: State, edit tx: Tx, details: Details) -> Text {
@@ -28,4 +30,16 @@ export mutation hand_over(
   }
 
   pumpkins.save(edit db, id, Pumpkin { ..saved, keeper: :grower(grower_id) }, tx.now)
+}
+
+export mutation give_up(user: User, edit db: State, edit tx: Tx, id: Text, name: Seen<Text>) {
+  saved = access.pumpkin_to_give_up(db, user, id)
+  name.check_unchanged(saved.details.name())
+  become_recorder(edit db, edit tx, id, saved)
+}
+
+fn become_recorder(edit db: State, edit tx: Tx, id: Str, saved: Pumpkin) {
+  requests.decline_all_waiting(edit db, edit tx, id)
+  offers.shelve(edit db, id)
+  pumpkins.save(edit db, id, Pumpkin { ..saved, keeper: :recorder(tx.user_id) }, tx.now)
 }

@@ -3,14 +3,14 @@ import calls { Edit }
 import server/backend { User }
 import ./access
 import ./requests
-import ./seeds { Offer, Terms }
+import ./seeds { Offer, Terms, unless_shelved }
 import ./state { State }
 import ./summary { Summary }
 
 pub data Stock { terms: Terms, granted: Int, left: Int }
 
 pub fn stock_of(db: State, id: Str) -> Stock? {
-  offer = try db.offers.get(id)
+  offer = try unless_shelved(db.offers.get(id))
   Stock { terms: offer.terms, granted: offer.granted, left: offer.left() }
 }
 
@@ -18,7 +18,10 @@ pub fn stock_of(db: State, id: Str) -> Stock? {
 pub spec fn is_open(db: State, id: Text) -> Bool {
   (some(offer), some(pumpkin)) = (db.offers.row(id), db.pumpkins.row(id)) else return false
   has_left = pumpkin.keeper is :grower(grower_id) and db.disabled.row(grower_id) is not none
-  offer.granted < offer.terms.offered and not offer.terms.is_paused and not has_left
+  offer.granted < offer.terms.offered
+    and not offer.terms.is_paused
+    and not offer.is_shelved
+    and not has_left
 }
 
 // Whether these are all the open offers, each once, and nothing else.
@@ -41,8 +44,9 @@ pub fn available(db: State) -> List<(Summary, Stock)> {
   })
 }
 
-// A pumpkin's seeds, and what the user may do about them.
-pub data Packet { stock: Stock?, may_offer: Bool, reason_not_to_ask: Text? }
+// A pumpkin's seeds, and what the user may do about them. If its offer is shelved, there's no
+// `stock`, but some may have been `granted`.
+pub data Packet { stock: Stock?, granted: Int, may_offer: Bool, reason_not_to_ask: Text? }
 
 export query packet(user: User, db: State, id: Text) -> Packet { packet_of(db, user, id) }
 
@@ -50,22 +54,32 @@ pub fn packet_of(db: State, user: User, id: Str) -> Packet {
   pumpkin = access.pumpkin(db, user, id)
   Packet {
     stock: stock_of(db, id),
+    granted: db.offers.get(id)?.granted else 0,
     may_offer: access.is_grower(user, pumpkin),
     reason_not_to_ask: requests.reason_not_to_ask(db, user, id),
   }
 }
 
 export mutation start(user: User, edit db: State, id: Text, terms: Terms) {
-  if access.own_offer(db, user, id) is not none {
+  earlier = access.own_offer(db, user, id)
+  if unless_shelved(earlier) is not none {
     fail calls.invalid("You're already offering these seeds. Change that offer instead.")
   }
 
-  db.offers.insert(id, Offer { terms })
+  granted = earlier?.granted else 0
+  if terms.offered < granted {
+    fail calls.invalid(
+      "An earlier offer granted {granted}, so offer at least that many.",
+      field: "offered",
+    )
+  }
+
+  db.offers.put(id, Offer { terms, granted })
 }
 
 export mutation update(user: User, edit db: State, id: Text, change: Edit<Terms>) -> Terms {
-  saved =
-    access.own_offer(db, user, id) else fail calls.not_found("You haven't offered these seeds.")
+  saved = unless_shelved(access.own_offer(db, user, id))
+    else fail calls.not_found("You haven't offered these seeds.")
   terms = change.over(saved.terms)
   if terms.offered < saved.granted {
     fail calls.invalid(
@@ -76,4 +90,8 @@ export mutation update(user: User, edit db: State, id: Text, change: Edit<Terms>
 
   db.offers.put(id, Offer { ..saved, terms })
   terms
+}
+
+pub fn shelve(edit db: State, id: Str) {
+  _ = db.offers.update(id, offer => { offer.is_shelved = true })
 }

@@ -45,15 +45,16 @@ export mutation delete(user: User, edit db: State, id: Text, seen: Seen<Details>
     fail calls.invalid("This pumpkin is another's parent, so it can't be deleted.")
   }
 
-  if db.offers.has(id) { remove_offer(edit db, user, id) }
+  remove_offer(edit db, id)
   db.pumpkins.remove(id)
 }
 
-fn remove_offer(edit db: State, user: User, id: Str) {
-  offer = access.own_offer(db, user, id) else return
+fn remove_offer(edit db: State, id: Str) {
+  offer = db.offers.get(id) else return
   if offer.granted > 0 or db.requests.count_by(it => it.pumpkin, id) > 0 {
+    advice = if offer.is_shelved { "" } else { " You can pause the offer." }
     fail calls.invalid(
-      "Someone has asked for this pumpkin's seeds, so it can't be deleted. You can pause the offer."
+      "Someone has asked for this pumpkin's seeds, so it can't be deleted.{advice}"
     )
   }
 

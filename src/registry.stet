@@ -16,6 +16,7 @@ pub data Profile {
   offspring: List<Summary>,
   may_edit: Bool,
   may_change_parents: Bool,
+  may_give_up: Bool,
   may_hand_over: Bool,
 }
 
@@ -29,6 +30,7 @@ export query profile(user: User, db: State, id: Text) -> Profile {
     offspring: summary.newest_first(db, offspring),
     may_edit: access.may_edit(user, saved),
     may_change_parents: access.is_grower(user, saved),
+    may_give_up: access.is_grower(user, saved),
     may_hand_over: access.may_hand_over(user, saved),
   }
 }

@@ -7,7 +7,7 @@ import ./requests
 with scenarios
 
 // Waits for the mail to go out, and returns the first line of each that was sent to this member.
-fn news_for(name: Str, since: Checkpoint) -> List<Text> {
+pub fn news_for(name: Str, since: Checkpoint) -> List<Text> {
   wait(10s)
   sent = since.outgoing_calls("MAIL {name}@example.com")
   sent.map(call => Text(scenarios.last_as_reply([call]).body.lines()[0]))

@@ -5,7 +5,7 @@ import ./access
 import ./addresses
 import ./details { Note }
 import ./request_mail
-import ./seeds { Address, Offer, Request, SeedCount, Status, most_withdrawn }
+import ./seeds { Address, Offer, Request, SeedCount, Status, most_withdrawn, unless_shelved }
 import ./state { State }
 
 export mutation ask(
@@ -54,7 +54,7 @@ fn has_asked_since(db: State, user: User, pumpkin_id: Str, since: Moment) -> Boo
 
 // The page asks this too, so that it only offers what would be allowed.
 pub fn reason_not_to_ask(db: State, user: User, pumpkin_id: Str) -> Text? {
-  offer = db.offers.get(pumpkin_id) else return "These seeds aren't on offer."
+  offer = unless_shelved(db.offers.get(pumpkin_id)) else return "These seeds aren't on offer."
   if access.is_grower(user, access.pumpkin(db, user, pumpkin_id)) {
     return "These are your own seeds."
   }
@@ -116,6 +116,18 @@ fn check_grant(offer: Offer, request: Request, seeds: SeedCount) {
 export mutation decline(user: User, edit db: State, edit tx: Tx, id: Text) {
   request = access.request_to_answer(db, user, id)
   check_status(request, :waiting)
+  turn_down(edit db, edit tx, id, request)
+}
+
+pub fn decline_all_waiting(edit db: State, edit tx: Tx, pumpkin_id: Str) {
+  for id in db.requests.all_with_key(it => it.pumpkin, pumpkin_id).keys() {
+    if db.requests.get(id) is some(request) and request.status is :waiting {
+      turn_down(edit db, edit tx, id, request)
+    }
+  }
+}
+
+fn turn_down(edit db: State, edit tx: Tx, id: Str, request: Request) {
   db.requests.put(id, Request { ..request, status: :declined })
   request_mail.announce(edit tx, id, :declined)
 }

@@ -28,11 +28,32 @@ pub fn only_own_pumpkins(before: State, after: State, tx: Tx) -> Bool {
   after.pumpkins.all_changes(before.pumpkins, (_, was, now) => {
     earlier = was else return now is some(added) and added.is_kept_by(tx.user_id)
     if now is some(later) and later.keeper != earlier.keeper {
-      return tx.role >= Role.staff.rank() and is_handover(earlier, later)
+      return may_change_hands(tx, earlier, later)
     }
 
     earlier.is_kept_by(tx.user_id)
   })
+}
+
+fn may_change_hands(tx: Tx, was: Pumpkin, now: Pumpkin) -> Bool {
+  was.details == now.details and match now.keeper {
+    :grower(_) => tx.role >= Role.staff.rank() and was.keeper is :recorder(_)
+    :recorder(id) => id == tx.user_id and was.is_grown_by(id)
+  }
+}
+
+// Otherwise people could ask for seeds that nobody can grant, or wait on someone who can't answer.
+pub fn nothing_left_open(before: State, after: State) -> Bool {
+  after.pumpkins.all_changes(before.pumpkins, (id, _, _) => {
+    if not loses_grower(before, after, id) { return true }
+    asked = after.requests.all_with_key(it => it.pumpkin, id).values()
+    after.offers.get(id)?.is_shelved != false and asked.all(it => it.status is not :waiting)
+  })
+}
+
+fn loses_grower(before: State, after: State, pumpkin_id: Str) -> Bool {
+  before.pumpkins.get(pumpkin_id)?.keeper is some(:grower(_))
+    and after.pumpkins.get(pumpkin_id)?.keeper is some(:recorder(_))
 }
 
 pub fn only_free_names(before: State, after: State) -> Bool {
@@ -43,10 +64,6 @@ pub fn only_free_names(before: State, after: State) -> Bool {
   )
 }
 
-fn is_handover(was: Pumpkin, now: Pumpkin) -> Bool {
-  was.keeper is :recorder(_) and now.keeper is :grower(_) and now.details == was.details
-}
-
 pub fn only_grower_changes_parents(before: State, after: State, tx: Tx) -> Bool {
   after.pumpkins.all_changes(before.pumpkins, (_, was, now) => {
     (some(earlier), some(later)) = (was, now) else return true
@@ -55,14 +72,17 @@ pub fn only_grower_changes_parents(before: State, after: State, tx: Tx) -> Bool 
 }
 
 pub fn only_own_offers(before: State, after: State, tx: Tx) -> Bool {
-  after.offers.all_changes(before.offers, (id, _, _) => grew(before, tx.user_id, id))
+  after.offers.all_changes(before.offers, (id, _, now) => {
+    // Its recorder can delete a pumpkin, and its offer goes too.
+    grew(before, tx.user_id, id) or (now is none and not after.pumpkins.has(id))
+  })
 }
 
 pub fn only_proper_steps(before: State, after: State, tx: Tx) -> Bool {
   after.requests.all_changes(before.requests, (_, was, now) => {
     request = now else return false
     match was {
-      some(earlier) => is_proper_step(before, tx.user_id, earlier, request)
+      some(earlier) => is_proper_step(before, after, tx.user_id, earlier, request)
       none => request.status is :waiting
         and request.asker_id == tx.user_id
         and grew(before, request.grower_id, request.pumpkin_id)
@@ -70,13 +90,13 @@ pub fn only_proper_steps(before: State, after: State, tx: Tx) -> Bool {
   })
 }
 
-fn is_proper_step(db: State, user_id: Str, was: Request, now: Request) -> Bool {
+fn is_proper_step(before: State, after: State, user_id: Str, was: Request, now: Request) -> Bool {
   if what_was_asked(was) != what_was_asked(now) { return false }
   match (was.status, now.status) {
     (:waiting, :withdrawn) => user_id == was.asker_id
-    (:waiting, :granted) => grew(db, user_id, was.pumpkin_id)
-    (:waiting, :declined) | (:granted, :mailed) =>
-      user_id == was.grower_id and now.granted == was.granted
+    (:waiting, :granted) => user_id == was.grower_id and grew(before, user_id, was.pumpkin_id)
+    (:waiting, :declined) => user_id == was.grower_id or loses_grower(before, after, was.pumpkin_id)
+    (:granted, :mailed) => user_id == was.grower_id and now.granted == was.granted
     else => false
   }
 }

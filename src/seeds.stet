@@ -14,7 +14,13 @@ pub data Terms {
   is_paused: Bool = false,
 }
 
-pub data Offer { terms: Terms, granted: Size = 0 }
+// An offer is shelved when its pumpkin leaves its grower. Nobody is shown it then, and it's kept so
+// that what was granted still counts when a new grower opens it.
+pub data Offer { terms: Terms, granted: Size = 0, is_shelved: Bool = false }
+
+pub fn unless_shelved(offer: Offer?) -> Offer? {
+  if offer?.is_shelved == true { none } else { offer }
+}
 
 pub fn Offer.left(self) -> Int { @terms.offered - @granted }
 pub fn Offer.most_to_ask(self) -> Int { min(@terms.most_each, @left()) }

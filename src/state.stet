@@ -137,6 +137,10 @@ pub State is saved_state.Stored {
     kept_parents = tx.keeps_rule("only its grower can change a pumpkin's parents", own_parents)
     proved require kept_parents
 
+    nothing_open = rules.nothing_left_open(before, after)
+    kept_shut = tx.keeps_rule("a pumpkin that loses its grower leaves nothing open", nothing_open)
+    proved require kept_shut
+
     own_offers = rules.only_own_offers(before, after, tx)
     kept_offers = tx.keeps_rule("only its grower can offer a pumpkin's seeds", own_offers)
     proved require kept_offers

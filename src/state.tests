@@ -252,6 +252,27 @@ test "an asker can't mark their own request as granted" {
     == "only the grower can answer a request, and only once"
 }
 
+fn shelve(edit db: State) {
+  _ = db.offers.update("spare", it => { it.is_shelved = true })
+}
+
+test "a pumpkin that loses its grower leaves no open offer or waiting request" {
+  (is_shelved, is_declined) = (each(false, true), each(false, true))
+  expect is_allowed("ann", db => {
+    _ = db.pumpkins.update("spare", it => { it.keeper = :recorder("ann") })
+    if is_shelved { shelve(edit db) }
+    if is_declined { db.requests.put("asked", request_by("bo", :declined)) }
+  }) == (is_shelved and is_declined)
+}
+
+test "neither its old grower nor its new one can grant a request from before a handover" {
+  var before = small_exchange()
+  hand_to_cy(edit before, "spare")
+  granted = request_by("bo", :granted, 1)
+  expect broken_rule(before, each("ann", "cy"), db => db.requests.put("asked", granted))
+    == "only the grower can answer a request, and only once"
+}
+
 test "a request can only be sent to the pumpkin's grower" {
   misdirected = Request { ..request_by("cy"), grower_id: each("bo", "cy") }
   expect not is_allowed("cy", db => db.requests.put("new", misdirected))

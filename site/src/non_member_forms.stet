@@ -1,4 +1,5 @@
-// Recording a pumpkin whose grower isn't a member, and handing it over once they've joined.
+// Recording a pumpkin whose grower isn't a member, handing it over once they've joined, and undoing
+// a false claim to one.
 import calls
 import editing { Draft }
 import text_search
@@ -62,7 +63,7 @@ pub view HandOverForm(pumpkin: Summary) {
     <hgroup>
       <h2>"Has its grower joined?"</h2>
       <p>
-        "As staff, you can hand it to them, so that they can change its parents and offer its seeds. This can't be undone."
+        "As staff, you can hand it to them, so that they can change its parents and offer its seeds. You can't undo this."
       </p>
     </hgroup>
     <div>
@@ -87,3 +88,24 @@ fn options_for(everyone: [Person], typed: Str) -> List<Option> {
   options.truncate(20)
   options
 }
+
+pub view GiveUpButton(pumpkin: Summary) {
+  live decision = calls.deciding_on(pumpkin.name)
+
+  action give_up() {
+    skip if running
+
+    if await dialog.confirm(
+      "Give up {pumpkin.name}?",
+      detail: "{what_will_happen} Only staff can hand it back to you.",
+      accept: "Give it up",
+      is_destructive: true,
+    ) {
+      await Server.non_members.give_up(pumpkin.id, @decision.seen)
+    }
+  }
+
+  <button class="ghost" on.click={give_up()}>"I didn't grow this"</button>
+}
+
+const what_will_happen = "It will become a non-member's pumpkin, with you as its recorder. Any offer of its seeds will leave the lists, and waiting requests will be declined. Its name, its family tree and earlier grants will stay."

@@ -18,8 +18,14 @@ pub view OfferDialog(pumpkin: Summary, saved: Terms?, on.close) {
 }
 
 view NewOfferForm(id: Text, on.close) {
+  live packet = Server.offers.packet(id)
   var draft = Draft<Terms>.blank()
 
+  if @packet?.granted is some(granted) and granted > 0 {
+    <p class="muted">
+      "An earlier offer granted {granted.with_noun("seed", "seeds")}, so count that in the number that you offer."
+    </p>
+  }
   <form
     edits={edit @draft}
     key={id}

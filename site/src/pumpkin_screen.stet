@@ -7,7 +7,7 @@ import ../../src/plans
 import ../../src/registry
 import ../../src/summary { Summary }
 import ./family_tree { FamilyTree }
-import ./non_member_forms { HandOverForm }
+import ./non_member_forms { GiveUpButton, HandOverForm }
 import ./plan_views { PlanButton }
 import ./pumpkin_views { PumpkinArt, PumpkinTitle }
 import ./seed_packet { SeedPacket }
@@ -27,6 +27,7 @@ view PumpkinScreen(id: Text) at "/pumpkins/{id}" in Shell {
     if @profile.may_edit {
       <a class="button" href="/pumpkins/{id}/edit"><Icon name={icons.pencil}/>"Edit"</a>
     }
+    if @profile.may_give_up { <GiveUpButton pumpkin={@pumpkin}/> }
   </header>
   if not @profile.notes.is_blank() { <p class="note">{@profile.notes}</p> }
   <SeedPacket pumpkin={@pumpkin} packet={@packet}/>
