@@ -38,17 +38,17 @@ Pumpkins:
 Undoing a false claim:
 - A grower can give up a pumpkin, from its screen, after a confirmation. It becomes a non-member's, with them as its recorder, and can be corrected, deleted or handed over like any other. Its name, parents, offspring and places in plans stay.
 - Its waiting requests are declined, with the usual email. Its offer is hidden and takes no requests until a new grower opens it, with terms of their own.
-- Earlier grants stand, and count toward the number that the new grower offers. The member who made them can still mark them as mailed.
+- Earlier grants stand, and count toward the number that the new grower offers. The member who made them can still mark them as mailed, and they count among that member's seeds given.
 
 Seeds:
 - A pumpkin has one offer, with a limit for each request. Its grower can pause it, which stops new requests but not answers.
-- You can't ask for your own seeds, and can have one waiting request for each offer, which you can withdraw. Once you've withdrawn ten for one offer you can't ask for it again, so that nobody can bury a grower in requests.
+- You can't ask for your own seeds, and can have one waiting request for each offer, which you can withdraw. Once you've withdrawn ten for one offer you can't ask for it again, even from a new grower, so that nobody can bury a grower in requests.
 - A request reserves nothing. The grower may answer in any order, and grant fewer than were asked for.
 - Every member sees how many of an offer's seeds have been granted, but not to whom.
 - A member has one mailing address. The one that they give with a new request replaces it, even for seeds that were granted earlier and haven't been mailed.
 - When the seeds run out, the offer leaves the lists. Its requests wait until the grower offers more or declines them.
 - While a grower's account is disabled, their offers leave the lists and take no requests. Their pumpkins stay.
-- A grower is emailed about each request, unless that member asked for the same seeds in the last 24 hours. The asker is emailed when it's granted, mailed or declined. An email that's delayed is still sent, even if the request has moved on, and may come out of order. A disabled account gets none.
+- A grower is emailed about each request, unless that member asked them for the same seeds in the last 24 hours. The asker is emailed when it's granted, mailed or declined. An email that's delayed is still sent, even if the request has moved on, and may come out of order. A disabled account gets none.
 
 Ranking:
 - A pumpkin counts in its own tree, since what gets crossed are plants grown from its seeds. A tree is the pumpkin, its parents, its grandparents and its great-grandparents, and whatever is in both trees is shared.

@@ -116,6 +116,27 @@ test "a new grower makes their own offer, and is told what was granted earlier" 
   })
 }
 
+test "after a handover, each request and grant is still put down to the right grower"
+    with test_tabs {
+  play(() => {
+    ((ann, ann_id), bo, cy) = (invited("ann"), joined("bo"), joined("cy"))
+    id = offer(bo, "2145 McMullen 2015", 10)
+    _ = grow(bo, "900 Birch 2010")
+    bo.send(Server.requests.grant(ask_for(cy, id, 3), 3))
+    give_up(bo, id)
+    hand_over(signed_in("admin"), id, ann_id)
+    ann.send(Server.offers.start(id, Terms { offered: 8 }))
+
+    // Cy asked Bo for these seeds today, but Ann hasn't heard of that.
+    since = checkpoint()
+    ann.send(Server.requests.grant(ask_for(cy, id, 2), 1))
+    expect news_for("ann", since) == ["A grower has asked for seeds from 2145 McMullen 2015."]
+    expect cy.open_tab("/requests?tray=sent").texts(css(".what"))
+      == ["You asked ann for 2 seeds", "You asked bo for 3 seeds"]
+    expect [ann, bo].map(it => it.open_tab("/patch").texts(css(".stats dd"))[2]) == ["1", "3"]
+  })
+}
+
 test "a pumpkin that was given up can be deleted, unless someone asked for its seeds" {
   play(() => {
     bo = joined("bo")

@@ -6,11 +6,13 @@ import ./seeds { Request, Status }
 import ./state { State }
 import ./summary { Summary }
 
-// `address` is where to mail the seeds, for as long as the user may know it.
+// `grower` is the member who was asked, who may since have lost the pumpkin. `address` is where to
+// mail the seeds, for as long as the user may know it.
 pub data Letter {
   key id: Text,
   pumpkin: Summary,
   asker: Text,
+  grower: Text,
   wanted: Int,
   message: Text,
   asked_at: Moment,
@@ -46,12 +48,18 @@ export query to_do_count(user: User, db: State) -> Int {
   access.requests_to(db, user).count(((_, request)) => request.status is :waiting | :granted)
 }
 
+// An offer's own count won't do, since it includes what any earlier grower granted.
+export query seeds_given(user: User, db: State) -> Int {
+  access.requests_to(db, user).sum(((_, request)) => request.granted)
+}
+
 fn letter(db: State, user: User, id: Str, request: Request) -> Letter {
   offer = db.offers.get(request.pumpkin_id) else panic("a request has an offer")
   Letter {
     id,
     pumpkin: summary.find(db, request.pumpkin_id) else panic("an offer has a pumpkin"),
     asker: account.name_of(db, request.asker_id),
+    grower: account.name_of(db, request.grower_id),
     wanted: request.wanted,
     message: request.message,
     asked_at: request.asked_at,
@@ -67,6 +75,7 @@ spec fn is_faithful(db: State, user: User, shown: Letter) -> Bool {
   db.requests.row(shown.id) is some(request)
     and shown.pumpkin.id == request.pumpkin_id
     and shown.asker == (db.names.row(request.asker_id) else "")
+    and shown.grower == (db.names.row(request.grower_id) else "")
     and shown.wanted == request.wanted
     and shown.message == request.message
     and shown.asked_at == request.asked_at

@@ -27,6 +27,7 @@ pub type Query =
   | received
   | sent
   | to_do_count
+  | seeds_given
   | packet(id: Text)
   | my_plan
   | offers_against_plan
@@ -60,6 +61,7 @@ fn answer(user: User, db: State, query: Query) -> Reply {
     :received => :letters(mailbox.received(user, db))
     :sent => :letters(mailbox.sent(user, db))
     :to_do_count => :count(mailbox.to_do_count(user, db))
+    :seeds_given => :count(mailbox.seeds_given(user, db))
     :packet(id) => :packet(offers.packet(user, db, id))
     :my_plan => :summaries(plans.mine(user, db))
     :offers_against_plan => :listings(plans.offers_against(user, db))

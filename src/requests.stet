@@ -31,7 +31,7 @@ export mutation ask(
   :grower(grower_id) = pumpkin.keeper else panic("only a grower can make an offer")
   addresses.save(edit db, user, address)
   id = tx.new_id()
-  if not has_asked_since(db, user, pumpkin_id, tx.now - 24h) {
+  if not has_asked_since(db, user, grower_id, pumpkin_id, tx.now - 24h) {
     request_mail.announce(edit tx, id, :waiting)
   }
 
@@ -47,9 +47,9 @@ export mutation ask(
   id
 }
 
-fn has_asked_since(db: State, user: User, pumpkin_id: Str, since: Moment) -> Bool {
+fn has_asked_since(db: State, user: User, grower_id: Str, pumpkin_id: Str, since: Moment) -> Bool {
   access.requests_from(db, user)
-    .any(((_, it)) => it.pumpkin_id == pumpkin_id and it.asked_at > since)
+    .any(((_, it)) => it.grower_id == grower_id and it.pumpkin_id == pumpkin_id and it.asked_at > since)
 }
 
 // The page asks this too, so that it only offers what would be allowed.

@@ -2,6 +2,7 @@
 import icons { Icon }
 import locale
 import ../../src/details { Pounds }
+import ../../src/mailbox
 import ../../src/pumpkins { OwnPumpkin }
 import ./offer_form { OfferDialog }
 import ./pumpkin_views { PumpkinArt, PumpkinTitle }
@@ -10,6 +11,7 @@ import ./shell { Shell }
 
 view PatchScreen() at "/patch" in Shell {
   live mine = await Server.pumpkins.mine()
+  live seeds_given = await Server.mailbox.seeds_given()
 
   <title>"My patch"</title>
   <header>
@@ -22,7 +24,7 @@ view PatchScreen() at "/patch" in Shell {
     <dl class="stats">
       <div><dt>"Personal best"</dt><dd>"{locale.number(best.pumpkin.weight)} lb"</dd></div>
       <div><dt>"Pumpkins"</dt><dd>{@mine.size}</dd></div>
-      <div><dt>"Seeds given"</dt><dd>{@mine.sum(it => it.stock?.granted else 0)}</dd></div>
+      <div><dt>"Seeds given"</dt><dd>{@seeds_given}</dd></div>
     </dl>
     <ul class="patch">
       for own in @mine key own.pumpkin.id { <PatchCard own={own} best={best.pumpkin.weight}/> }

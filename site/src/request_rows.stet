@@ -16,7 +16,7 @@ pub view ReceivedRow(letter: Letter) {
 }
 
 pub view SentRow(letter: Letter) {
-  <Row letter={letter} who_asked="You asked {letter.pumpkin.grower}">
+  <Row letter={letter} who_asked="You asked {letter.grower}">
     if letter.status is :waiting {
       <button
         class="ghost"
