@@ -149,6 +149,30 @@ test "a pumpkin that was given up can be deleted, unless someone asked for its s
   })
 }
 
+test "staff take over a disabled member's pumpkin, after being told what will happen"
+    with test_tabs {
+  play(() => {
+    ((bo, bo_id), cy, admin) = (invited("bo"), joined("cy"), signed_in("admin"))
+    id = offer(bo, "2145 McMullen 2015", 10)
+    expect not admin.open_tab("/pumpkins/{id}").is_visible("Take it over")
+    admin.send(Server.people.set_disabled(bo_id, true))
+    expect not cy.open_tab("/pumpkins/{id}").is_visible("Take it over")
+
+    tab = admin.open_tab("/pumpkins/{id}")
+    tab.click("Take it over")
+    expect tab.has_text(css("dialog"), "a non-member's pumpkin, with you as its recorder")
+    expect tab.has_text(css("dialog"), "Enabling their account won't give it back.")
+    tab.click("Cancel")
+    expect tab.has_text(css("main"), "Grown by bo")
+
+    tab.click("Take it over")
+    tab.click("Become its recorder")
+    expect tab.has_text(css("main"), "Grown by McMullen (not a member)")
+    expect tab.is_visible("Edit") and tab.is_visible("Hand it over")
+    expect not tab.is_visible("Take it over")
+  })
+}
+
 // What may have happened to a pumpkin while it was falsely claimed.
 type Use = offspring | plan | grant | waiting | pause
 type Uses = List<Use> where it.size <= 5
