@@ -196,19 +196,27 @@ fn put_to_use(claimant: TestClient, id: Str, uses: [Use]) -> Int {
 
 test "whatever has been done with a falsely claimed pumpkin, its real grower can get it" (
   uses: Uses,
+  does_own_up: Bool,
 ) with test_tabs {
   set_time_limit(5m)
   play(() => {
-    ((ann, ann_id), bo, admin) = (invited("ann"), joined("bo"), signed_in("admin"))
+    ((ann, ann_id), (bo, bo_id), admin) = (invited("ann"), invited("bo"), signed_in("admin"))
     id = offer(bo, "2145 McMullen 2015", 10, mother: grow(bo, "900 Birch 2010"))
     granted = put_to_use(bo, id, uses)
     before = ann.send(Server.registry.profile(id))
 
-    tab = bo.open_tab("/pumpkins/{id}")
-    tab.click("I didn't grow this")
-    tab.click("Give it up")
-    hand_over(admin, id, ann_id)
+    if does_own_up {
+      tab = bo.open_tab("/pumpkins/{id}")
+      tab.click("I didn't grow this")
+      tab.click("Give it up")
+    } else {
+      admin.send(Server.people.set_disabled(bo_id, true))
+      tab = admin.open_tab("/pumpkins/{id}")
+      tab.click("Take it over")
+      tab.click("Become its recorder")
+    }
 
+    hand_over(admin, id, ann_id)
     after = ann.send(Server.registry.profile(id))
     expect after.tree[1..] == before.tree[1..] and after.offspring == before.offspring
     correct(ann, id, it => it.mother = none)

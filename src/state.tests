@@ -136,6 +136,17 @@ test "of all the ways that a pumpkin could change hands, only these are allowed"
   expect changes_of_hands(before) == handovers
 }
 
+test "staff can also take over a pumpkin while its keeper is disabled, but not for anyone else" {
+  var before = small_exchange()
+  keeper = each(Keeper.grower("ann"), Keeper.recorder("ann"))
+  _ = before.pumpkins.update("big", it => { it.keeper = keeper })
+  as_usual = changes_of_hands(before)
+  before.disabled.put("bo", Moment.epoch())
+  expect changes_of_hands(before) == as_usual
+  before.disabled.put("ann", Moment.epoch())
+  expect changes_of_hands(before) == as_usual + ["sue: to recorder sue"]
+}
+
 // Adds "child", whose pollinator is "big".
 fn add_child(edit db: State) {
   var child = grown_by("ann", 900)
