@@ -1,7 +1,6 @@
 # Notes
 
 ## Open questions
-- **Should staff be able to undo a false claim?** Any member can record a famous pumpkin as their own, and offer its seeds. Its real grower then can't record it, and staff can't take it away or delete it, even once that member is disabled.
 - **Should a grower's sight of an address run out?** One who never marks seeds as mailed sees every address that the asker saves from then on. The asker can't end that, except by leaving it blank.
 - **What happens to a disabled member's requests?** They stay waiting, with no sign that the asker has left. A grower can spend seeds on one for good, and is shown an address that its owner can no longer change. They could be declined or marked instead.
 
@@ -12,7 +11,7 @@
 4. Only a pumpkin's present grower can offer its seeds or grant them.
 5. The seeds granted never come to more than the number offered.
 6. Nobody is granted more seeds than they asked for, and a grant is never taken back.
-7. Nobody records a pumpkin or asks for seeds as someone else. A grower never loses a pumpkin except by their own act, and no change of hands alters a family tree.
+7. Nobody records a pumpkin or asks for seeds as someone else. A grower who isn't disabled never loses a pumpkin except by their own act, and no change of hands alters a family tree.
 8. Only you can see or change your plan.
 9. A request is seen only by the person who asked and the member who received it.
 10. Only you can change your mailing address. A grower sees it only from when they grant you seeds until they've mailed them.
@@ -21,7 +20,7 @@
 Who may see and do what:
 - A visitor can only join, sign in or reset a password. Anyone can join.
 - A member sees every pumpkin and offer, and its grower's name. They record and correct their own pumpkins, offer seeds, keep a plan, and ask for seeds.
-- Staff also see email addresses, invite and disable members, and hand a non-member's pumpkin to its grower once they've joined. Admins also give roles. Neither has any other say over pumpkins or seeds.
+- Staff also see email addresses, invite and disable members, take over a disabled member's pumpkin, and hand a non-member's pumpkin to its grower once they've joined. Admins also give roles. Neither has any other say over pumpkins or seeds.
 
 Pumpkins:
 - A pumpkin is named as growers do, by its weight in pounds, its grower and its year: 2145 McMullen 2015. No two have the same name, since a duplicate would hide a shared ancestor.
@@ -36,7 +35,8 @@ Pumpkins:
 - A pumpkin can't be deleted once anyone has asked for its seeds, whoever its grower was then.
 
 Undoing a false claim:
-- A grower can give up a pumpkin, from its screen, after a confirmation. It becomes a non-member's, with them as its recorder, and can be corrected, deleted or handed over like any other. Its name, parents, offspring and places in plans stay.
+- A grower can give up a pumpkin. Staff can take one over, but only while its grower or recorder is disabled, and enabling the account doesn't give it back. Each is done from its screen, after a confirmation.
+- It becomes a non-member's, with whoever did that as its recorder, and can be corrected, deleted or handed over like any other. Its name, parents, offspring and places in plans stay.
 - Its waiting requests are declined, with the usual email. Its offer is hidden and takes no requests until a new grower opens it, with terms of their own.
 - Earlier grants stand, and count toward the number that the new grower offers. The member who made them can still mark them as mailed, and they count among that member's seeds given.
 
@@ -47,7 +47,7 @@ Seeds:
 - Every member sees how many of an offer's seeds have been granted, but not to whom.
 - A member has one mailing address. The one that they give with a new request replaces it, even for seeds that were granted earlier and haven't been mailed.
 - When the seeds run out, the offer leaves the lists. Its requests wait until the grower offers more or declines them.
-- While a grower's account is disabled, their offers leave the lists and take no requests. Their pumpkins stay.
+- While a grower's account is disabled, their offers leave the lists and take no requests. Their pumpkins stay, unless staff take them over.
 - A grower is emailed about each request, unless that member asked them for the same seeds in the last 24 hours. The asker is emailed when it's granted, mailed or declined. An email that's delayed is still sent, even if the request has moved on, and may come out of order. A disabled account gets none.
 
 Ranking:

@@ -71,6 +71,26 @@ pub fn pumpkin_to_hand_over(db: State, _staff: Staff, id: Str) -> Pumpkin {
   saved
 }
 
+pub fn may_take_over(db: State, user: User, saved: Pumpkin) -> Bool {
+  user.role >= Role.staff.rank() and db.has_keeper_left(saved)
+}
+
+pub fn pumpkin_to_take_over(db: State, _staff: Staff, id: Str) -> Pumpkin {
+  claim succeeds
+    == (db.pumpkins.row(id)?.keeper is some(:grower(keeper) | :recorder(keeper))
+      and db.disabled.row(keeper) is not none)
+  claim if succeeds { db.pumpkins.row(id) == result }
+
+  saved = db.pumpkins.get(id) else fail calls.not_found("That pumpkin has been deleted.")
+  if not db.has_keeper_left(saved) {
+    fail calls.forbidden(
+      "A pumpkin can only be taken over while its grower or recorder is disabled."
+    )
+  }
+
+  saved
+}
+
 // Returns none if the user grew the pumpkin, but hasn't offered its seeds.
 pub fn own_offer(db: State, user: User, id: Str) -> Offer? {
   if not is_grower(user, pumpkin(db, user, id)) {

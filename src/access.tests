@@ -5,7 +5,7 @@ import server/two_worlds
 import ./account { joined, mailed_code, signed_in }
 import ./addresses
 import ./crosses { Order }
-import ./helpers { correct, give_up, grow, named, offer }
+import ./helpers { correct, give_up, grow, named, offer, take_over }
 import ./main { play }
 import ./non_members
 import ./people { invited }
@@ -166,6 +166,11 @@ fn set_up_users(name: Str) -> Customer {
     (invited("clerk-{name}", :staff), invited("left-{name}", :staff))
   (neighbor, neighbor_id) = invited("near-{name}")
   use_the_exchange(user, neighbor, name)
+  (gone, gone_id) = invited("gone-{name}")
+  left_behind = ["300", "400"].map(pounds => grow(gone, "{pounds} {name} 2026"))
+  clerk.send(Server.people.set_disabled(gone_id, true))
+  take_over(clerk, left_behind[0])
+
   for (pounds, grower_id) in [(2009, neighbor_id), (1818, leaver_id)] {
     famous: Text = "{pounds} {name} 2012"
     famous_id = user.send(Server.non_members.record(named(famous)))
@@ -175,7 +180,9 @@ fn set_up_users(name: Str) -> Customer {
   Customer {
     people: [user, neighbor],
     staff: [copy admin, copy clerk],  // They may see every user's data.
-    staff_only: ["/_calls/people/*", "/_calls/non_members/hand_over"],
+    staff_only: [
+      "/_calls/people/*", "/_calls/non_members/hand_over", "/_calls/non_members/take_over",
+    ],
     refused: [(signed_out, "/_calls/account/my_name"), (clerk, only_for_admins)],
     leavers: [(leaver, admin.new_call(Server.people.set_disabled(leaver_id, true)))],
   }

@@ -5,10 +5,12 @@ import server/scenarios { TestClient, checkpoint }
 import ./account { joined, signed_in }
 import ./helpers {
   ask_for, change_offer, correct, give_up, grow, hand_over, listed, named, offer, seeds_left,
+  take_over,
 }
 import ./crosses
 import ./mailbox
 import ./main { play }
+import ./non_members
 import ./offers
 import ./people { invited }
 import ./plans
@@ -59,6 +61,8 @@ test "a pumpkin that's given up and handed on keeps its grants, and its requests
     to_cy = ask_for(cy, id, 3)
     bo.send(Server.requests.grant(to_cy, 3))
     to_di = ask_for(di, id, 2)
+    expect take_over(admin, id) fails e
+      and e.message == "A pumpkin can only be taken over while its grower or recorder is disabled."
     expect give_up(cy, id) fails e and e.kind is :forbidden
     expect listed(cy) == [("2145 McMullen 2015", 7)]
     expect received_by(bo) == [("cy", :granted, some("1 Vine Lane")), ("di", :waiting, none)]
@@ -170,6 +174,55 @@ test "staff take over a disabled member's pumpkin, after being told what will ha
     expect tab.has_text(css("main"), "Grown by McMullen (not a member)")
     expect tab.is_visible("Edit") and tab.is_visible("Hand it over")
     expect not tab.is_visible("Take it over")
+  })
+}
+
+test "staff mend and delete what a disabled member left, who doesn't get it back" {
+  play(() => {
+    ((di, di_id), cy, (sue, _)) = (invited("di"), joined("cy"), invited("sue", :staff))
+    famous = di.send(Server.non_members.record(named("2009 Wallace 2012")))
+    child = grow(cy, "1600 Cy 2020", mother: famous)
+    correct(di, famous, it => it = named("1 Junk 2026"))
+    junk = offer(di, "5 Junk 2026", 10)
+    expect take_over(sue, famous) fails e and e.kind is :forbidden
+
+    sue.send(Server.people.set_disabled(di_id, true))
+    for id in [copy famous, copy junk] {
+      expect take_over(cy, id) fails e and e.kind is :forbidden
+      take_over(sue, id)
+    }
+
+    correct(sue, famous, it => it = named("2009 Wallace 2012"))
+    elder = grow(cy, "900 Cy 2010")
+    expect correct(sue, famous, it => it.mother = elder) fails e
+      and e.message == "Only its grower can change a pumpkin's parents."
+    sue.send(Server.pumpkins.delete(junk, Seen.of(named("5 Junk 2026"))))
+    expect cy.send(Server.registry.profile(junk)) fails e and e.kind is :not_found
+    expect cy.send(Server.registry.profile(child)).tree[1]?.name == "2009 Wallace 2012"
+
+    sue.send(Server.people.set_disabled(di_id, false))
+    expect correct(signed_in("di"), famous, it => it.weight = 1) fails e and e.kind is :forbidden
+  })
+}
+
+test "a takeover declines what was waiting, and leaves a grant with the member who made it" {
+  play(() => {
+    ((bo, bo_id), cy, di, admin) = (invited("bo"), joined("cy"), joined("di"), signed_in("admin"))
+    (id, other) = (offer(bo, "2145 McMullen 2015", 10), offer(bo, "900 Birch 2026", 5))
+    to_cy = ask_for(cy, id, 3)
+    bo.send(Server.requests.grant(to_cy, 3))
+    for wanted in [copy id, copy other] { _ = ask_for(di, wanted, 2) }
+    admin.send(Server.people.set_disabled(bo_id, true))
+    since = checkpoint()
+    take_over(admin, id)
+    expect news_for("di", since) == ["Your request for seeds from 2145 McMullen 2015 was declined."]
+    expect received_by(admin).is_empty()
+    expect admin.send(Server.requests.mark_mailed(to_cy)) fails e and e.kind is :not_found
+
+    admin.send(Server.people.set_disabled(bo_id, false))
+    expect listed(cy) == [("900 Birch 2026", 5)]
+    expect received_by(signed_in("bo"))
+      == [("cy", :granted, some("1 Vine Lane")), ("di", :declined, none), ("di", :waiting, none)]
   })
 }
 

@@ -77,6 +77,10 @@ pub fn give_up(grower: TestClient, id: Str) {
   grower.send(Server.non_members.give_up(id, seen_name(grower, id)))
 }
 
+pub fn take_over(staff: TestClient, id: Str) {
+  staff.send(Server.non_members.take_over(id, seen_name(staff, id)))
+}
+
 pub fn hand_over(staff: TestClient, id: Str, grower_id: Str) {
   staff.send(Server.non_members.hand_over(id, seen_name(staff, id), grower_id))
 }

@@ -38,6 +38,12 @@ export mutation give_up(user: User, edit db: State, edit tx: Tx, id: Text, name:
   become_recorder(edit db, edit tx, id, saved)
 }
 
+export mutation take_over(staff: Staff, edit db: State, edit tx: Tx, id: Text, name: Seen<Text>) {
+  saved = access.pumpkin_to_take_over(db, staff, id)
+  name.check_unchanged(saved.details.name())
+  become_recorder(edit db, edit tx, id, saved)
+}
+
 fn become_recorder(edit db: State, edit tx: Tx, id: Str, saved: Pumpkin) {
   requests.decline_all_waiting(edit db, edit tx, id)
   offers.shelve(edit db, id)

@@ -17,6 +17,7 @@ pub data Profile {
   may_edit: Bool,
   may_change_parents: Bool,
   may_give_up: Bool,
+  may_take_over: Bool,
   may_hand_over: Bool,
 }
 
@@ -31,6 +32,7 @@ export query profile(user: User, db: State, id: Text) -> Profile {
     may_edit: access.may_edit(user, saved),
     may_change_parents: access.is_grower(user, saved),
     may_give_up: access.is_grower(user, saved),
+    may_take_over: access.may_take_over(db, user, saved),
     may_hand_over: access.may_hand_over(user, saved),
   }
 }

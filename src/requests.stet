@@ -48,8 +48,9 @@ export mutation ask(
 }
 
 fn has_asked_since(db: State, user: User, grower_id: Str, pumpkin_id: Str, since: Moment) -> Bool {
-  access.requests_from(db, user)
-    .any(((_, it)) => it.grower_id == grower_id and it.pumpkin_id == pumpkin_id and it.asked_at > since)
+  access.requests_from(db, user).any(
+    ((_, it)) => it.grower_id == grower_id and it.pumpkin_id == pumpkin_id and it.asked_at > since
+  )
 }
 
 // The page asks this too, so that it only offers what would be allowed.

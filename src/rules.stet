@@ -3,7 +3,7 @@ import server/private_rows { Private }
 import server/saved_state { Tx }
 import server/store
 import ./roles { Role }
-import ./seeds { Request, most_withdrawn }
+import ./seeds { Offer, Request, most_withdrawn }
 import ./state { Pumpkin, State }
 
 pub fn only_own_name(before: State, after: State, tx: Tx) -> Bool {
@@ -28,18 +28,37 @@ pub fn only_own_pumpkins(before: State, after: State, tx: Tx) -> Bool {
   after.pumpkins.all_changes(before.pumpkins, (_, was, now) => {
     earlier = was else return now is some(added) and added.is_kept_by(tx.user_id)
     if now is some(later) and later.keeper != earlier.keeper {
-      return may_change_hands(tx, earlier, later)
+      return may_change_hands(before, tx, earlier, later)
     }
 
     earlier.is_kept_by(tx.user_id)
   })
 }
 
-fn may_change_hands(tx: Tx, was: Pumpkin, now: Pumpkin) -> Bool {
+fn may_change_hands(db: State, tx: Tx, was: Pumpkin, now: Pumpkin) -> Bool {
+  is_staff = tx.role >= Role.staff.rank()
   was.details == now.details and match now.keeper {
-    :grower(_) => tx.role >= Role.staff.rank() and was.keeper is :recorder(_)
-    :recorder(id) => id == tx.user_id and was.is_grown_by(id)
+    :grower(_) => is_staff and was.keeper is :recorder(_)
+    :recorder(id) =>
+      id == tx.user_id and (was.is_grown_by(id) or (is_staff and db.has_keeper_left(was)))
   }
+}
+
+// These two say what no change of hands may do, apart from the list above, in case that's loosened.
+pub fn growers_keep_pumpkins(before: State, after: State, tx: Tx) -> Bool {
+  after.pumpkins.all_changes(before.pumpkins, (_, was, now) => {
+    some(:grower(id)) = was?.keeper else return true
+    now?.keeper == was?.keeper or id == tx.user_id or before.disabled.has(id)
+  })
+}
+
+pub fn trees_outlast_keepers(before: State, after: State) -> Bool {
+  same_hands = after.pumpkins.all_changes(before.pumpkins, (_, was, now) => {
+    was is none or now is none or was?.keeper == now?.keeper
+  })
+
+  same_hands
+    or after.pumpkins.all_changes(before.pumpkins, (_, was, now) => was?.details == now?.details)
 }
 
 // Otherwise people could ask for seeds that nobody can grant, or wait on someone who can't answer.
@@ -72,9 +91,14 @@ pub fn only_grower_changes_parents(before: State, after: State, tx: Tx) -> Bool 
 }
 
 pub fn only_own_offers(before: State, after: State, tx: Tx) -> Bool {
-  after.offers.all_changes(before.offers, (id, _, now) => {
-    // Its recorder can delete a pumpkin, and its offer goes too.
-    grew(before, tx.user_id, id) or (now is none and not after.pumpkins.has(id))
+  after.offers.all_changes(before.offers, (id, was, now) => {
+    if grew(before, tx.user_id, id) { return true }
+
+    // Anyone else can only delete an offer with its pumpkin, or shelve it as they take that over.
+    later = now else return not after.pumpkins.has(id)
+    loses_grower(before, after, id)
+      and was is some(earlier)
+      and later == Offer { ..earlier, is_shelved: true }
   })
 }
 

@@ -100,6 +100,12 @@ pub fn State.has_grower_left(self, pumpkin_id: Str) -> Bool {
   @pumpkins.get(pumpkin_id)?.keeper is some(:grower(id)) and @disabled.has(id)
 }
 
+pub fn State.has_keeper_left(self, pumpkin: Pumpkin) -> Bool {
+  match pumpkin.keeper {
+    :grower(id) | :recorder(id) => @disabled.has(id)
+  }
+}
+
 pub const database = saved_state.Database<State>.new()
 
 // Users sign in with an email address that they've shown is theirs. Their session is in a cookie.
@@ -128,6 +134,14 @@ pub State is saved_state.Stored {
     tx.guard_rule("only staff can disable a grower", rules.only_staff_disable(before, after, tx))
     tx.guard_rule("a pumpkin is never given another's name", rules.only_free_names(before, after))
     tx.guard_rule("nobody can bury a grower in requests", rules.few_unanswered(before, after))
+
+    still_theirs = rules.growers_keep_pumpkins(before, after, tx)
+    kept_growers = tx.keeps_rule("a grower who isn't disabled is never robbed", still_theirs)
+    proved require kept_growers
+
+    same_trees = rules.trees_outlast_keepers(before, after)
+    kept_trees = tx.keeps_rule("no change of hands alters a family tree", same_trees)
+    proved require kept_trees
 
     own_pumpkins = rules.only_own_pumpkins(before, after, tx)
     kept_pumpkins = tx.keeps_rule("only its keeper can change a pumpkin", own_pumpkins)

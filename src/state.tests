@@ -147,6 +147,21 @@ test "staff can also take over a pumpkin while its keeper is disabled, but not f
   expect changes_of_hands(before) == as_usual + ["sue: to recorder sue"]
 }
 
+test "a grower who isn't disabled is never robbed, even by staff who disable them as they do it" {
+  is_deleted = each(false, true)
+  expect broken_rule(small_exchange(), "sue", Role.admin.rank(), db => {
+    db.disabled.put("ann", Moment.epoch())
+    if is_deleted { db.pumpkins.remove("big") } else { hand_to_cy(edit db, "big") }
+  }) == "a grower who isn't disabled is never robbed"
+}
+
+test "no change of hands alters a family tree" {
+  expect broken_rule(small_exchange(), "ann", db => {
+    _ = db.pumpkins.update("big", it => { it.keeper = :recorder("ann") })
+    set_mother(edit db, each("big", "spare"), "famous")
+  }) == "no change of hands alters a family tree"
+}
+
 // Adds "child", whose pollinator is "big".
 fn add_child(edit db: State) {
   var child = grown_by("ann", 900)
@@ -274,6 +289,23 @@ test "a pumpkin that loses its grower leaves no open offer or waiting request" {
     if is_shelved { shelve(edit db) }
     if is_declined { db.requests.put("asked", request_by("bo", :declined)) }
   }) == (is_shelved and is_declined)
+}
+
+test "staff can shelve an offer and decline its requests only as they take its pumpkin over" {
+  var before = small_exchange()
+  before.disabled.put("ann", Moment.epoch())
+  (staff, declined) = (Role.staff.rank(), request_by("bo", :declined))
+  expect broken_rule(before, "sue", staff, db => shelve(edit db)) is not none
+  expect broken_rule(before, "sue", staff, db => db.requests.put("asked", declined)) is not none
+
+  offered = each(2, 9)
+  broken = broken_rule(before, "sue", staff, db => {
+    _ = db.pumpkins.update("spare", it => { it.keeper = :recorder("sue") })
+    db.offers.put("spare", Offer { ..offer_of(offered), is_shelved: true })
+    db.requests.put("asked", declined)
+  })
+
+  expect (broken is none) == (offered == 2)
 }
 
 test "neither its old grower nor its new one can grant a request from before a handover" {

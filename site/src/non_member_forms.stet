@@ -108,4 +108,31 @@ pub view GiveUpButton(pumpkin: Summary) {
   <button class="ghost" on.click={give_up()}>"I didn't grow this"</button>
 }
 
+pub view TakeOverCard(pumpkin: Summary) {
+  live decision = calls.deciding_on(pumpkin.name)
+
+  action take_over() {
+    skip if running
+
+    if await dialog.confirm(
+      "Take over {pumpkin.name}?",
+      detail: "{what_will_happen} Enabling their account won't give it back.",
+      accept: "Become its recorder",
+      is_destructive: true,
+    ) {
+      await Server.non_members.take_over(pumpkin.id, @decision.seen)
+    }
+  }
+
+  <div class="card stack long-form">
+    <hgroup>
+      <h2>"The member who kept this record has left"</h2>
+      <p>
+        "As staff, you can take it over, and then correct it, delete it or hand it to its grower."
+      </p>
+    </hgroup>
+    <div class="row"><button on.click={take_over()}>"Take it over"</button></div>
+  </div>
+}
+
 const what_will_happen = "It will become a non-member's pumpkin, with you as its recorder. Any offer of its seeds will leave the lists, and waiting requests will be declined. Its name, its family tree and earlier grants will stay."

@@ -7,7 +7,7 @@ import ../../src/plans
 import ../../src/registry
 import ../../src/summary { Summary }
 import ./family_tree { FamilyTree }
-import ./non_member_forms { GiveUpButton, HandOverForm }
+import ./non_member_forms { GiveUpButton, HandOverForm, TakeOverCard }
 import ./plan_views { PlanButton }
 import ./pumpkin_views { PumpkinArt, PumpkinTitle }
 import ./seed_packet { SeedPacket }
@@ -31,6 +31,7 @@ view PumpkinScreen(id: Text) at "/pumpkins/{id}" in Shell {
   </header>
   if not @profile.notes.is_blank() { <p class="note">{@profile.notes}</p> }
   <SeedPacket pumpkin={@pumpkin} packet={@packet}/>
+  if @profile.may_take_over { <TakeOverCard pumpkin={@pumpkin}/> }
   if @profile.may_hand_over { <HandOverForm pumpkin={@pumpkin}/> }
   <section>
     <hgroup>
