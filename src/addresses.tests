@@ -1,7 +1,8 @@
-import test_tabs
+import calls { Edit }
+import test_tabs { css }
 import server/scenarios { TestClient }
 import ./account { joined }
-import ./helpers { offer }
+import ./helpers { ask_for, offer }
 import ./mailbox
 import ./main { play }
 import ./requests
@@ -45,5 +46,29 @@ test "each granted request has its own asker's address, and only for the grower 
     for id in [from_cy, from_bo] { ann.send(Server.requests.grant(id, 1)) }
     expect addresses_seen_by(ann) == [some("2 Birch Road"), some("3 Cedar Close")]
     expect addresses_seen_by(bo) == [none, none]
+  })
+}
+
+test "an asker closes a request that was never mailed, and the grower doesn't see where they move"
+    with test_tabs {
+  play(() => {
+    (ann, cy) = (joined("ann"), joined("cy"))
+    ann.send(Server.requests.grant(ask_for(cy, offer(ann, "1500 Alder 2026", 10), 3), 2))
+    asker = cy.open_tab("/requests?tray=sent")
+    asker.click("Close your request for 1500 Alder 2026")
+    expect asker.has_text(css("dialog"), "ann will no longer see your address on it")
+    asker.click("Cancel")
+    expect addresses_seen_by(ann) == [some("1 Vine Lane")]
+
+    asker.click("Close your request for 1500 Alder 2026")
+    asker.click("Close it")
+    expect asker.texts(css(".letter .badge")) == ["Closed, 2 granted"]
+    expect asker.count(css(".letter button")) == 0
+    _ = cy.send(Server.addresses.update(Edit.of("1 Vine Lane", "9 New Road")))
+
+    grower = ann.open_tab("/requests")
+    expect grower.texts(css("h2")) == ["Done (1)"] and grower.count(css("nav .badge")) == 0
+    expect grower.texts(css(".letter .badge")) == ["Closed, 2 granted"]
+    expect not grower.received_text().contains("New Road")
   })
 }
