@@ -1,5 +1,7 @@
 // These tests break each rule in `State.rules` on purpose. The mutations never do, so nothing else
 // would notice if a rule were weakened or removed.
+import server/backend { fake_user }
+import ./access
 import ./details { Weight }
 import ./seeds { Status, Terms }
 
@@ -261,6 +263,27 @@ test "of all the steps that anyone could give a request, only four are allowed" 
     "bo: waiting to withdrawn",
     "ann: granted to mailed",
   ]
+}
+
+fn is_shown_to_ann(db: State) -> Bool {
+  access.address_to_mail_to(db, fake_user("ann"), "asked") is not none
+}
+
+test "whenever a grower is shown an address, its owner can end that without the grower's help" {
+  var before = small_exchange()
+  address: Address = "1 Vine Lane"
+  before.addresses.put("bo", Private("bo", address))
+  set_status(edit before, each(Status.all))
+  if not is_shown_to_ann(before) { return }
+
+  ways_out = Status.all.filter(status => {
+    var after = copy before
+    set_status(edit after, status)
+    broken_rule(before, "bo", db => set_status(edit db, status)) is none
+      and not is_shown_to_ann(after)
+  })
+
+  expect not ways_out.is_empty()
 }
 
 test "a grant can't be cut, undone or passed to someone else" {
