@@ -140,7 +140,7 @@ pub fn request_to_answer(db: State, user: User, id: Str) -> Request {
   fail calls.not_found("There's no such request for your seeds.")
 }
 
-pub fn request_to_withdraw(db: State, user: User, id: Str) -> Request {
+pub fn own_request(db: State, user: User, id: Str) -> Request {
   claim succeeds == (db.requests.row(id)?.asker_id == user.id)
   claim if succeeds { db.requests.row(id) == result }
 

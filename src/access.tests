@@ -209,5 +209,9 @@ fn use_the_exchange(user: TestClient, neighbor: TestClient, name: Str) {
 
   theirs = offer(neighbor, "1400 {name} 2026", 500)
   user.send(Server.plans.add(theirs))
-  user.send(Server.requests.withdraw(user.send(Server.requests.ask(theirs, 1, "", "{name} Farm"))))
+  asking_back = Server.requests.ask(theirs, 1, "", "{name} Farm")
+  user.send(Server.requests.withdraw(user.send(asking_back)))
+  closed = user.send(asking_back)
+  neighbor.send(Server.requests.grant(closed, 1))
+  user.send(Server.requests.close(closed))
 }

@@ -14,7 +14,7 @@ import ./seeds { Status, Terms }
 type Member = ann | bo | cy
 type Few = Int where 1 <= it <= 3
 type Stock = Int where 1 <= it <= 8
-type Answer = grant(Few) | decline | mail | withdraw
+type Answer = grant(Few) | decline | mail | withdraw | close
 
 // Ann is the grower. An answer is to the asker's latest request, by whoever may give it, unless
 // it's forged by the other of those two.
@@ -54,6 +54,7 @@ fn Model.answered(self, request: Asked, answer: Answer) -> Asked? {
     (:waiting, :decline) => Asked { ..request, status: :declined }
     (:waiting, :withdraw) => Asked { ..request, status: :withdrawn }
     (:granted, :mail) => Asked { ..request, status: :mailed }
+    (:granted, :close) => Asked { ..request, status: :closed }
     else => none
   }
 }
@@ -65,6 +66,7 @@ fn send_answer(member: TestClient, id: Str, answer: Answer) -> Int {
     :decline => Server.requests.decline(id)
     :mail => Server.requests.mark_mailed(id)
     :withdraw => Server.requests.withdraw(id)
+    :close => Server.requests.close(id)
   }).status()
 }
 
@@ -80,7 +82,12 @@ fn take_step(edit model: Model, members: [TestClient], pumpkin_id: Str, step: St
     :answer(is_to_bo, answer) | :forge(is_to_bo, answer) => {
       asker = if is_to_bo { Member.bo } else { Member.cy }
       at = model.asked.find_last_where(it => it.asker == asker) else return
-      sender = if (answer is :withdraw) != (step is :forge(_, _)) { asker } else { Member.ann }
+      sender = if (answer is :withdraw | :close) != (step is :forge(_, _)) {
+        asker
+      } else {
+        Member.ann
+      }
+
       status = send_answer(members[Int(sender)], model.asked[at].id, answer)
       if step is :forge(_, _) {
         expect status == 404

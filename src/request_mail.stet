@@ -63,6 +63,6 @@ fn subject_for(status: Status, granted: Int, name: Str) -> Text? {
     :granted => "You've been granted {granted.with_noun("seed", "seeds")} from {name}"
     :mailed => "Your seeds from {name} are in the mail"
     :declined => "Your request for seeds from {name} was declined"
-    :withdrawn => none
+    :withdrawn | :closed => none
   }
 }

@@ -141,9 +141,15 @@ export mutation mark_mailed(user: User, edit db: State, edit tx: Tx, id: Text) {
 }
 
 export mutation withdraw(user: User, edit db: State, id: Text) {
-  request = access.request_to_withdraw(db, user, id)
+  request = access.own_request(db, user, id)
   check_status(request, :waiting)
   db.requests.put(id, Request { ..request, status: :withdrawn })
+}
+
+export mutation close(user: User, edit db: State, id: Text) {
+  request = access.own_request(db, user, id)
+  check_status(request, :granted)
+  db.requests.put(id, Request { ..request, status: :closed })
 }
 
 fn check_status(request: Request, needed: Status) {
@@ -156,4 +162,5 @@ table explain(status: Status) -> Str {
   :mailed    => "Those seeds have already been mailed."
   :declined  => "That request has been declined."
   :withdrawn => "That request has been withdrawn."
+  :closed    => "That request has been closed."
 }

@@ -121,6 +121,7 @@ fn is_proper_step(before: State, after: State, user_id: Str, was: Request, now: 
     (:waiting, :granted) => user_id == was.grower_id and grew(before, user_id, was.pumpkin_id)
     (:waiting, :declined) => user_id == was.grower_id or loses_grower(before, after, was.pumpkin_id)
     (:granted, :mailed) => user_id == was.grower_id and now.granted == was.granted
+    (:granted, :closed) => user_id == was.asker_id and now.granted == was.granted
     else => false
   }
 }

@@ -25,7 +25,8 @@ pub fn unless_shelved(offer: Offer?) -> Offer? {
 pub fn Offer.left(self) -> Int { @terms.offered - @granted }
 pub fn Offer.most_to_ask(self) -> Int { min(@terms.most_each, @left()) }
 
-pub type Status = waiting | granted | mailed | declined | withdrawn
+// A request is closed by its asker, once it's granted and before it's marked as mailed.
+pub type Status = waiting | granted | mailed | declined | withdrawn | closed
 pub Status is Json
 
 // How many requests for one offer a member may withdraw. Each stays in the grower's mailbox.
@@ -40,4 +41,4 @@ pub data Request {
   asked_at: Moment,
   status: Status = :waiting,
   granted: Size = 0,
-} where granted <= wanted and (granted > 0) == (status is :granted | :mailed)
+} where granted <= wanted and (granted > 0) == (status is :granted | :mailed | :closed)

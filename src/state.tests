@@ -238,12 +238,12 @@ test "a request is made and withdrawn by its asker, and answered by the grower" 
 
 // Gives Bo's request this status, with one seed if it has been granted.
 fn set_status(edit db: State, status: Status) {
-  seeds = if status is :granted | :mailed { 1 } else { 0 }
+  seeds = if status is :granted | :mailed | :closed { 1 } else { 0 }
   db.requests.put("asked", request_by("bo", status, seeds))
   db.offers.put("spare", offer_of(2, seeds))
 }
 
-test "of all the steps that anyone could give a request, only four are allowed" {
+test "of all the steps that anyone could give a request, only five are allowed" {
   var allowed = List<Text>()
   for was in Status.all {
     var before = small_exchange()
@@ -262,6 +262,7 @@ test "of all the steps that anyone could give a request, only four are allowed" 
     "ann: waiting to declined",
     "bo: waiting to withdrawn",
     "ann: granted to mailed",
+    "bo: granted to closed",
   ]
 }
 

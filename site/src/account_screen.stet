@@ -58,7 +58,7 @@ view AddressForm(address: Address) {
   >
     <div><label>"Mailing address" <textarea rows="3" value={edit @draft}></textarea></label></div>
     <p class="muted">
-      "A grower sees this only from when they grant you seeds until they've mailed them."
+      "A grower sees this only from when they grant you seeds until they've mailed them, or you've closed the request."
     </p>
     <button>"Save address"</button>
   </form>

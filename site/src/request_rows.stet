@@ -26,8 +26,28 @@ pub view SentRow(letter: Letter) {
         "Withdraw"
       </button>
     }
+    if letter.status is :granted { <CloseButton letter={letter}/> }
     <StatusBadge letter={letter}/>
   </Row>
+}
+
+view CloseButton(letter: Letter) {
+  live subject = "your request for {letter.pumpkin.name}"
+
+  action close() {
+    skip if running
+
+    if await dialog.confirm(
+      "Close {@subject}?",
+      detail: "{letter.grower} will no longer see your address on it, so seeds that haven't been mailed may never come. They'll stay granted, and it can't be reopened.",
+      accept: "Close it",
+      is_destructive: true,
+    ) {
+      await Server.requests.close(letter.id)
+    }
+  }
+
+  <button class="ghost" aria-label="Close {@subject}" on.click={close()}>"Close"</button>
 }
 
 view Row(letter: Letter, who_asked: Str, children: view()) {
@@ -101,6 +121,7 @@ view StatusBadge(letter: Letter) {
     :waiting => <span class="badge warning">"Waiting"</span>
     :granted => <span class="badge success">"{letter.granted} granted"</span>
     :mailed => <span class="badge success">"{letter.granted} mailed"</span>
+    :closed => <span class="badge">"Closed, {letter.granted} granted"</span>
     :declined => <span class="badge">"Declined"</span>
     :withdrawn => <span class="badge">"Withdrawn"</span>
   }

@@ -43,7 +43,7 @@ view Received(letters: List<Letter>) {
   <Pile title="To mail" letters={letters.filter(it => it.status is :granted)}/>
   <Pile
     title="Done"
-    letters={letters.reversed().filter(it => it.status is :mailed | :declined | :withdrawn)}
+    letters={letters.reversed().filter(it => it.status is not :waiting | :granted)}
   />
 }
 
