@@ -38,8 +38,9 @@ pub fn grants_add_up(before: State, after: State) -> Bool {
 }
 
 pub fn grants_are_within_offers(before: State, after: State) -> Bool {
-  after.offers.all_changes(before.offers, (_, _, now) => {
-    offer = now else return true
-    offer.granted <= offer.terms.offered
-  })
+  after.offers.all_new_values(
+    before.offers,
+    offer => (offer.granted, offer.terms.offered),
+    ((granted, offered)) => granted <= offered,
+  )
 }

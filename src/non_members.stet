@@ -45,7 +45,10 @@ export mutation take_over(staff: Staff, edit db: State, edit tx: Tx, id: Text, n
 }
 
 fn become_recorder(edit db: State, edit tx: Tx, id: Str, saved: Pumpkin) {
-  requests.decline_all_waiting(edit db, edit tx, id)
-  offers.shelve(edit db, id)
+  if saved.keeper is :grower(_) {
+    requests.decline_all_waiting(edit db, edit tx, id)
+    offers.shelve(edit db, id)
+  }
+
   pumpkins.save(edit db, id, Pumpkin { ..saved, keeper: :recorder(tx.user_id) }, tx.now)
 }

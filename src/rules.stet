@@ -65,9 +65,19 @@ pub fn trees_outlast_keepers(before: State, after: State) -> Bool {
 pub fn nothing_left_open(before: State, after: State) -> Bool {
   after.pumpkins.all_changes(before.pumpkins, (id, _, _) => {
     if not loses_grower(before, after, id) { return true }
-    asked = after.requests.all_with_key(it => it.pumpkin, id).values()
-    after.offers.get(id)?.is_shelved != false and asked.all(it => it.status is not :waiting)
+    after.offers.get(id)?.is_shelved != false and not is_anyone_waiting(after, id)
   })
+}
+
+fn is_anyone_waiting(db: State, pumpkin_id: Str) -> Bool {
+  claim result == any id: Text {
+    db.requests.row(id) is some(it) and it.pumpkin_id == pumpkin_id and it.status is :waiting
+  }
+
+  db.requests
+    .all_with_key(it => it.pumpkin, pumpkin_id)
+    .to_list()
+    .any(((_, it)) => it.status is :waiting)
 }
 
 fn loses_grower(before: State, after: State, pumpkin_id: Str) -> Bool {
