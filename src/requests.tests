@@ -4,6 +4,7 @@ import ./account { joined, signed_in }
 import ./helpers { ask_for, change_offer, grow, named, offer, seeds_left }
 import ./mailbox
 import ./main { play }
+import ./people { invited }
 import ./pumpkins
 
 with scenarios
@@ -115,5 +116,23 @@ test "a pumpkin can't be deleted once someone has asked for its seeds" {
     _ = ask_for(joined("bo"), id, 2)
     expect ann.send(Server.pumpkins.delete(id, Seen.of(named("1500 Alder 2026")))) fails e
       and e.message.contains("asked for")
+  })
+}
+
+test "while an asker is disabled, they're granted nothing and their address isn't shown" {
+  play(() => {
+    (ann, (di, di_id), admin) = (joined("ann"), invited("di"), signed_in("admin"))
+    id = offer(ann, "1500 Alder 2026", 10)
+    ann.send(Server.requests.grant(ask_for(di, id, 2), 2))
+    more = ask_for(di, id, 3)
+    admin.send(Server.people.set_disabled(di_id, true))
+    expect ann.send(Server.requests.grant(more, 3)) fails e and e.message == "This member has left."
+    expect ann.send(Server.mailbox.received()).map(it => it.address) == [none, none]
+    expect seeds_left(ann, id) == 8
+
+    admin.send(Server.people.set_disabled(di_id, false))
+    expect ann.send(Server.mailbox.received()).map(it => it.address) == [some("1 Vine Lane"), none]
+    ann.send(Server.requests.grant(more, 3))
+    expect seeds_left(ann, id) == 5
   })
 }
