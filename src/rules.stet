@@ -148,6 +148,13 @@ pub fn grants_stand(before: State, after: State) -> Bool {
   })
 }
 
+pub fn no_grants_to_leavers(before: State, after: State) -> Bool {
+  after.requests.all_changes(before.requests, (_, was, now) => {
+    request = now else return true
+    request.granted <= (was?.granted else 0) or not after.disabled.has(request.asker_id)
+  })
+}
+
 // A grower has a say in how many requests they answer, but none in how many of the rest there are.
 pub fn few_unanswered(before: State, after: State) -> Bool {
   after.requests.all_new_values(

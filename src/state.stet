@@ -163,6 +163,10 @@ pub State is saved_state.Stored {
     kept_grants = tx.keeps_rule("a grant is never taken back", grants_stand)
     proved require kept_grants
 
+    to_members = rules.no_grants_to_leavers(before, after)
+    kept_askers = tx.keeps_rule("nothing is granted to someone who has left", to_members)
+    proved require kept_askers
+
     proper_steps = rules.only_proper_steps(before, after, tx)
     kept_requests =
       tx.keeps_rule("only the grower can answer a request, and only once", proper_steps)

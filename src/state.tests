@@ -295,6 +295,14 @@ test "a grant can't be cut, undone or passed to someone else" {
     == "a grant is never taken back"
 }
 
+test "nothing is granted to someone who has left" {
+  var before = small_exchange()
+  before.disabled.put("bo", Moment.epoch())
+  expect broken_rule(before, "ann", db => set_status(edit db, :granted))
+    == "nothing is granted to someone who has left"
+  expect broken_rule(before, "ann", db => set_status(edit db, :declined)) is none
+}
+
 // The rule about offers would refuse a whole grant too, and so hide a mistake in this one.
 test "an asker can't mark their own request as granted" {
   granted = request_by("bo", :granted, 1)
