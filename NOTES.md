@@ -1,7 +1,7 @@
 # Notes
 
 ## Open questions
-- **What happens to a disabled member's requests?** They stay waiting, with no sign that the asker has left. A grower can spend seeds on one for good, and is shown an address that its owner can no longer change. They could be declined or marked instead.
+None.
 
 ## Rules that always hold
 1. No pumpkin is its own ancestor, however many generations back.
@@ -13,7 +13,7 @@
 7. Nobody records a pumpkin or asks for seeds as someone else. A grower who isn't disabled never loses a pumpkin except by their own act, and no change of hands alters a family tree.
 8. Only you can see or change your plan.
 9. A request is seen only by the person who asked and the member who received it.
-10. Only you can change your mailing address. Only the member who granted you seeds sees it, and not once they're mailed or you've closed the request.
+10. Only you can change your mailing address. Only the member who granted you seeds sees it, and not once they're mailed, you've closed the request, or you're disabled.
 
 ## Other rules
 Who may see and do what:
@@ -48,6 +48,7 @@ Seeds:
 - An asker can close a granted request that isn't marked as mailed, after a confirmation. Both then see it as closed, with the number granted. It leaves the grower's to-do count, and can't be marked as mailed or reopened. The seeds stay granted, and nobody is emailed.
 - When the seeds run out, the offer leaves the lists. Its requests wait until the grower offers more or declines them.
 - While a grower's account is disabled, their offers leave the lists and take no requests. Their pumpkins stay, unless staff take them over.
+- While an asker is disabled, the grower sees "This member has left" on their waiting and granted requests, and no address. A grant is refused with those words. Those requests stay in the to-do count, can be declined or marked as mailed, and work as before once the asker is enabled.
 - A grower is emailed about each request, unless that member asked them for the same seeds in the last 24 hours. The asker is emailed when it's granted, mailed or declined. An email that's delayed is still sent, even if the request has moved on, and may come out of order. A disabled account gets none.
 
 Ranking:

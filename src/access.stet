@@ -201,6 +201,7 @@ pub fn address_to_mail_to(db: State, user: User, request_id: Str) -> Address? {
 
   request = try db.requests.get(request_id)
   if request.grower_id != user.id or request.status is not :granted { return none }
+  if db.disabled.has(request.asker_id) { return none }
   stored = try db.addresses.get(request.asker_id)
   stored.read(private_rows.read_as(request.asker_id))
 }

@@ -19,6 +19,7 @@ pub data Letter {
   status: Status,
   granted: Int,
   seeds_left: Int,
+  has_asker_left: Bool,  // It's only said of a request that's waiting or granted.
   address: Text?,
 }
 
@@ -66,6 +67,7 @@ fn letter(db: State, user: User, id: Str, request: Request) -> Letter {
     status: request.status,
     granted: request.granted,
     seeds_left: offer.left(),
+    has_asker_left: request.status is :waiting | :granted and db.disabled.has(request.asker_id),
     address: access.address_to_mail_to(db, user, id),
   }
 }

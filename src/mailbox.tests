@@ -1,9 +1,10 @@
 // Asking for seeds and answering, through the page.
 import test_tabs { css }
 import server/scenarios { becomes_true }
-import ./account { joined }
+import ./account { joined, signed_in }
 import ./helpers { ask_for, offer }
 import ./main { play }
+import ./people { invited }
 import ./requests
 
 with scenarios
@@ -91,5 +92,29 @@ test "after a grant, every screen agrees on how many seeds are left" with test_t
     expect tab.attribute(css(".gauge > div"), "style") is some(style) and style.contains("80%")
     tab.visit("/requests?tray=sent")
     expect tab.texts(css(".letter .badge")) == ["Waiting", "2 granted"]
+  })
+}
+
+test "a grower is told that an asker has left, and can still decline and mark as mailed"
+    with test_tabs {
+  play(() => {
+    (ann, (di, di_id), admin) = (joined("ann"), invited("di"), signed_in("admin"))
+    id = offer(ann, "1500 Alder 2026", 10)
+    ann.send(Server.requests.grant(ask_for(di, id, 2), 2))
+    for asker in [di, joined("cy")] { _ = ask_for(asker, id, 3) }
+    admin.send(Server.people.set_disabled(di_id, true))
+
+    tab = ann.open_tab("/requests")
+    expect tab.texts(css("h2")) == ["To answer (2)", "To mail (1)"]
+    expect tab.texts(css(".letter")).map(it => it.contains("This member has left"))
+      == [true, false, true]
+    expect not tab.is_visible("Grant di's request for 1500 Alder 2026")
+    expect not tab.received_text().contains("Vine Lane")
+    expect not tab.is_visible("They've removed their address.")
+
+    tab.click("Decline di's request for 1500 Alder 2026")
+    tab.click("Decline it")
+    tab.click("Mark di's seeds from 1500 Alder 2026 as mailed")
+    expect tab.texts(css(".letter .badge")) == ["Declined", "2 mailed"]
   })
 }

@@ -80,7 +80,7 @@ export mutation set_role(staff: Staff, edit _db: State, edit tx: Tx, id: Text, r
 }
 
 // For someone who has left. They're signed out and can't sign in, and their rows stay. Their offers
-// are hidden, since nobody would answer a request.
+// are hidden, since nobody would answer a request. So is their address, and they get no seeds.
 export mutation set_disabled(
   staff: Staff,
   edit db: State,

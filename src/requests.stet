@@ -87,20 +87,22 @@ export mutation grant(user: User, edit db: State, edit tx: Tx, id: Text, seeds: 
 
   request = access.request_to_answer(db, user, id)
   offer = access.own_offer(db, user, request.pumpkin_id) else panic("a request has an offer")
-  check_grant(offer, request, seeds)
+  check_grant(db, offer, request, seeds)
   db.requests.put(id, Request { ..request, status: :granted, granted: seeds })
   db.offers.put(request.pumpkin_id, Offer { ..offer, granted: offer.granted + seeds })
   request_mail.announce(edit tx, id, :granted)
 }
 
 // The store's rules would all hold if every grant were refused, so this says when one is accepted.
-fn check_grant(offer: Offer, request: Request, seeds: SeedCount) {
+fn check_grant(db: State, offer: Offer, request: Request, seeds: SeedCount) {
   claim succeeds
     == (request.status is :waiting
+      and db.disabled.row(request.asker_id) is none
       and seeds <= request.wanted
       and offer.granted + seeds <= offer.terms.offered)
 
   check_status(request, :waiting)
+  if db.disabled.has(request.asker_id) { fail calls.invalid("This member has left.") }
   if seeds > request.wanted {
     fail calls.invalid("They only asked for {request.wanted}.", field: "seeds")
   }

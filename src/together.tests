@@ -3,11 +3,12 @@ import calls { Edit, Seen }
 import test_tabs { css }
 import extra/data_table { Query }
 import server/scenarios { anonymous, becomes_true, kill, start, wait }
-import ./account { joined }
+import ./account { joined, signed_in }
 import ./details { Details }
 import ./helpers { ask_for, correct, grow, named, offer, seeds_left }
 import ./mailbox
 import ./main { play }
+import ./people { invited }
 import ./plans
 import ./pumpkins
 import ./registry
@@ -26,6 +27,20 @@ test "a grower whose Grant is overtaken by a withdrawal is told so" with test_ta
     tab.click("Grant bo's request for 1500 Alder 2026")
     bo.send(Server.requests.withdraw(request))
     expect becomes_true(10s, () => tab.is_visible("That request has been withdrawn."))
+    expect seeds_left(ann, id) == 5
+  })
+}
+
+test "a grower whose screen was opened before the asker left is told so" with test_tabs {
+  play(() => {
+    (ann, (di, di_id), admin) = (joined("ann"), invited("di"), signed_in("admin"))
+    id = offer(ann, "1500 Alder 2026", 5)
+    _ = ask_for(di, id, 2)
+    tab = ann.open_tab("/requests")
+    tab.set_network(:late_request(2s))
+    tab.click("Grant di's request for 1500 Alder 2026")
+    admin.send(Server.people.set_disabled(di_id, true))
+    expect becomes_true(10s, () => tab.is_visible("This member has left."))
     expect seeds_left(ann, id) == 5
   })
 }

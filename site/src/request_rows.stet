@@ -78,7 +78,9 @@ view AnswerForm(letter: Letter) {
 
   // allow(unchecked-edit): The number is only a suggestion, and replaces nothing.
   <form class="row" on.submit={await Server.requests.grant(letter.id, form)}>
-    if letter.seeds_left > 0 {
+    if letter.has_asker_left {
+      <span class="badge warning">"This member has left"</span>
+    } else if letter.seeds_left > 0 {
       <input
         name="seeds"
         inputmode="numeric"
@@ -99,7 +101,9 @@ view AnswerForm(letter: Letter) {
 view Envelope(letter: Letter) {
   <div class="envelope">
     <small class="muted">"Mail {letter.granted.with_noun("seed", "seeds")} to"</small>
-    if letter.address is some(address) and not address.is_blank() {
+    if letter.has_asker_left {
+      <p class="warning">"This member has left"</p>
+    } else if letter.address is some(address) and not address.is_blank() {
       <p class="note">{address}</p>
     } else {
       <p class="warning">"They've removed their address."</p>
