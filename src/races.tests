@@ -5,12 +5,14 @@ import random
 import sim { Seed }
 import tasks
 import server/scenarios { Call, Reply, wait }
-import ./account { joined }
+import ./account { joined, signed_in }
 import ./addresses
-import ./helpers { ask_for, grow, named, offer, seeds_left }
+import ./helpers { ask_for, grow, named, offer, seeds_left, seen_name }
 import ./mailbox
 import ./main { play }
+import ./non_members
 import ./offers
+import ./people { invited }
 import ./pumpkins
 import ./requests
 import ./seeds { Terms }
@@ -116,5 +118,65 @@ test "a member who asks from three tabs at once has one request" (seed: Seed) {
     winner = (statuses(replies).find(200) else never) + 1
     expect bo.send(Server.mailbox.sent()).map(letter => letter.wanted) == [winner]
     expect bo.send(Server.addresses.mine()) == "{winner} Vine Lane"
+  })
+}
+
+test "a pumpkin that's given up amid a grant and a request leaves nobody waiting" (seed: Seed) {
+  play(() => {
+    (bo, cy, di) = (joined("bo"), joined("cy"), joined("di"))
+    id = offer(bo, "2145 McMullen 2015", 9)
+    request = ask_for(cy, id, 3)
+    replies = race(seed, [
+      bo.new_call(Server.non_members.give_up(id, seen_name(bo, id))),
+      bo.new_call(Server.requests.grant(request, 3)),
+      di.new_call(Server.requests.ask(id, 1, "", "1 Vine Lane")),
+    ])
+
+    is_granted = replies[1].status() == 200
+    is_asked = replies[2].status() == 200
+    expect statuses(replies)
+      == [200, if is_granted { 200 } else { 403 }, if is_asked { 200 } else { 400 }]
+    expect cy.send(Server.mailbox.sent())[0].status == if is_granted { :granted } else { :declined }
+    expect di.send(Server.mailbox.sent()).map(it => it.status.name)
+      == if is_asked { ["declined"] } else { [] }
+    expect bo.send(Server.offers.packet(id)).granted == if is_granted { 3 } else { 0 }
+  })
+}
+
+test "of two staff who take a pumpkin over as its grower is enabled, at most one gets it" (
+  seed: Seed,
+) {
+  play(() => {
+    ((bo, bo_id), (sue, _), admin) = (invited("bo"), invited("sue", :staff), signed_in("admin"))
+    id = grow(bo, "2145 McMullen 2015")
+    admin.send(Server.people.set_disabled(bo_id, true))
+    taking = Server.non_members.take_over(id, seen_name(sue, id))
+    replies = race(seed, [
+      sue.new_call(taking),
+      admin.new_call(taking),
+      admin.new_call(Server.people.set_disabled(bo_id, false)),
+    ])
+
+    is_kept = not signed_in("bo").send(Server.pumpkins.mine()).is_empty()
+    expect statuses(replies).sorted() == if is_kept { [200, 403, 403] } else { [200, 200, 403] }
+  })
+}
+
+test "a request that's closed and marked as mailed at once ends up as just one of those" (
+  seed: Seed,
+) {
+  play(() => {
+    (ann, cy) = (joined("ann"), joined("cy"))
+    id = offer(ann, "1500 Alder 2026", 7)
+    request = ask_for(cy, id, 2)
+    ann.send(Server.requests.grant(request, 2))
+    replies = race(seed, [
+      cy.new_call(Server.requests.close(request)),
+      ann.new_call(Server.requests.mark_mailed(request)),
+    ])
+
+    expect statuses(replies).sorted() == [200, 400] and seeds_left(ann, id) == 5
+    expect cy.send(Server.mailbox.sent())[0].status
+      == if replies[0].status() == 200 { :closed } else { :mailed }
   })
 }
