@@ -1,0 +1,75 @@
+#!/usr/bin/env python3
+"""Opens data that was saved before a pumpkin could be given up or a request closed.
+
+In data/false_claim.tar.gz, which commit d6fee54 saved, Bo has recorded 2145 McMullen 2015 as his
+own and offers 10 seeds. Cy has named it as a mother and been granted 3, and Di is waiting for 2.
+"""
+import http.client
+import json
+import os
+import pathlib
+import subprocess
+import tarfile
+import time
+
+
+class Member:
+    def __init__(self, name):
+        self.headers = {"content-type": "application/json", "origin": os.environ["URL"].rstrip("/")}
+        self.call("account/sign_in", email=f"{name}@example.com", password="a-long-test-password")
+
+    def call(self, export, **arguments):
+        connection.request("POST", f"/_calls/{export}", json.dumps(arguments), self.headers)
+        reply = connection.getresponse()
+        body = reply.read()
+        assert reply.status == 200, (export, reply.status, body)
+        if cookies := reply.headers.get_all("set-cookie"):
+            self.headers["cookie"] = "; ".join(cookie.split(";")[0] for cookie in cookies)
+        return json.loads(body or "null")
+
+    def received(self):
+        letters = self.call("mailbox/received")
+        return [(it["asker"], it["status"], it["granted"], it.get("address")) for it in letters]
+
+
+def wait_for_server():
+    for _ in range(300):
+        try:
+            return connection.connect()
+        except ConnectionRefusedError:
+            time.sleep(0.1)
+    raise TimeoutError("the server didn't start")
+
+
+def check(bo, cy):
+    [listing] = cy.call("plans/offers_against")
+    pumpkin = listing["pumpkin"]
+    assert (pumpkin["grower"], listing["seeds_left"]) == ("Bo", 7)
+    assert bo.received() == [("Cy", "granted", 3, "1 Vine Lane"), ("Di", "waiting", 0, None)]
+
+    bo.call("non_members/give_up", id=pumpkin["id"], name="2145 McMullen 2015")
+    profile = cy.call("registry/profile", id=pumpkin["id"])
+    assert profile["pumpkin"]["grower"] == "McMullen (not a member)"
+    assert [child["name"] for child in profile["offspring"]] == ["1500 Cy 2020"]
+    assert cy.call("plans/offers_against") == []
+
+    cy.call("requests/close", id=cy.call("mailbox/sent")[0]["id"])
+    assert bo.received() == [("Cy", "closed", 3, None), ("Di", "declined", 0, None)]
+
+
+os.mkdir("data", 0o700)
+with tarfile.open(pathlib.Path(__file__).parent / "data/false_claim.tar.gz") as saved:
+    for file in saved:
+        pathlib.Path(file.name).write_bytes(saved.extractfile(file).read())
+
+connection = http.client.HTTPConnection("127.0.0.1", int(os.environ["PORT"]), timeout=30)
+settings = {"DATA_THERE": "1"}
+with open("server.log", "w") as log:
+    server = subprocess.Popen([os.environ["PROGRAM"]], env=os.environ | settings, stderr=log)
+try:
+    wait_for_server()
+    check(Member("bo"), Member("cy"))
+finally:
+    connection.close()
+    server.terminate()
+    server.wait()
