@@ -110,7 +110,8 @@ test "a grower is told that an asker has left, and can still decline and mark as
       == [true, false, true]
     expect not tab.is_visible("Grant di's request for 1500 Alder 2026")
     expect not tab.received_text().contains("Vine Lane")
-    expect not tab.is_visible("They've removed their address.")
+    expect tab.is_visible("2 seeds granted")
+      and not tab.is_visible("They've removed their address.")
 
     tab.click("Decline di's request for 1500 Alder 2026")
     tab.click("Decline it")

@@ -99,8 +99,12 @@ view AnswerForm(letter: Letter) {
 }
 
 view Envelope(letter: Letter) {
+  live seeds = letter.granted.with_noun("seed", "seeds")
+
   <div class="envelope">
-    <small class="muted">"Mail {letter.granted.with_noun("seed", "seeds")} to"</small>
+    <small class="muted">
+      if letter.has_asker_left { "{@seeds} granted" } else { "Mail {@seeds} to" }
+    </small>
     if letter.has_asker_left {
       <p class="warning">"This member has left"</p>
     } else if letter.address is some(address) and not address.is_blank() {
