@@ -188,7 +188,10 @@ pub fn own_address(db: State, user: User) -> Address {
 
 pub fn address_to_mail_to(db: State, user: User, request_id: Str) -> Address? {
   claim if result is not none {
-    db.requests.row(request_id) is some(row) and row.grower_id == user.id and row.status is :granted and db.disabled.row(row.asker_id) is none
+    db.requests.row(request_id) is some(row)
+      and row.grower_id == user.id
+      and row.status is :granted
+      and db.disabled.row(row.asker_id) is none
   }
 
   // What that grower gets is the address that the asker has saved, and nobody else's.

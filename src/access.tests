@@ -5,7 +5,7 @@ import server/two_worlds
 import ./account { joined, mailed_code, signed_in }
 import ./addresses
 import ./crosses { Order }
-import ./helpers { correct, give_up, grow, named, offer, take_over }
+import ./helpers { ask_for, correct, give_up, grow, hand_over, named, offer, take_over }
 import ./main { play }
 import ./non_members
 import ./people { invited }
@@ -112,6 +112,43 @@ test "only the grower can tell that anyone has asked for their seeds" with scena
       () => bo.post_call(Server.requests.ask(id, 1, "", "1 Vine Lane")),
     )
 
+    pry(outsiders)
+  })
+}
+
+test "a new grower and staff can't tell what an earlier request says" with scenarios {
+  set_time_limit(10m)
+  two_worlds.run(play, worlds => {
+    ((ann, ann_id), bo, cy, admin) =
+      (invited("ann"), joined("bo"), joined("cy"), signed_in("admin"))
+    use_the_exchange(ann, admin, "Alder")
+    id = offer(bo, "2145 McMullen 2015", 5)
+    outsiders = [ann, copy admin, anonymous()]
+    _ = worlds.secretly_either(
+      owner: cy,
+      outsiders: outsiders,
+      () => cy.post_call(Server.requests.ask(id, 1, "Just the one", "1 Vine Lane")),
+      () => cy.post_call(Server.requests.ask(id, 3, "And two spares", "2 Gourd Road")),
+    )
+
+    give_up(bo, id)
+    hand_over(admin, id, ann_id)
+    pry(outsiders)
+  })
+}
+
+test "a grower can't tell where a member moves to after they've closed their request"
+    with scenarios {
+  set_time_limit(10m)
+  two_worlds.run(play, worlds => {
+    (ann, bo, cy) = (joined("ann"), joined("bo"), joined("cy"))
+    use_the_exchange(ann, bo, "Alder")
+    request = ask_for(cy, offer(ann, "2000 Alder 2026", 5), 2)
+    ann.send(Server.requests.grant(request, 2))
+    cy.send(Server.requests.close(request))
+    outsiders = [ann, signed_in("admin"), anonymous()]
+    moving = Server.addresses.update(Edit.of("1 Vine Lane", "9 New Road"))
+    _ = worlds.secretly(owner: cy, outsiders: outsiders, () => cy.post_call(moving))
     pry(outsiders)
   })
 }
