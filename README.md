@@ -1,6 +1,6 @@
 # Giant Pumpkin Seed Exchange
 
-Growers record their pumpkins and offer spare seeds. Each offer shows how many ancestors it shares with the pumpkins that you plan to grow. Pick one to cross with, and the offers are ranked against it, with both family trees drawn. You ask for seeds, and their grower grants requests until they run out. NOTES.md has the rules.
+Growers record their pumpkins and offer spare seeds. Each offer shows how many ancestors it shares with the pumpkins that you plan to grow. Pick one to cross with, and the offers are ranked against it, with both family trees drawn. You ask for seeds, and their grower grants requests until they run out. A false claim to a pumpkin can be undone by whoever made it, or by staff once they've disabled them. NOTES.md has the rules.
 
     stet run --watch    # serves it at http://127.0.0.1:8081, and prints the mail, such as the code to join
     stet test           # add --scripts to try the built server too
@@ -15,21 +15,24 @@ The proofs are about the server, and not the page. They trust Stet's store and i
 
 For every mutation:
 - No pumpkin becomes its own ancestor, however many generations back.
-- Only a pumpkin's grower can correct or delete it, or for a non-member's pumpkin, whoever recorded it.
-- Only a pumpkin's grower can change its parents, offer its seeds or grant them, and a pumpkin is never taken from its grower. Who grew it is on the word of whoever recorded it, or of the staff who handed it over. A parent's own keeper can still rename it.
+- Only a pumpkin's grower can correct or delete it, or for a non-member's pumpkin, its recorder.
+- Only a pumpkin's present grower can change its parents, offer its seeds or grant them. Who grew it is on the word of whoever recorded it, or of the staff who handed it over. A parent's own keeper can still rename it.
+- A grower who isn't disabled never loses a pumpkin except by their own act. Only staff can take one over, and only from a disabled grower or recorder. That the server's list of disabled members follows their accounts is only tested.
+- No change of hands alters any pumpkin's name or parents. One that's given up or taken over is left with no open offer and no waiting request.
 - An offer has a pumpkin. It counts every seed that's granted, and those never exceed the number offered.
-- A request is made and withdrawn only by its asker, goes to the pumpkin's grower, and is answered only once. A grant is never taken back.
+- A request is made, withdrawn and closed only by its asker, and goes to the pumpkin's grower. It's answered only once, and only by that member, except that a takeover declines it. Once it's closed it never changes.
+- A grant is never taken back, and none is made to a disabled member.
 - Only you can change your plan or your address.
 
 Those would all hold if every call were refused, so two decisions are proved as well. That the mutations act on them, and accept other good calls, is only tested.
-- A grant is accepted exactly when the request is waiting, asked for at least that many, and enough are left.
+- A grant is accepted exactly when the request is waiting, its asker isn't disabled and asked for at least that many, and enough are left.
 - If a pumpkin's name and year pass their checks, and its parents are recorded and from no later year, it's refused only if it really would be its own ancestor. That also goes for a parent that it keeps, which was already from a later year.
 
 For what the queries send:
 - The ranking has every open offer once, and no other, in order of how many ancestors each shares with the chosen pumpkin. Its pages leave none out. Breaking ties, and finding the page of a linked offer, are only tested.
 - Its two trees are those of the two pumpkins. Each has the pumpkin and exactly three generations, each in its place. The shared ancestors are just those in both trees, and each counts once. A pumpkin that was recorded under two spellings is taken for two.
 - The first screen has every open offer once too. Beside each are just the planned pumpkins that share an ancestor with it, with the same counts.
-- You're sent just the requests that you've made or received. With one that you've granted and not yet mailed, you get the address that its asker has saved.
+- You're sent just the requests that you've made or received, whoever has the pumpkin now. With one that you've granted, you get the address that its asker has saved, but not once it's mailed or closed, or while they're disabled.
 - No query's reply or refusal depends on other people's requests or plans, or on any address but those and your own, except that everyone sees how many of an offer's seeds have been granted. This covers the queries that src/privacy.stet lists, which are all but the staff's list of people and the two that give your role. It doesn't cover mutations, emails or how long a reply takes.
 
 ## What's checked on every change
@@ -41,10 +44,11 @@ For what the queries send:
 Rows that another release saved are checked at the start, for loops, missing pumpkins and wrong totals.
 
 ## What's only tested
-- That no mutation gives away a plan, an address or a request, and that no reply gives an email address to anyone but staff.
+- That no mutation gives away a plan, an address or a request, beyond that a refused delete shows that someone once asked for the seeds, and that no reply gives an email address to anyone but staff.
 - Everything that the page shows. The proofs know a pumpkin by its id, so also the names and weights that are sent with it, and the tree on a pumpkin's own screen.
 - The seeds left that are shown, which names count as the same, what a picker suggests, the names of relations, that a wrong year is refused, accounts and roles, and the emails.
-- Which requests and answers are accepted, against a plain model.
+- Which requests, answers and changes of hands are accepted, against a plain model.
+- That data from before a pumpkin could be given up still opens.
 - Races, screens that are out of date, lost replies, crashes and restarts. Each race is run about 200 times, which isn't every order.
 - An exchange of 2,000 offers. The first screen loads every offer, so it would need paging on the server to go far past that.
 
@@ -56,6 +60,8 @@ The page uses the starter's look, data_table and its pagination, combobox, dialo
 
 ## Putting it online
 Stet's pages are experimental, and `stet doc KNOWN.pages` lists their known bugs.
+
+A release from before pumpkins could be given up won't start on data in which an offered one has been given up or taken over, or a request closed. So take a backup before you upgrade from one.
 
 Pumpkins are unlimited, and very long lines of descent slow a new release's first start. Its check for loops grows with the square of a line's length: 16 lines of 1,250 generations took 14 seconds.
 
