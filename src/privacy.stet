@@ -107,7 +107,10 @@ spec fn differ_only_in_secrets(user: User, first: State, second: State) -> Bool 
   }
 
   same_addresses_to_mail_to = every id: Text {
-    if first.requests.row(id) is some(it) and it.grower_id == user.id and it.status is :granted and first.disabled.row(it.asker_id) is none {
+    if first.requests.row(id) is some(it)
+        and it.grower_id == user.id
+        and it.status is :granted
+        and first.disabled.row(it.asker_id) is none {
       identical(first.addresses.row(it.asker_id), second.addresses.row(it.asker_id))
     }
   }
