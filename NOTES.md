@@ -6,7 +6,7 @@ None.
 ## Rules that always hold
 1. No pumpkin is its own ancestor, however many generations back.
 2. A shared ancestor counts once, however often it appears in either tree.
-3. Only a pumpkin's present grower can change its parents. So a pumpkin that is another's parent can't be deleted.
+3. Only a pumpkin's present grower can change its parents, which includes whether it was selfed or sibbed. So a pumpkin that is another's parent can't be deleted.
 4. Only a pumpkin's present grower can offer its seeds or grant them.
 5. The seeds granted never come to more than the number offered.
 6. Nobody is granted more seeds than they asked for, and a grant is never taken back.
@@ -14,6 +14,8 @@ None.
 8. Only you can see or change your plan.
 9. A request is seen only by the person who asked and the member who received it.
 10. Only you can change your mailing address. Only the member who granted you seeds sees it, and not once they're mailed, you've closed the request, or you're disabled.
+11. A cross has one inbreeding figure, whichever pumpkin is picked first and whichever screen shows it. A pumpkin recorded from that cross has the same figure, unless it's selfed.
+12. The figure is never over 100%, and is 0 exactly when the two trees share no ancestor.
 
 ## Other rules
 Who may see and do what:
@@ -29,7 +31,9 @@ Pumpkins:
 - A picker suggests up to twenty pumpkins: the one whose whole name was typed, and then the heaviest that have each typed word.
 - Any member may record a non-member's pumpkin. Its recorder can correct all but its parents, or delete it while it has no offspring. Its parents stay fixed, and nobody can offer its seeds, until staff hand it to its grower.
 - A pumpkin's keeper, who is its grower or else its recorder, may correct its name even once it's a parent. Other growers' trees then show the new name.
-- Either parent may be unknown, and both may be the same pumpkin.
+- Either parent may be unknown, and both may be the same pumpkin. It's then marked as selfed (one plant) or sibbed (two plants from that pumpkin's seeds), and reads "× self" or "× sib". The forms ask only then, with selfed chosen. One that was saved before there were marks is selfed.
+- Other pumpkins have no mark. One that's saved with different parents loses the mark that it had.
+- The mark is part of a pumpkin's parents, so a non-member's stays as it is, and a tree shows it wherever it draws those parents.
 - A pumpkin's year can't be in the future, and it can't be given a parent from a later year. The same year is allowed, since seeds cross the equator. A parent's keeper may still move its year past its offspring's, which then keep it and can be corrected as before.
 - A pumpkin can't be deleted once anyone has asked for its seeds, whoever its grower was then.
 
@@ -53,6 +57,19 @@ Seeds:
 
 Ranking:
 - A pumpkin counts in its own tree, since what gets crossed are plants grown from its seeds. A tree is the pumpkin, its parents, its grandparents and its great-grandparents, and whatever is in both trees is shared.
-- The offers with the most shared ancestors come first, and one press reverses that.
+- The ranking opens with the most shared ancestors first, and one press reverses that.
 - Among offers that share as many ancestors, the one whose shared ancestor is fewer generations away is the closer. After that, the heavier pumpkin comes first.
+- One press orders it by inbreeding, highest first, and one more reverses that. Either way, ties go to the offer with more places known, and then to the heavier. Paging, reloading and links keep the order.
 - A plan has up to 12 pumpkins.
+
+Inbreeding:
+- A cross is always between two plants. Its figure is the chance that a seed gets the same gene from both.
+- For two different pumpkins, take one that isn't an ancestor of the other, and average its two parents' crosses with the other.
+- A pumpkin crossed with itself is 25%, plus half its own figure, plus an eighth of each parent's own figure.
+- A pumpkin's own figure is that of its parents' cross. If it's selfed, it's instead 50% plus half its parent's own figure.
+- An unknown parent's own figure is 0, and so is any cross with it.
+- Throughout one cross, only the links that either of its two trees draws count. A pumpkin whose parents neither tree draws has unknown parents, and isn't selfed. Years and weights play no part.
+- Figures are shown to one decimal place, with halves rounded up. Orders use the exact figure. Figures follow any correction of parents.
+- Each row of the ranking has the figure, and how many of that offer's 14 places are known. The comparison has it above the trees, and says "at least" if either has an unknown place.
+- On the first screen, each planned relative has its figure beside its count. The offers open in order of shared ancestors, and can be sorted by their highest figure with the plan. Someone with no plan sees no figures there.
+- A pumpkin's screen has its own figure, worked out from its parents' two trees, or "Not known" if either parent is unknown.
