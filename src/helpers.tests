@@ -28,6 +28,10 @@ pub fn grow(grower: TestClient, name: Str, mother: Text? = none, pollinator: Tex
   grower.send(Server.pumpkins.record(named(name, mother, pollinator)))
 }
 
+pub fn sibbed(name: Str, parent: Text) -> Details {
+  Details { ..named(name, parent, parent), if_same_parent: :sibbed }
+}
+
 pub fn correct(grower: TestClient, id: Str, change: fn(edit Details)) {
   saved = grower.send(Server.pumpkins.to_edit(id))
   var changed = copy saved

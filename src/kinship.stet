@@ -27,8 +27,9 @@ fn parents_of(pumpkins: Pumpkins, child: Text?) -> (Text?, Text?) {
     result.0 is none and result.1 is none
   }
 
-  if child is some(id) and pumpkins.get(id) is some(pumpkin) { return pumpkin.details.parents() }
-  (none, none)
+  id = child else return (none, none)
+  details = pumpkins.get(id)?.details else return (none, none)
+  (details.mother, details.pollinator)
 }
 
 // The pumpkins that are in both trees, nearest to the first tree's own pumpkin first.

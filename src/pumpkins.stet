@@ -32,7 +32,7 @@ export mutation update(
   change: Edit<Details>,
 ) -> Details {
   saved = access.pumpkin_to_edit(db, user, id)
-  details = change.over(saved.details)
+  details = change.over(saved.details).without_stray_mark()
   if details.parents() != saved.details.parents() { access.check_may_change_parents(user, saved) }
   save(edit db, id, Pumpkin { ..saved, details }, tx.now)
   details
@@ -64,7 +64,7 @@ fn remove_offer(edit db: State, id: Str) {
 pub fn add(edit db: State, edit tx: Tx, pumpkin: Pumpkin) -> Text {
   id = tx.new_id()
   if db.pumpkins.has(id) { panic("a new id is never in use") }
-  save(edit db, id, pumpkin, tx.now)
+  save(edit db, id, Pumpkin { ..pumpkin, details: pumpkin.details.without_stray_mark() }, tx.now)
   id
 }
 

@@ -1,9 +1,10 @@
 import test_tabs { css }
-import server/scenarios
+import server/scenarios { TestClient }
 import ./account { joined, signed_in }
-import ./helpers { correct, grow, named, pick }
+import ./helpers { correct, grow, named, pick, sibbed }
 import ./main { play }
 import ./non_members
+import ./registry
 
 with scenarios
 
@@ -129,6 +130,45 @@ test "a pumpkin can't be deleted while it's a parent" {
     correct(bo, child, it => it.pollinator = none)
     ann.send(deleting)
     expect ann.send(Server.pumpkins.to_edit(parent)) fails e and e.kind is :not_found
+  })
+}
+
+fn cross_of(member: TestClient, id: Str) -> Text {
+  member.send(Server.registry.profile(id)).pumpkin.cross
+}
+
+test "a pumpkin is selfed or sibbed only while both parents are the same pumpkin" {
+  play(() => {
+    ann = joined("ann")
+    (parent, other) = (grow(ann, "1000 Alder 2025"), grow(ann, "1100 Alder 2025"))
+    id = ann.send(Server.pumpkins.record(sibbed("900 Alder 2026", parent)))
+    expect cross_of(ann, id) == "1000 Alder 2025 × sib"
+    correct(ann, id, it => it.pollinator = other)
+    expect cross_of(ann, id) == "1000 Alder 2025 × 1100 Alder 2025"
+    correct(ann, id, it => it.pollinator = parent)
+    expect cross_of(ann, id) == "1000 Alder 2025 × self"
+  })
+}
+
+test "a mark that's sent with different or unknown parents isn't saved" {
+  play(() => {
+    ann = joined("ann")
+    plain = named("900 Alder 2026", each(none, some(grow(ann, "1000 Alder 2025"))))
+    stray = Details { ..plain, if_same_parent: :sibbed }
+    id = ann.send(each(Server.pumpkins.record(stray), Server.non_members.record(stray)))
+    expect ann.send(Server.pumpkins.to_edit(id)) == plain
+    expect ann.send(Server.pumpkins.update(id, Edit.of(plain, stray))) == plain
+  })
+}
+
+test "whoever records a non-member's pumpkin can't change it between selfed and sibbed" {
+  play(() => {
+    di = joined("di")
+    id = di.send(Server.non_members.record(sibbed("900 Elm 2026", grow(di, "1000 Alder 2025"))))
+    expect correct(di, id, it => it.if_same_parent = :selfed) fails e
+      and e.message == "Only its grower can change a pumpkin's parents."
+    correct(di, id, it => it.weight = 950)
+    expect cross_of(di, id) == "1000 Alder 2025 × sib"
   })
 }
 

@@ -94,6 +94,21 @@ test "a recorder can't change a pumpkin's parents, or offer its seeds" {
   expect not is_allowed("bo", db => db.offers.put("famous", offer_of(9)))
 }
 
+test "only its grower can change a pumpkin between selfed and sibbed" {
+  var before = small_exchange()
+  id = each("spare", "famous")
+  _ = before.pumpkins.update(id, it => {
+    (it.details.mother, it.details.pollinator) = ("big", "big")
+  })
+
+  user_id = each("ann", "bo", "sue")
+  broken = broken_rule(before, user_id, each(0, Role.admin.rank()), db => {
+    _ = db.pumpkins.update(id, it => { it.details.if_same_parent = :sibbed })
+  })
+
+  expect (broken is none) == (id == "spare" and user_id == "ann")
+}
+
 fn hand_to_cy(edit db: State, id: Str) {
   _ = db.pumpkins.update(id, it => { it.keeper = :grower("cy") })
 }

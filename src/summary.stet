@@ -1,7 +1,7 @@
 // A pumpkin as lists and trees show it.
 import fields
 import ./account
-import ./details { Color, Pounds }
+import ./details { Color, Details, Pounds }
 import ./state { Pumpkin, State }
 
 // `cross` names its parents as growers do, with the mother first.
@@ -29,7 +29,7 @@ pub fn summarize(db: State, id: Str, pumpkin: Pumpkin) -> Summary {
       :grower(grower_id) => account.name_of(db, grower_id)
       :recorder(_) => "{details.grower_name} (not a member)"
     },
-    cross: cross(db, details.mother, details.pollinator),
+    cross: cross(db, details),
   }
 }
 
@@ -52,10 +52,15 @@ pub fn newest_first(db: State, rows: [(Text, Pumpkin)]) -> List<Summary> {
     .sorted_by(it => (-it.year, -it.weight.units))
 }
 
-fn cross(db: State, mother: Text?, pollinator: Text?) -> Text {
-  if mother is none and pollinator is none { return "Parents unknown" }
-  if mother == pollinator { return "{parent_name(db, mother)} × self" }
-  "{parent_name(db, mother)} × {parent_name(db, pollinator)}"
+fn cross(db: State, details: Details) -> Text {
+  if details.mother is none and details.pollinator is none { return "Parents unknown" }
+  pollen: Text = match details.mark() {
+    some(:selfed) => "self"
+    some(:sibbed) => "sib"
+    none => parent_name(db, details.pollinator)
+  }
+
+  "{parent_name(db, details.mother)} × {pollen}"
 }
 
 fn parent_name(db: State, parent: Text?) -> Text {
