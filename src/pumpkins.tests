@@ -242,6 +242,40 @@ test "a grower is stopped from making a loop, and then clears a parent" with tes
   })
 }
 
+const selfed_choice = "Selfed: one plant"
+const sibbed_choice = "Sibbed: two plants from its seeds"
+
+test "the form asks about selfing only while both parents are the same pumpkin" with test_tabs {
+  play(() => {
+    ann = joined("Alder")
+    _ = (grow(ann, "1000 Alder 2025"), grow(ann, "1100 Alder 2025"))
+    tab = ann.open_tab("/patch/record")
+    tab.type("Weight in pounds", "900")
+    tab.type("Year", "2026")
+    expect not tab.is_visible(selfed_choice)
+    pick(tab, "Mother", "1000 Alder 2025")
+    expect not tab.is_visible(selfed_choice)
+    pick(tab, "Pollinator", "1000 Alder 2025")
+    expect tab.is_checked(selfed_choice)
+    tab.click(sibbed_choice)
+    tab.click("Save pumpkin")
+    expect tab.is_visible("1000 Alder 2025 × sib")
+
+    tab.click("Edit")
+    expect tab.is_checked(sibbed_choice)
+    pick(tab, "Pollinator", "1100 Alder 2025")
+    expect not tab.is_visible(sibbed_choice)
+    tab.click("Save changes")
+    expect tab.is_visible("1000 Alder 2025 × 1100 Alder 2025") and tab.count(css(".mating")) == 0
+
+    tab.click("Edit")
+    pick(tab, "Pollinator", "1000 Alder 2025")
+    expect tab.is_checked(selfed_choice)
+    tab.click("Save changes")
+    expect tab.is_visible("1000 Alder 2025 × self")
+  })
+}
+
 test "a grower deletes a pumpkin" with test_tabs {
   play(() => {
     ann = joined("ann")

@@ -2,7 +2,7 @@ import test_tabs { css, role }
 import server/scenarios
 import ./account { joined }
 import ./details { Details }
-import ./helpers { grow }
+import ./helpers { grow, sibbed }
 import ./main { play }
 import ./pumpkins
 
@@ -26,6 +26,20 @@ test "a pumpkin's tree has each ancestor in its place, for three generations" wi
     expect tab.texts(css(".node:not(.unknown) .sign")) == ["♀", "♂", "♀", "♂", "♀"]
     expect tab.count(css(".node.unknown")) == 5
     expect tab.is_visible("Nobody has recorded a pumpkin from its seeds yet.")
+  })
+}
+
+test "a tree says selfed or sibbed wherever it draws such a pumpkin's parents" with test_tabs {
+  play(() => {
+    ann = joined("ann")
+    too_far = grow(ann, "600 Alder 2021")
+    great = grow(ann, "700 Alder 2022", too_far, too_far)
+    grand = ann.send(Server.pumpkins.record(sibbed("800 Alder 2023", great)))
+    mother = grow(ann, "900 Alder 2024", grand)
+    tab = ann.open_tab("/pumpkins/{grow(ann, "1000 Alder 2025", mother, mother)}")
+    expect tab.texts(css(".node:has(.mating) .name"))
+      == ["1000 Alder 2025", "800 Alder 2023", "800 Alder 2023"]
+    expect tab.texts(css(".mating")) == ["selfed", "sibbed", "sibbed"]
   })
 }
 

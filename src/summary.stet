@@ -1,7 +1,7 @@
 // A pumpkin as lists and trees show it.
 import fields
 import ./account
-import ./details { Color, Details, Pounds }
+import ./details { Color, Details, Mark, Pounds }
 import ./state { Pumpkin, State }
 
 // `cross` names its parents as growers do, with the mother first.
@@ -13,6 +13,7 @@ pub data Summary {
   color: Color,
   grower: Text,
   cross: Text,
+  mark: Mark?,
 }
 
 pub Summary is fields.Fields
@@ -30,6 +31,7 @@ pub fn summarize(db: State, id: Str, pumpkin: Pumpkin) -> Summary {
       :recorder(_) => "{details.grower_name} (not a member)"
     },
     cross: cross(db, details),
+    mark: details.mark(),
   }
 }
 

@@ -21,6 +21,8 @@ li { position: relative; margin: 0 }
 .sign { opacity: 0.7 }
 .name { color: inherit; text-decoration: none; overflow-wrap: anywhere }
 a.name::after { content: ""; position: absolute; inset: 0 }
+.words { display: flex; flex-wrap: wrap; gap: 0 0.35rem }
+.mating { font-style: italic; font-weight: 400 }
 
 .tint-1 { --tint: var(--tint-1); --ink: var(--ink-1) }
 .tint-2 { --tint: var(--tint-2); --ink: var(--ink-2) }
@@ -58,6 +60,7 @@ a.name::after { content: ""; position: absolute; inset: 0 }
     text-align: center;
     --art-size: 3.5rem;
   }
+  div.branch > .node .words { flex-direction: column }
   div.branch > .node .mark { position: absolute; top: 0.35rem; right: 0.35rem }
   ul {
     position: relative;

@@ -17,9 +17,10 @@ pub view FamilyTree(tree: [Summary?], shared: [Text] = [], ...div) {
 
 view Branch(tree: [Summary?], shared: [Text], place: Int, role: Parent?) {
   live mark = if tree[place] is some(pumpkin) { shared.find(pumpkin.id) } else { none }
+  live draws_parents = tree[place] is not none and 2 * place + 2 < tree.size
 
-  <Node pumpkin={tree[place]} role={role} mark={@mark}/>
-  if tree[place] is not none and 2 * place + 2 < tree.size {
+  <Node pumpkin={tree[place]} role={role} mark={@mark} draws_parents={@draws_parents}/>
+  if @draws_parents {
     <ul>
       for parent in Parent.all {
         <li class="branch {parent.name}">
@@ -30,7 +31,7 @@ view Branch(tree: [Summary?], shared: [Text], place: Int, role: Parent?) {
   }
 }
 
-view Node(pumpkin: Summary?, role: Parent?, mark: Int?) {
+view Node(pumpkin: Summary?, role: Parent?, mark: Int?, draws_parents: Bool) {
   <div
     class="node tint-{(mark else 0) % 6 + 1}"
     class.shared={mark is not none}
@@ -42,7 +43,10 @@ view Node(pumpkin: Summary?, role: Parent?, mark: Int?) {
       <PumpkinArt color={root.color}/>
     }
     if pumpkin is some(known) {
-      <a class="name" href="/pumpkins/{known.id}">{known.name}</a>
+      <span class="words">
+        <a class="name" href="/pumpkins/{known.id}">{known.name}</a>
+        if draws_parents and known.mark is some(mating) { <span class="mating">{mating.name}</span> }
+      </span>
     } else {
       <span class="name">"Unknown"</span>
     }

@@ -25,6 +25,9 @@ pub view ParentFields(
   mother: Summary? = none,
   pollinator: Summary? = none,
 ) {
+  live is_same_parent =
+    @draft.mother.value() is some(id) and @draft.pollinator.value() == id
+
   <div class="field-row">
     <ParentField
       label="Mother"
@@ -34,11 +37,24 @@ pub view ParentFields(
     />
     <ParentField
       label="Pollinator"
-      hint="The pumpkin whose seed grew the pollen plant. If you selfed it, choose the mother again."
+      hint="The pumpkin whose seed grew the pollen plant. If it was selfed or sibbed, choose the mother again."
       value={edit @draft.pollinator}
       saved={pollinator}
     />
   </div>
+  if @is_same_parent {
+    <fieldset>
+      <legend>"Was it selfed or sibbed?"</legend>
+      <label>
+        <input type="radio" value="selfed" checked={edit @draft.if_same_parent}/>
+        "Selfed: one plant"
+      </label>
+      <label>
+        <input type="radio" value="sibbed" checked={edit @draft.if_same_parent}/>
+        "Sibbed: two plants from its seeds"
+      </label>
+    </fieldset>
+  }
 }
 
 pub view DescriptionFields(edit draft: Draft<Details>) {
