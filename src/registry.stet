@@ -2,17 +2,20 @@
 import text_search
 import extra/data_table { Query, ServerPage }
 import server/backend { User }
+import ../share/figures { Figure }
 import ./access
 import ./details
+import ./inbreeding
 import ./kinship
 import ./state { Pumpkin, Pumpkins, State }
 import ./summary { Summary }
 
-// `tree` is in the order of `kinship.tree_of`.
+// `tree` is in the order of `kinship.tree_of`. `inbreeding` is none if either parent is unknown.
 pub data Profile {
   pumpkin: Summary,
   notes: Text,
   tree: List<Summary?>,
+  inbreeding: Figure?,
   offspring: List<Summary>,
   may_edit: Bool,
   may_change_parents: Bool,
@@ -28,6 +31,7 @@ export query profile(user: User, db: State, id: Text) -> Profile {
     pumpkin: summary.summarize(db, id, saved),
     notes: saved.details.notes,
     tree: summary.of_tree(db, kinship.tree_of(db.pumpkins, id)),
+    inbreeding: inbreeding.of_pumpkin(db.pumpkins, saved.details),
     offspring: summary.newest_first(db, offspring),
     may_edit: access.may_edit(user, saved),
     may_change_parents: access.is_grower(user, saved),

@@ -1,6 +1,7 @@
 // One pumpkin, with its ancestors and its offspring.
 import icons { Icon }
 import locale
+import ../../share/figures { Figure, percent }
 import ../../src/details { Pounds }
 import ../../src/offers
 import ../../src/plans
@@ -21,7 +22,7 @@ view PumpkinScreen(id: Text) at "/pumpkins/{id}" in Shell {
 
   <title>{@pumpkin.name}</title>
   <header>
-    <Heading pumpkin={@pumpkin}/>
+    <Heading pumpkin={@pumpkin} inbreeding={@profile.inbreeding}/>
     <a class="button" href="/cross/{id}"><Icon name={icons.git_merge}/>"Cross with this"</a>
     <PlanButton id={id} plan={@plan}/>
     if @profile.may_edit {
@@ -51,13 +52,14 @@ view PumpkinScreen(id: Text) at "/pumpkins/{id}" in Shell {
   </section>
 }
 
-view Heading(pumpkin: Summary) {
+view Heading(pumpkin: Summary, inbreeding: Figure?) {
   <div class="row portrait">
     <PumpkinArt color={pumpkin.color}/>
     <hgroup>
       <h1>{pumpkin.name}</h1>
       <p>{pumpkin.cross}</p>
       <p>"{in_both_units(pumpkin.weight)} · Grown by {pumpkin.grower}"</p>
+      <p>"Inbreeding: " <strong class="own-figure">{inbreeding.map(percent) else "Not known"}</strong></p>
     </hgroup>
   </div>
 }
