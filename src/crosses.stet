@@ -1,6 +1,8 @@
 // Ranks the offers against a pumpkin that a grower hopes to cross with, which is called the mate.
 import server/backend { User }
+import ../share/figures { Figure }
 import ./access
+import ./inbreeding { Pedigree }
 import ./kinship { Kinship }
 import ./offers { Packet }
 import ./state { State }
@@ -8,13 +10,20 @@ import ./summary { Summary }
 
 pub type Order = closest | farthest
 
-pub data Candidate { pumpkin: Summary, kinship: Kinship, seeds_left: Int }
+pub data Candidate {
+  pumpkin: Summary,
+  kinship: Kinship,
+  inbreeding: Figure,
+  places_known: Size,
+  seeds_left: Int,
+}
 
 // One pumpkin beside the mate. `shared` has the ids that are in both trees.
 pub data Comparison {
   pumpkin: Summary,
   tree: List<Summary?>,
   kinship: Kinship,
+  inbreeding: Figure,
   shared: List<Text>,
   packet: Packet,
 }
@@ -60,7 +69,7 @@ export query ranking(
   }
 
   mate = access.pumpkin(db, user, mate_id)
-  mate_tree = kinship.tree_of(db.pumpkins, mate_id)
+  mate_pedigree = inbreeding.pedigree_of(db.pumpkins, mate_id)
   ranked = ranked_offers(db, mate_id, order)
 
   page_count = max(1, ranked.size.ceil_div(page_size))
@@ -71,12 +80,12 @@ export query ranking(
   compared = summary.find(db, chosen) else candidates.first()?.pumpkin
   Ranking {
     mate: summary.summarize(db, mate_id, mate),
-    mate_tree: summary.of_tree(db, mate_tree),
+    mate_tree: summary.of_tree(db, mate_pedigree.tree),
     candidates,
     first_rank: start + 1,
     page: shown_page,
     page_count,
-    comparison: compared.map(pumpkin => compare(db, user, mate_tree, pumpkin)),
+    comparison: compared.map(pumpkin => compare(db, user, mate_pedigree, pumpkin)),
   }
 }
 
@@ -114,7 +123,7 @@ fn ranked_offers(db: State, mate_id: Text, order: Order) -> List<Candidate> {
 
   claim is_in_order(result, order)
 
-  candidates = candidates_for(db, kinship.tree_of(db.pumpkins, mate_id))
+  candidates = candidates_for(db, inbreeding.pedigree_of(db.pumpkins, mate_id))
   ranked = rank(candidates, order)
   prove candidates.map(it => it.pumpkin.id)
     == offers.available(db).map(((pumpkin, _)) => pumpkin.id)
@@ -131,11 +140,16 @@ spec fn is_in_order(ranked: [Candidate], order: Order) -> Bool {
   }
 }
 
-fn candidates_for(db: State, mate_tree: [Text?]) -> List<Candidate> {
-  offers.available(db).map(((pumpkin, stock)) => Candidate {
-    pumpkin,
-    kinship: kinship.between(mate_tree, kinship.tree_of(db.pumpkins, pumpkin.id)),
-    seeds_left: stock.left,
+fn candidates_for(db: State, mate: Pedigree) -> List<Candidate> {
+  offers.available(db).map(((pumpkin, stock)) => {
+    offered = inbreeding.pedigree_of(db.pumpkins, pumpkin.id)
+    Candidate {
+      pumpkin,
+      kinship: kinship.between(mate.tree, offered.tree),
+      inbreeding: inbreeding.of_cross(mate, offered),
+      places_known: kinship.places_known(offered.tree),
+      seeds_left: stock.left,
+    }
   })
 }
 
@@ -153,13 +167,14 @@ fn rank(candidates: [Candidate], order: Order) -> List<Candidate> {
   }
 }
 
-fn compare(db: State, user: User, mate_tree: [Text?], pumpkin: Summary) -> Comparison {
-  tree = kinship.tree_of(db.pumpkins, pumpkin.id)
+fn compare(db: State, user: User, mate: Pedigree, pumpkin: Summary) -> Comparison {
+  offered = inbreeding.pedigree_of(db.pumpkins, pumpkin.id)
   Comparison {
     pumpkin,
-    tree: summary.of_tree(db, tree),
-    kinship: kinship.between(mate_tree, tree),
-    shared: kinship.shared(mate_tree, tree),
+    tree: summary.of_tree(db, offered.tree),
+    kinship: kinship.between(mate.tree, offered.tree),
+    inbreeding: inbreeding.of_cross(mate, offered),
+    shared: kinship.shared(mate.tree, offered.tree),
     packet: offers.packet_of(db, user, pumpkin.id),
   }
 }

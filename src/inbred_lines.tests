@@ -5,9 +5,11 @@ import server/scenarios { TestClient }
 import ./account { joined, signed_in }
 import ./helpers { correct, give_up, grow, hand_over, pick, sibbed }
 import ./main { play }
+import ./offers
 import ./people { invited }
 import ./pumpkins
 import ./registry
+import ./seeds { Terms }
 
 with scenarios
 
@@ -114,5 +116,86 @@ test "a non-member's pumpkin can be recorded as sibbed, and stays so" with test_
     id = di.send(Server.registry.suggest("McMullen"))[0].id
     expect own_figure(tab, id) == "25.0%" and tab.is_visible("1000 A 2020 × sib")
     expect correct(di, id, it => it.if_same_parent = :selfed) fails e and e.kind is :forbidden
+  })
+}
+
+// ## The ranking and the comparison
+
+fn offer_all(ann: TestClient, ids: [Text]) {
+  for id in ids { ann.send(Server.offers.start(id, Terms { offered: 5 })) }
+}
+
+// Opens the comparison of two pumpkins, and reads its figure.
+fn compared(tab: BrowserTab, mate: Str, other: Str) -> Text {
+  tab.visit("/cross/{mate}?offer={other}")
+  Text(tab.texts(css(".cross-figure")).join(" and ").strip_prefix("Inbreeding: ") else "missing")
+}
+
+// The letters of the pumpkins whose names are at `selector`.
+fn letters(tab: BrowserTab, selector: Str = ".candidate .pumpkin-name") -> Text {
+  tab.texts(css(selector)).map(name => Text(name.words().list()[1])).join(" ")
+}
+
+test "a cross has one figure in the ranking, in the comparison and once it's recorded"
+    with test_tabs {
+  play(() => {
+    (ann, bo) = (joined("ann"), joined("bo"))
+    Family { a, c, d, e, f, .. } = grow_family(ann)
+    offer_all(ann, [a, c, d, e, f])
+    tab = bo.open_tab("/cross/{d}")
+    expect letters(tab) == "D E A F C"
+    expect tab.texts(css(".candidate .figure")) == ["25.0%", "12.5%", "12.5%", "6.3%", "0.0%"]
+    expect tab.texts(css(".candidate .shared-count")) == ["3", "2", "1", "1", "0"]
+    expect compared(tab, d, f) == "at least 6.3%" and compared(tab, f, d) == "at least 6.3%"
+    expect tab.has_text(css(".comparison"), "gets the same gene from both sides")
+    expect own_figure(tab, grow(bo, "2000 Birch 2021", d, f)) == "6.3%"
+  })
+}
+
+test "a pumpkin crossed with itself is two plants from its seeds" with test_tabs {
+  play(() => {
+    ann = joined("ann")
+    Family { s, t, u, m, .. } = grow_family(ann)
+    tab = ann.open_tab("/")
+    expect compared(tab, s, s) == "at least 50.0%"
+    expect compared(tab, t, t) == "at least 37.5%"
+    expect compared(tab, m, m) == "at least 37.5%"
+    expect compared(tab, u, u) == "at least 75.0%"
+    expect compared(tab, s, t) == "at least 25.0%"
+  })
+}
+
+test "only the links that the two trees draw count, whatever the years" with test_tabs {
+  play(() => {
+    ann = joined("ann")
+    a = grow_family(ann).a
+    g3 = grow(ann, "3 G 2020", grow(ann, "2 G 2020", grow(ann, "1 G 2020", a)))
+    h3 = grow(ann, "3 H 2020", grow(ann, "2 H 2020", grow(ann, "1 H 2020", a)))
+    (g4, joint, x) =
+      (grow(ann, "4 G 2020", g3), grow(ann, "5 J 2020", g3, h3), grow(ann, "6 X 2020", g3, a))
+    if each(false, true) { correct(ann, a, it => it.year = 2025) }
+
+    tab = ann.open_tab("/")
+    expect compared(tab, g3, a) == "at least 3.1%"
+    expect compared(tab, g4, a) == "at least 0.0%"
+    expect compared(tab, g3, h3) == "at least 0.4%"
+    expect own_figure(tab, joint) == "0.4%"
+    expect not tab.texts(css(".family-tree a")).any(name => name.starts_with("1000 A"))
+    expect own_figure(tab, x) == "3.1%"
+    expect compared(tab, x, x) == "at least 25.0%"
+  })
+}
+
+test "the comparison says \"at least\" unless both trees are full" with test_tabs {
+  play(() => {
+    ann = joined("ann")
+    u = grow_family(ann).u
+    var last = copy u
+    for n in 1..=4 { last = grow(ann, "{n} V 2020", last, last) }
+    tab = ann.open_tab("/")
+    expect own_figure(tab, last) == "93.8%"
+    expect compared(tab, last, last) == "87.5%"
+    expect compared(tab, last, u).starts_with("at least")
+      and compared(tab, u, last).starts_with("at least")
   })
 }

@@ -20,6 +20,9 @@ pub fn tree_of(pumpkins: Pumpkins, id: Str) -> List<Text?> {
   tree
 }
 
+// How many of the 14 places behind a tree's own pumpkin are filled.
+pub fn places_known(tree: [Text?]) -> Size { tree[1..].count(it => it is not none) }
+
 fn parents_of(pumpkins: Pumpkins, child: Text?) -> (Text?, Text?) {
   claim if child is some(id) and pumpkins.row(id) is some(row) {
     result.0 == row.details.mother and result.1 == row.details.pollinator

@@ -1,4 +1,5 @@
 // Two family trees, one above the other, with the ancestors that they share marked in both.
+import ../../share/figures { percent }
 import ../../src/crosses { Comparison }
 import ../../src/summary { Summary }
 import ./family_tree { FamilyTree }
@@ -7,6 +8,7 @@ import ./seed_packet { SeedPacket }
 pub view ComparisonCard(mate: Summary, mate_tree: [Summary?], comparison: Comparison) {
   live pumpkin = comparison.pumpkin
   live shared_count = comparison.kinship.shared_count
+  live has_gap = mate_tree.any(it => it is none) or comparison.tree.any(it => it is none)
 
   <article class="card stack comparison" id="trees">
     <hgroup>
@@ -19,6 +21,13 @@ pub view ComparisonCard(mate: Summary, mate_tree: [Summary?], comparison: Compar
           ". Each has a letter, and counts once however often it appears."
         </p>
       }
+      <p>
+        <strong class="cross-figure">
+          "Inbreeding: {if @has_gap { "at least " } else { "" }}{percent(comparison.inbreeding)}"
+        </strong>
+        ". That's the chance that a seed of this cross gets the same gene from both sides."
+        if @has_gap { " Unknown ancestors could only make it higher." }
+      </p>
     </hgroup>
     <SeedPacket pumpkin={@pumpkin} packet={comparison.packet}/>
     <TreeCaption title="Your pick" tree={mate_tree}/>

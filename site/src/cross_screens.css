@@ -20,9 +20,10 @@ ol { display: grid; gap: 0.25rem; margin: 0; padding: 0; list-style: none }
 li { margin: 0 }
 
 .candidate {
-  display: flex;
+  display: grid;
+  grid-template-columns: auto minmax(0, 1fr) auto;
   align-items: center;
-  gap: 0.65rem;
+  gap: 0.2rem 0.65rem;
   width: 100%;
   padding: 0.55rem 0.65rem;
   border: 1px solid transparent;
@@ -31,7 +32,17 @@ li { margin: 0 }
 }
 .candidate:hover { background: var(--secondary) }
 .candidate[aria-pressed=true] { border-color: var(--ring); background: var(--card) }
-.words { display: grid; flex: 1; text-align: start; overflow-wrap: anywhere }
+.words { display: grid; text-align: start; overflow-wrap: anywhere }
+.figures {
+  display: flex;
+  flex-wrap: wrap;
+  grid-column: 1 / -1;
+  justify-content: space-between;
+  column-gap: 0.5rem;
+  color: var(--muted-foreground);
+  font-size: 0.8rem;
+}
+.figure { color: var(--foreground); font-variant-numeric: tabular-nums }
 
 /* On a narrow screen the offers scroll sideways, so that the trees stay in sight below them. */
 @media (width < 60rem) {

@@ -1,6 +1,7 @@
 // Picking a pumpkin to cross with, and then the offers ranked against it.
 import router
 import extra/data_table/pagination { Pagination }
+import ../../share/figures { percent }
 import ../../src/crosses { Candidate, Order }
 import ../../src/plans
 import ./comparison { ComparisonCard }
@@ -106,6 +107,10 @@ view CandidateRow(candidate: Candidate, is_chosen: Bool, on.choose) {
         </small>
       </span>
       <SharedCount count={candidate.kinship.shared_count}/>
+      <span class="figures">
+        <span class="places">"{candidate.places_known} of 14 places known"</span>
+        <span>"Inbreeding " <strong class="figure">{percent(candidate.inbreeding)}</strong></span>
+      </span>
     </button>
   </li>
 }
