@@ -8,7 +8,7 @@ import ./offers { Packet }
 import ./state { State }
 import ./summary { Summary }
 
-pub type Order = closest | farthest
+pub type Order = closest | farthest | most_inbred | least_inbred
 
 pub data Candidate {
   pumpkin: Summary,
@@ -136,8 +136,18 @@ spec fn is_in_order(ranked: [Candidate], order: Order) -> Bool {
     match order {
       :closest => ranked[i - 1].kinship.shared_count >= ranked[i].kinship.shared_count
       :farthest => ranked[i - 1].kinship.shared_count <= ranked[i].kinship.shared_count
+      :most_inbred =>
+        ranked[i - 1].inbreeding >= ranked[i].inbreeding and settles_tie(ranked[i - 1], ranked[i])
+      :least_inbred =>
+        ranked[i - 1].inbreeding <= ranked[i].inbreeding and settles_tie(ranked[i - 1], ranked[i])
     }
   }
+}
+
+spec fn settles_tie(above: Candidate, below: Candidate) -> Bool {
+  above.inbreeding != below.inbreeding
+    or above.places_known > below.places_known
+    or (above.places_known == below.places_known and above.pumpkin.weight >= below.pumpkin.weight)
 }
 
 fn candidates_for(db: State, mate: Pedigree) -> List<Candidate> {
@@ -164,6 +174,10 @@ fn rank(candidates: [Candidate], order: Order) -> List<Candidate> {
     :farthest => candidates.sorted_by(
       it => (it.kinship.shared_count, -it.kinship.steps, -it.pumpkin.weight.units)
     )
+    :most_inbred =>
+      candidates.sorted_by(it => (-it.inbreeding, -it.places_known, -it.pumpkin.weight.units))
+    :least_inbred =>
+      candidates.sorted_by(it => (it.inbreeding, -it.places_known, -it.pumpkin.weight.units))
   }
 }
 

@@ -3,7 +3,7 @@ import calls { Edit }
 import test_tabs { BrowserTab, css }
 import server/scenarios { TestClient }
 import ./account { joined, signed_in }
-import ./helpers { correct, give_up, grow, hand_over, pick, sibbed }
+import ./helpers { correct, give_up, grow, hand_over, offer, pick, sibbed }
 import ./main { play }
 import ./offers
 import ./people { invited }
@@ -197,5 +197,48 @@ test "the comparison says \"at least\" unless both trees are full" with test_tab
     expect compared(tab, last, last) == "87.5%"
     expect compared(tab, last, u).starts_with("at least")
       and compared(tab, u, last).starts_with("at least")
+  })
+}
+
+test "one press orders the ranking by inbreeding, and one more reverses it" with test_tabs {
+  play(() => {
+    ann = joined("ann")
+    Family { c, d, s, u, w, m, .. } = grow_family(ann)
+    offer_all(ann, [c, d, s, u, w])
+    tab = joined("bo").open_tab("/cross/{m}")
+    expect letters(tab) == "D S U C W"
+    expect tab.texts(css(".candidate .figure")) == ["18.8%", "31.3%", "31.3%", "0.0%", "0.0%"]
+    expect tab.texts(css(".candidate .places"))
+      == [2, 2, 6, 0, 2].map(n => "{n} of 14 places known")
+    tab.click("Most inbred")
+    expect letters(tab) == "U S D W C"
+    tab.click("Least inbred")
+    expect letters(tab) == "W C D U S"
+    tab.reload()
+    expect letters(tab) == "W C D U S"
+    tab.click("Most shared")
+    expect letters(tab) == "D S U C W"
+  })
+}
+
+test "paging and links keep an order by inbreeding, with the heavier first in a tie"
+    with test_tabs {
+  play(() => {
+    ann = joined("ann")
+    mate = grow(ann, "1000 Mate 2020")
+    _ = offer(ann, "500 Child 2020", 1, mate)
+    for pounds in 1..=11 { _ = offer(ann, "{pounds} Stranger 2020", 1) }
+    tab = ann.open_tab("/cross/{mate}")
+    tab.click("Least inbred")
+    tab.click("Next page")
+    last: List<Text> = ["1 Stranger 2020", "500 Child 2020"]
+    expect tab.texts(css(".candidate .pumpkin-name")) == last
+    tab.click(css(".candidate .pumpkin-name", text: "500 Child 2020"))
+    linked = joined("bo").open_tab(tab.address())
+    expect linked.texts(css(".candidate .pumpkin-name")) == last
+
+    linked.click("Most inbred")
+    linked.click("Next page")
+    expect linked.texts(css(".candidate .pumpkin-name")) == ["2 Stranger 2020", "1 Stranger 2020"]
   })
 }

@@ -14,8 +14,7 @@
   align-items: start;
 }
 .ranking { min-width: 0 }
-.segmented { width: 100% }
-.segmented button { flex: 1 }
+.segmented { display: grid; grid-template-columns: 1fr 1fr; width: 100%; height: auto }
 ol { display: grid; gap: 0.25rem; margin: 0; padding: 0; list-style: none }
 li { margin: 0 }
 

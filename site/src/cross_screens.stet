@@ -47,7 +47,11 @@ view CrossScreen(
   <header>
     <hgroup>
       <h1>"Cross with {@mate.name}"</h1>
-      <p>"Offers are ranked by the ancestors they share with it, within three generations."</p>
+      if @order is :closest | :farthest {
+        <p>"Offers are ranked by the ancestors they share with it, within three generations."</p>
+      } else {
+        <p>"Offers are ranked by how inbred a cross with it would be, within three generations."</p>
+      }
     </hgroup>
     <PlanButton id={id} plan={@plan}/>
     <a class="button" href="/cross">"Pick another"</a>
@@ -89,11 +93,17 @@ view CrossScreen(
 
 view OrderButtons(order: Order, on.change: Order) {
   <div class="segmented" role="group" aria-label="Order">
-    <button aria-pressed={order is :closest} on.click={on.change(:closest)}>"Most shared"</button>
-    <button aria-pressed={order is :farthest} on.click={on.change(:farthest)}>
-      "Fewest shared"
-    </button>
+    for choice in Order.all {
+      <button aria-pressed={order == choice} on.click={on.change(choice)}>{order_name(choice)}</button>
+    }
   </div>
+}
+
+table order_name(order: Order) -> Str {
+  :closest      => "Most shared"
+  :farthest     => "Fewest shared"
+  :most_inbred  => "Most inbred"
+  :least_inbred => "Least inbred"
 }
 
 view CandidateRow(candidate: Candidate, is_chosen: Bool, on.choose) {
