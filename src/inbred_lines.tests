@@ -7,6 +7,7 @@ import ./helpers { correct, give_up, grow, hand_over, offer, pick, sibbed }
 import ./main { play }
 import ./offers
 import ./people { invited }
+import ./plans
 import ./pumpkins
 import ./registry
 import ./seeds { Terms }
@@ -240,5 +241,73 @@ test "paging and links keep an order by inbreeding, with the heavier first in a 
     linked.click("Most inbred")
     linked.click("Next page")
     expect linked.texts(css(".candidate .pumpkin-name")) == ["2 Stranger 2020", "1 Stranger 2020"]
+  })
+}
+
+// ## The first screen
+
+test "each planned relative has its figure, and the offers can be sorted by the highest"
+    with test_tabs {
+  play(() => {
+    (ann, bo) = (joined("ann"), joined("bo"))
+    Family { c, d, f, s, u, w, m, .. } = grow_family(ann)
+    offer_all(ann, [c, d, s, u, w])
+    for id in [m, f] { bo.send(Server.plans.add(id)) }
+    tab = bo.open_tab("/")
+    expect letters(tab, "td .pumpkin-name") == "D S U C W"
+    expect tab.texts(css(".relatives a")) == [
+      "3 18.8% inbreeding with 1800 M 2020",
+      "1 6.3% inbreeding with 1500 F 2020",
+      "2 31.3% inbreeding with 1800 M 2020",
+      "1 12.5% inbreeding with 1500 F 2020",
+      "2 31.3% inbreeding with 1800 M 2020",
+      "1 12.5% inbreeding with 1500 F 2020",
+      "1 12.5% inbreeding with 1500 F 2020",
+      "1 12.5% inbreeding with 1500 F 2020",
+    ]
+
+    tab.click("Highest inbreeding")
+    expect letters(tab, "td .pumpkin-name") == "C W D S U"
+    tab.click("Highest inbreeding")
+    expect letters(tab, "td .pumpkin-name") == "S U D C W"
+    expect tab.texts(css(".highest")) == ["31.3%", "31.3%", "18.8%", "12.5%", "12.5%"]
+
+    for name in ["1800 M 2020", "1500 F 2020"] { tab.click("Remove {name} from my plan") }
+    for no_plan in [tab, joined("cy").open_tab("/")] {
+      expect no_plan.count(css("td .pumpkin-name")) == 5 and not no_plan.screen().contains("%")
+    }
+  })
+}
+
+test "an offer's highest figure needn't be with the relative that shares the most" with test_tabs {
+  play(() => {
+    ann = joined("ann")
+    Family { c, d, u, m, .. } = grow_family(ann)
+    offer_all(ann, [m, c])
+    for id in [d, u] { ann.send(Server.plans.add(id)) }
+    tab = ann.open_tab("/")
+    expect tab.texts(css(".relatives a"))
+      == ["3 18.8% inbreeding with 1300 D 2020", "2 31.3% inbreeding with 1600 U 2020"]
+    expect tab.texts(css(".highest")) == ["31.3%", "0.0%"]
+  })
+}
+
+test "the figures fit a phone, a tablet and a laptop" with test_tabs {
+  set_time_limit(2m)
+  play(() => {
+    ann = joined("ann")
+    Family { d, t, u, m, .. } = grow_family(ann)
+    offer_all(ann, [d, t, u, m])
+    for id in [m, u] { ann.send(Server.plans.add(id)) }
+    tab = ann.open_tab("/")
+    for width in [360, 800, 1280] {
+      tab.resize(width, 800)
+      for address in ["/cross/{m}", "/pumpkins/{u}", "/pumpkins/{t}/edit", "/"] {
+        tab.visit(address)
+        expect not tab.overflows_horizontally(css("main"))
+      }
+
+      expect not tab.overflows_horizontally(css(".offers"))
+    }
   })
 }

@@ -3,7 +3,9 @@ import calls
 import fields
 import server/backend { User }
 import server/private_rows { Private }
+import ../share/figures { Figure }
 import ./access
+import ./inbreeding { Pedigree }
 import ./kinship
 import ./offers
 import ./state { Plan, State, most_planned }
@@ -37,11 +39,18 @@ fn save(edit db: State, user: User, ids: List<Text>) {
 }
 
 // A planned pumpkin that shares at least one ancestor with an offer.
-pub data Relative { key id: Text, name: Text, shared_count: Int }
+pub data Relative { key id: Text, name: Text, shared_count: Int, inbreeding: Figure }
 pub Relative is fields.Fields
 
 // `relatives` begins with the one that shares the most.
-pub data Listing { pumpkin: Summary, seeds_left: Int, relatives: List<Relative>, most_shared: Int }
+pub data Listing {
+  pumpkin: Summary,
+  seeds_left: Int,
+  relatives: List<Relative>,
+  most_shared: Int,
+  highest_inbreeding: Figure,
+}
+
 pub Listing is fields.Fields
 
 export query offers_against(user: User, db: State) -> List<Listing> {
@@ -61,12 +70,13 @@ fn listings_for(db: State, plan: [Summary]) -> List<Listing> {
   spec ids = plan.map(it => it.id)
   claim every it in result { are_the_relatives(db, ids, it.pumpkin.id, it.relatives) }
 
-  planned = plan.map(pumpkin => (pumpkin, kinship.tree_of(db.pumpkins, pumpkin.id)))
+  planned = plan.map(pumpkin => (pumpkin, inbreeding.pedigree_of(db.pumpkins, pumpkin.id)))
   prove planned.map(((pumpkin, _)) => pumpkin.id) == ids
   offers.available(db).map(((pumpkin, stock)) => {
     relatives = relatives_among(db, planned, pumpkin.id)
     most_shared = relatives.first()?.shared_count else 0
-    Listing { pumpkin, seeds_left: stock.left, relatives, most_shared }
+    highest_inbreeding = relatives.map(it => it.inbreeding).max() else 0
+    Listing { pumpkin, seeds_left: stock.left, relatives, most_shared, highest_inbreeding }
   })
 }
 
@@ -95,23 +105,20 @@ spec fn are_the_relatives(
     and every i in 1..relatives.size { relatives[i - 1].shared_count >= relatives[i].shared_count }
 }
 
-fn relatives_among(
-  db: State,
-  planned: [(Summary, List<Text?>)],
-  offered_id: Text,
-) -> List<Relative> {
-  proved require every (pumpkin, tree) in planned {
-    tree == kinship.tree_of(db.pumpkins, pumpkin.id)
+fn relatives_among(db: State, planned: [(Summary, Pedigree)], offered_id: Text) -> List<Relative> {
+  proved require every (pumpkin, pedigree) in planned {
+    pedigree == inbreeding.pedigree_of(db.pumpkins, pumpkin.id)
   }
 
   claim are_the_relatives(db, planned.map(((pumpkin, _)) => pumpkin.id), offered_id, result)
 
-  offered_tree = kinship.tree_of(db.pumpkins, offered_id)
+  offered = inbreeding.pedigree_of(db.pumpkins, offered_id)
   planned
-    .map(((pumpkin, tree)) => Relative {
+    .map(((pumpkin, pedigree)) => Relative {
       id: pumpkin.id,
       name: pumpkin.name,
-      shared_count: kinship.shared(tree, offered_tree).size,
+      shared_count: kinship.shared(pedigree.tree, offered.tree).size,
+      inbreeding: inbreeding.of_cross(pedigree, offered),
     })
     .filter(relative => relative.shared_count > 0)
     .sorted_by(relative => -relative.shared_count)

@@ -22,17 +22,18 @@ test "each offer shows how many ancestors it shares with each planned pumpkin" w
     expect tab.texts(css("td .pumpkin-name"))
       == ["1200 Sibling 2025", "1900 Cousin 2025", "1100 Half 2025", "2000 Stranger 2025"]
     expect tab.texts(css(".relatives a")) == [
-      "3 with 1000 Mate 2024",
-      "1 with 800 Selfed 2023",
-      "2 with 800 Selfed 2023",
-      "1 with 1000 Mate 2024",
-      "1 with 1000 Mate 2024",
+      "3 12.5% inbreeding with 1000 Mate 2024",
+      "1 6.3% inbreeding with 800 Selfed 2023",
+      "2 50.0% inbreeding with 800 Selfed 2023",
+      "1 6.3% inbreeding with 1000 Mate 2024",
+      "1 6.3% inbreeding with 1000 Mate 2024",
     ]
     expect tab.texts(css(".relatives .muted")) == ["None known"]
     expect tab.texts(css("td:last-child")) == ["2", "4", "5", "6"]
 
     tab.click("Remove 1000 Mate 2024 from my plan")
-    expect tab.texts(css(".relatives a")) == ["2 with 800 Selfed 2023", "1 with 800 Selfed 2023"]
+    expect tab.texts(css(".relatives a"))
+      == ["2 50.0% inbreeding with 800 Selfed 2023", "1 6.3% inbreeding with 800 Selfed 2023"]
     tab.click(css(".shared-count", text: "1"))
     expect tab.is_visible("800 Selfed 2023 × 1200 Sibling 2025")
   })

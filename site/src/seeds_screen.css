@@ -17,3 +17,11 @@
 /* These columns sort by a number, so the table would align them as numbers. */
 .offers :global(:is(th, td):not(:last-child)) { text-align: start }
 .offers :global(th:not(:last-child) button) { flex-direction: row }
+
+/* On a phone's card, the relatives get the whole width. */
+.offers :global(td:has(.relatives)) { flex-basis: 100% }
+
+/* On a tablet, there's only room for every column if the headings wrap. */
+@media (width < 60rem) {
+  .offers :global(:is(th, th *)) { line-height: 1.1; text-align: start; white-space: normal }
+}

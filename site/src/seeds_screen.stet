@@ -1,5 +1,6 @@
 // The first screen: every offer, and how it's related to what the grower plans to grow.
 import extra/data_table { DataTable }
+import ../../share/figures { percent }
 import ../../src/plans { Listing }
 import ./kinship_views { SharedCount }
 import ./plan_views { PlanBed }
@@ -19,9 +20,10 @@ view SeedsScreen() at "/" in Shell {
       cell_class: "wrap",
       searchable: false,
     ),
+    data_table.column("highest_inbreeding", "Highest inbreeding", searchable: false),
     data_table.column("pumpkin.grower", "Grower", cell_class: "wide-only"),
     data_table.column("seeds_left", "Seeds left", searchable: false),
-  ]
+  ].filter(column => column.field != "highest_inbreeding" or not @plan.is_empty())
   live table = data_table.table(
     @listings,
     listing => listing.pumpkin.id,
@@ -43,6 +45,7 @@ view SeedsScreen() at "/" in Shell {
       match field {
         "pumpkin.weight" => <PumpkinTitle pumpkin={listing.pumpkin}/>
         "most_shared" => <Relatives listing={listing} has_plan={not @plan.is_empty()}/>
+        "highest_inbreeding" => <span class="highest">{percent(listing.highest_inbreeding)}</span>
         else => "{@table.cell_text(listing, field)}"
       }
     }
@@ -53,7 +56,10 @@ view Relatives(listing: Listing, has_plan: Bool) {
   <div class="relatives">
     for relative in listing.relatives {
       <a href="/cross/{relative.id}?offer={listing.pumpkin.id}">
-        <SharedCount count={relative.shared_count}/>" with {relative.name}"
+        <SharedCount count={relative.shared_count}/>
+        <span>
+          " " <strong>{percent(relative.inbreeding)}</strong> " inbreeding with {relative.name}"
+        </span>
       </a>
     }
     if listing.relatives.is_empty() {
