@@ -27,7 +27,8 @@ pub data Details {
 }
 
 pub fn Details.mark(self) -> Mark? {
-  claim result == if @mother is not none and @mother == @pollinator { some(@if_same_parent) } else { none }
+  claim result
+    == if @mother is not none and @mother == @pollinator { some(@if_same_parent) } else { none }
 
   if @mother is none or @mother != @pollinator { return none }
   @if_same_parent

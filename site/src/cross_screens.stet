@@ -94,7 +94,9 @@ view CrossScreen(
 view OrderButtons(order: Order, on.change: Order) {
   <div class="segmented" role="group" aria-label="Order">
     for choice in Order.all {
-      <button aria-pressed={order == choice} on.click={on.change(choice)}>{order_name(choice)}</button>
+      <button aria-pressed={order == choice} on.click={on.change(choice)}>
+        {order_name(choice)}
+      </button>
     }
   </div>
 }

@@ -45,7 +45,9 @@ view Node(pumpkin: Summary?, role: Parent?, mark: Int?, draws_parents: Bool) {
     if pumpkin is some(known) {
       <span class="words">
         <a class="name" href="/pumpkins/{known.id}">{known.name}</a>
-        if draws_parents and known.mark is some(mating) { <span class="mating">{mating.name}</span> }
+        if draws_parents and known.mark is some(mating) {
+          <span class="mating">{mating.name}</span>
+        }
       </span>
     } else {
       <span class="name">"Unknown"</span>

@@ -25,8 +25,7 @@ pub view ParentFields(
   mother: Summary? = none,
   pollinator: Summary? = none,
 ) {
-  live is_same_parent =
-    @draft.mother.value() is some(id) and @draft.pollinator.value() == id
+  live is_same_parent = @draft.mother.value() is some(id) and @draft.pollinator.value() == id
 
   <div class="field-row">
     <ParentField

@@ -59,7 +59,10 @@ view Heading(pumpkin: Summary, inbreeding: Figure?) {
       <h1>{pumpkin.name}</h1>
       <p>{pumpkin.cross}</p>
       <p>"{in_both_units(pumpkin.weight)} · Grown by {pumpkin.grower}"</p>
-      <p>"Inbreeding: " <strong class="own-figure">{inbreeding.map(percent) else "Not known"}</strong></p>
+      <p>
+        "Inbreeding: "
+        <strong class="own-figure">{inbreeding.map(percent) else "Not known"}</strong>
+      </p>
     </hgroup>
   </div>
 }
