@@ -39,26 +39,14 @@ type Slot = Int where 0 <= it <= unknown
 // Each slot's home is the first slot that has the same pumpkin. So if either tree draws a pumpkin's
 // parents, they're drawn at its home.
 fn homes_of(first: [Text?], second: [Text?]) -> [Slot; 30] {
-  var homes: [Slot; 30] = [unknown; 30]
+  var homes: [Slot; 30] = [unknown; 30], by_id = Map<Str, Slot>()
+  by_id.reserve(30)
   for slot in 0..30 {
-    id = id_at(first, second, slot)
-    if id is none { continue }
-    homes[slot] = slot
-    for earlier in 0..slot {
-      if homes[earlier] == earlier and id_at(first, second, earlier) == id {
-        homes[slot] = earlier
-        break
-      }
-    }
+    tree = if slot % 2 == 0 { first } else { second }
+    if tree[slot / 2] is some(id) { homes[slot] = by_id.get_or_insert(id, slot) }
   }
 
   homes
-}
-
-fn id_at(first: [Text?], second: [Text?], slot: Int) -> read Text? {
-  from first, second
-
-  if slot % 2 == 0 { first[slot / 2] } else { second[slot / 2] }
 }
 
 // The homes of a pumpkin's parents.
@@ -114,7 +102,6 @@ fn Sheet.has_parents(self, links: Links) -> Bool {
 fn Sheet.add(edit self, slot: Slot, links: Links) {
   Links { mother, pollinator, is_selfed } = links
   for other in 0..30 {
-    if not @has[other] { continue }
     figure = exactly(@crosses[mother][other] + @crosses[pollinator][other], 2)
     @crosses[slot][other] = figure
     @crosses[other][slot] = figure

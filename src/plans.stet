@@ -114,12 +114,11 @@ fn relatives_among(db: State, planned: [(Summary, Pedigree)], offered_id: Text) 
 
   offered = inbreeding.pedigree_of(db.pumpkins, offered_id)
   planned
-    .map(((pumpkin, pedigree)) => Relative {
-      id: pumpkin.id,
-      name: pumpkin.name,
-      shared_count: kinship.shared(pedigree.tree, offered.tree).size,
-      inbreeding: inbreeding.of_cross(pedigree, offered),
+    .filter_map(((pumpkin, pedigree)) => {
+      shared_count = kinship.shared(pedigree.tree, offered.tree).size
+      if shared_count == 0 { return none }
+      figure = inbreeding.of_cross(pedigree, offered)
+      some(Relative { id: pumpkin.id, name: pumpkin.name, shared_count, inbreeding: figure })
     })
-    .filter(relative => relative.shared_count > 0)
     .sorted_by(relative => -relative.shared_count)
 }
