@@ -1,9 +1,14 @@
 #!/usr/bin/env python3
-"""Opens data that was saved before a pumpkin could be given up or a request closed.
+"""Opens data that earlier releases saved.
 
 In data/false_claim.tar.gz, which commit d6fee54 saved, Bo has recorded 2145 McMullen 2015 as his
 own and offers 10 seeds. Cy has named it as a mother and been granted 3, and Di is waiting for 2.
+That was before a pumpkin could be given up or a request closed.
+
+In data/selfed.tar.gz, which commit 725b24c saved, Bo has also recorded 1700 Birch 2020, with 1000
+Birch 2020 as both parents. That was before a pumpkin could be sibbed.
 """
+import contextlib
 import http.client
 import json
 import os
@@ -57,19 +62,48 @@ def check(bo, cy):
     assert bo.received() == [("Cy", "closed", 3, None), ("Di", "declined", 0, None)]
 
 
-os.mkdir("data", 0o700)
-with tarfile.open(pathlib.Path(__file__).parent / "data/false_claim.tar.gz") as saved:
-    for file in saved:
-        pathlib.Path(file.name).write_bytes(saved.extractfile(file).read())
+def cross_and_figure(member):
+    [pumpkin] = member.call("registry/suggest", typed="1700 Birch 2020")
+    return pumpkin["cross"], member.call("registry/profile", id=pumpkin["id"])["inbreeding"] / 2**30
+
+
+def make_sibbed(bo):
+    [pumpkin] = bo.call("registry/suggest", typed="1700 Birch 2020")
+    saved = bo.call("pumpkins/to_edit", id=pumpkin["id"])
+    change = {"was": saved, "now": saved | {"if_same_parent": "sibbed"}}
+    bo.call("pumpkins/update", id=pumpkin["id"], change=change)
+
+
+def unpack(name):
+    os.mkdir(name, 0o700)
+    with tarfile.open(pathlib.Path(__file__).parent / f"data/{name}.tar.gz") as saved:
+        for file in saved:
+            pathlib.Path(name, os.path.basename(file.name)).write_bytes(saved.extractfile(file).read())
+
+
+@contextlib.contextmanager
+def serving(folder):
+    settings = {"DATA": folder, "DATA_THERE": "1"}
+    with open(f"{folder}.log", "a") as log:
+        server = subprocess.Popen([os.environ["PROGRAM"]], env=os.environ | settings, stderr=log)
+    try:
+        wait_for_server()
+        yield
+    finally:
+        connection.close()
+        server.terminate()
+        server.wait()
+
 
 connection = http.client.HTTPConnection("127.0.0.1", int(os.environ["PORT"]), timeout=30)
-settings = {"DATA_THERE": "1"}
-with open("server.log", "w") as log:
-    server = subprocess.Popen([os.environ["PROGRAM"]], env=os.environ | settings, stderr=log)
-try:
-    wait_for_server()
+
+unpack("false_claim")
+with serving("false_claim"):
     check(Member("bo"), Member("cy"))
-finally:
-    connection.close()
-    server.terminate()
-    server.wait()
+
+unpack("selfed")
+with serving("selfed"):
+    assert cross_and_figure(Member("cy")) == ("1000 Birch 2020 × self", 0.5)
+    make_sibbed(Member("bo"))
+with serving("selfed"):
+    assert cross_and_figure(Member("cy")) == ("1000 Birch 2020 × sib", 0.25)
