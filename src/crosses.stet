@@ -112,6 +112,7 @@ spec fn shows_tree(db: State, shown: [Summary?], id: Text) -> Bool {
 spec fn is_true_comparison(db: State, mate_id: Text, comparison: Comparison) -> Bool {
   comparison.shared == kinship.shared_by(db.pumpkins, mate_id, comparison.pumpkin.id)
     and comparison.kinship.shared_count == comparison.shared.size
+    and comparison.inbreeding == inbreeding.figure_of(db.pumpkins, mate_id, comparison.pumpkin.id)
     and shows_tree(db, comparison.tree, comparison.pumpkin.id)
 }
 
@@ -119,6 +120,12 @@ fn ranked_offers(db: State, mate_id: Text, order: Order) -> List<Candidate> {
   claim offers.are_the_open_offers(db, result.map(it => it.pumpkin.id))
   claim every it in result {
     it.kinship.shared_count == kinship.shared_by(db.pumpkins, mate_id, it.pumpkin.id).size
+  }
+
+  claim every it in result {
+    it.inbreeding == inbreeding.figure_of(db.pumpkins, mate_id, it.pumpkin.id)
+      and it.places_known
+        == kinship.tree_of(db.pumpkins, it.pumpkin.id)[1..].count(place => place is not none)
   }
 
   claim is_in_order(result, order)
@@ -151,16 +158,18 @@ spec fn settles_tie(above: Candidate, below: Candidate) -> Bool {
 }
 
 fn candidates_for(db: State, mate: Pedigree) -> List<Candidate> {
-  offers.available(db).map(((pumpkin, stock)) => {
-    offered = inbreeding.pedigree_of(db.pumpkins, pumpkin.id)
-    Candidate {
-      pumpkin,
-      kinship: kinship.between(mate.tree, offered.tree),
-      inbreeding: inbreeding.of_cross(mate, offered),
-      places_known: kinship.places_known(offered.tree),
-      seeds_left: stock.left,
-    }
-  })
+  offers.available(db).map(((pumpkin, stock)) => candidate(db, mate, pumpkin, stock.left))
+}
+
+fn candidate(db: State, mate: Pedigree, pumpkin: Summary, seeds_left: Int) -> Candidate {
+  offered = inbreeding.pedigree_of(db.pumpkins, pumpkin.id)
+  Candidate {
+    pumpkin,
+    kinship: kinship.between(mate.tree, offered.tree),
+    inbreeding: inbreeding.of_cross(mate, offered),
+    places_known: kinship.places_known(offered.tree),
+    seeds_left,
+  }
 }
 
 fn rank(candidates: [Candidate], order: Order) -> List<Candidate> {

@@ -63,12 +63,22 @@ export query offers_against(user: User, db: State) -> List<Listing> {
     it.most_shared == (it.relatives.first()?.shared_count else 0)
   }
 
+  claim succeeds and every it in result { have_true_figures(db, it.pumpkin.id, it.relatives) }
+  claim succeeds and every it in result { is_highest(it.highest_inbreeding, it.relatives) }
+
   listings_for(db, mine(user, db))
 }
 
 fn listings_for(db: State, plan: [Summary]) -> List<Listing> {
   spec ids = plan.map(it => it.id)
+  claim offers.are_the_open_offers(db, result.map(it => it.pumpkin.id))
+  claim every it in result {
+    it.most_shared == (it.relatives.first()?.shared_count else 0)
+  }
+
   claim every it in result { are_the_relatives(db, ids, it.pumpkin.id, it.relatives) }
+  claim every it in result { have_true_figures(db, it.pumpkin.id, it.relatives) }
+  claim every it in result { is_highest(it.highest_inbreeding, it.relatives) }
 
   planned = plan.map(pumpkin => (pumpkin, inbreeding.pedigree_of(db.pumpkins, pumpkin.id)))
   prove planned.map(((pumpkin, _)) => pumpkin.id) == ids
@@ -105,20 +115,34 @@ spec fn are_the_relatives(
     and every i in 1..relatives.size { relatives[i - 1].shared_count >= relatives[i].shared_count }
 }
 
+spec fn have_true_figures(db: State, offered_id: Text, relatives: [Relative]) -> Bool {
+  every it in relatives {
+    it.inbreeding == inbreeding.figure_of(db.pumpkins, it.id, offered_id)
+  }
+}
+
+spec fn is_highest(figure: Figure, relatives: [Relative]) -> Bool {
+  (every it in relatives { it.inbreeding <= figure })
+    and (figure == 0 or any it in relatives { it.inbreeding == figure })
+}
+
 fn relatives_among(db: State, planned: [(Summary, Pedigree)], offered_id: Text) -> List<Relative> {
   proved require every (pumpkin, pedigree) in planned {
     pedigree == inbreeding.pedigree_of(db.pumpkins, pumpkin.id)
   }
 
   claim are_the_relatives(db, planned.map(((pumpkin, _)) => pumpkin.id), offered_id, result)
+  claim have_true_figures(db, offered_id, result)
 
   offered = inbreeding.pedigree_of(db.pumpkins, offered_id)
   planned
-    .filter_map(((pumpkin, pedigree)) => {
-      shared_count = kinship.shared(pedigree.tree, offered.tree).size
-      if shared_count == 0 { return none }
-      figure = inbreeding.of_cross(pedigree, offered)
-      some(Relative { id: pumpkin.id, name: pumpkin.name, shared_count, inbreeding: figure })
-    })
+    .filter_map(((pumpkin, pedigree)) => as_relative(pumpkin, pedigree, offered))
     .sorted_by(relative => -relative.shared_count)
+}
+
+fn as_relative(pumpkin: Summary, pedigree: Pedigree, offered: Pedigree) -> Relative? {
+  shared_count = kinship.shared(pedigree.tree, offered.tree).size
+  if shared_count == 0 { return none }
+  figure = inbreeding.of_cross(pedigree, offered)
+  Relative { id: pumpkin.id, name: pumpkin.name, shared_count, inbreeding: figure }
 }

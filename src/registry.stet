@@ -25,6 +25,11 @@ pub data Profile {
 }
 
 export query profile(user: User, db: State, id: Text) -> Profile {
+  claim if succeeds {
+    db.pumpkins.row(id) is some(row)
+      and inbreeding.is_own_figure(db.pumpkins, row.details, result.inbreeding)
+  }
+
   saved = access.pumpkin(db, user, id)
   offspring = db.pumpkins.all_with_key(it => it.parent, id).to_list()
   Profile {
