@@ -71,5 +71,5 @@ Inbreeding:
 - Throughout one cross, only the links that either of its two trees draws count. A pumpkin whose parents neither tree draws has unknown parents, and isn't selfed. Years and weights play no part.
 - Figures are shown to one decimal place, with halves rounded up. Orders use the exact figure. Figures follow any correction of parents.
 - Each row of the ranking has the figure, and how many of that offer's 14 places are known. The comparison has it above the trees, and says "at least" if either has an unknown place.
-- On the first screen, each planned relative has its figure beside its count. The offers open in order of shared ancestors, and can be sorted by their highest figure with the plan. Someone with no plan sees no figures there.
+- On the first screen, each planned relative has its figure beside its count. The offers open in order of shared ancestors, and can be sorted either way by their highest figure with the plan. Someone with no plan sees no figures there.
 - A pumpkin's screen has its own figure, worked out from its parents' two trees, or "Not known" if either parent is unknown.

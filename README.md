@@ -1,6 +1,8 @@
 # Giant Pumpkin Seed Exchange
 
-Growers record their pumpkins and offer spare seeds. Each offer shows how many ancestors it shares with the pumpkins that you plan to grow. Pick one to cross with, and the offers are ranked against it, with both family trees drawn. You ask for seeds, and their grower grants requests until they run out. A false claim to a pumpkin can be undone by whoever made it, or by staff once they've disabled them. NOTES.md has the rules.
+Growers record their pumpkins and offer spare seeds. Each offer shows how many ancestors it shares with the pumpkins that you plan to grow, and how inbred each cross would be. Pick one to cross with, and the offers are ranked against it, with both family trees drawn. You ask for seeds, and their grower grants requests until they run out. A false claim to a pumpkin can be undone by whoever made it, or by staff once they've disabled them. NOTES.md has the rules.
+
+"Inbreeding" is the chance that a seed of a cross gets the same gene from both sides. It counts only the links that the two family trees draw. Unknown and older ancestors can only make the true figure higher.
 
     stet run --watch    # serves it at http://127.0.0.1:8081, and prints the mail, such as the code to join
     stet test           # add --scripts to try the built server too
@@ -8,7 +10,7 @@ Growers record their pumpkins and offer spare seeds. Each offer shows how many a
 
 Those need Node 22.15 or later, and the tests need Chromium and Python 3. Anyone can join, unless share/joining.stet says otherwise. Admins give roles, and can demote or disable each other.
 
-src/ is the server, and site/ is the page. Start at src/state.stet for the data and its rules, src/access.stet for who may see what, and src/kinship.stet for how pumpkins are related. After changing a saved type, run `stet accept`.
+src/ is the server, and site/ is the page. Start at src/state.stet for the data and its rules, src/access.stet for who may see what, src/kinship.stet for how pumpkins are related, and src/inbreeding.stet for the figure. After changing a saved type, run `stet accept`.
 
 ## What's proved
 The proofs are about the server, and not the page. They trust Stet's store and its sign-in, and say nothing of a call that panics.
@@ -16,9 +18,9 @@ The proofs are about the server, and not the page. They trust Stet's store and i
 For every mutation:
 - No pumpkin becomes its own ancestor, however many generations back.
 - Only a pumpkin's grower can correct or delete it, or for a non-member's pumpkin, its recorder.
-- Only a pumpkin's present grower can change its parents, offer its seeds or grant them. Who grew it is on the word of whoever recorded it, or of the staff who handed it over. A parent's own keeper can still rename it.
+- Only a pumpkin's present grower can change its parents, change it between selfed and sibbed, offer its seeds or grant them. Who grew it is on the word of whoever recorded it, or of the staff who handed it over. A parent's own keeper can still rename it.
 - A grower who isn't disabled never loses a pumpkin except by their own act. Only staff can take one over, and only from a disabled grower or recorder. That the server's list of disabled members follows their accounts is only tested.
-- No change of hands alters any pumpkin's name or parents. One that's given up or taken over is left with no open offer and no waiting request.
+- No change of hands alters any pumpkin's name or parents, or whether it's selfed or sibbed. One that's given up or taken over is left with no open offer and no waiting request.
 - An offer has a pumpkin. It counts every seed that's granted, and those never exceed the number offered.
 - A request is made, withdrawn and closed only by its asker, and goes to the pumpkin's grower. It's answered only once, and only by that member, except that a takeover declines it. Once it's closed it never changes.
 - A grant is never taken back, and none is made to a disabled member.
@@ -29,9 +31,11 @@ Those would all hold if every call were refused, so two decisions are proved as 
 - If a pumpkin's name and year pass their checks, and its parents are recorded and from no later year, it's refused only if it really would be its own ancestor. That also goes for a parent that it keeps, which was already from a later year.
 
 For what the queries send:
-- The ranking has every open offer once, and no other, in order of how many ancestors each shares with the chosen pumpkin. Its pages leave none out. Breaking ties, and finding the page of a linked offer, are only tested.
+- The ranking has every open offer once, and no other, in order of how many ancestors each shares with the chosen pumpkin, or of its exact inbreeding figure. Ties in the figure go to the offer with more places known, and then to the heavier. Its pages leave none out. Breaking ties in the count, and finding the page of a linked offer, are only tested.
 - Its two trees are those of the two pumpkins. Each has the pumpkin and exactly three generations, each in its place. The shared ancestors are just those in both trees, and each counts once. A pumpkin that was recorded under two spellings is taken for two.
-- The first screen has every open offer once too. Beside each are just the planned pumpkins that share an ancestor with it, with the same counts.
+- The first screen has every open offer once too. Beside each are just the planned pumpkins that share an ancestor with it, with the same counts, and the highest of their figures.
+- A cross has one figure, whichever pumpkin is picked first, in the ranking, in the comparison and on the first screen. A pumpkin with those parents has the same one, unless it's selfed, and has none if either parent is unknown.
+- A cross's figure is never over 100%, and is 0 exactly when the two trees share no ancestor. That it's the number that the rules in NOTES.md give is only tested.
 - You're sent just the requests that you've made or received, whoever has the pumpkin now. With one that you've granted, you get the address that its asker has saved, but not once it's mailed or closed, or while they're disabled.
 - No query's reply or refusal depends on other people's requests or plans, or on any address but those and your own, except that everyone sees how many of an offer's seeds have been granted. This covers the queries that src/privacy.stet lists, which are all but the staff's list of people and the two that give your role. It doesn't cover mutations, emails or how long a reply takes.
 
@@ -41,16 +45,19 @@ For what the queries send:
 - Nobody can leave more than ten waiting or withdrawn requests for one offer.
 - Only staff can set someone else's name, or mark a grower as disabled.
 
+Each step in working out a figure is checked to leave no remainder, so the server never rounds one.
+
 Rows that another release saved are checked at the start, for loops, missing pumpkins and wrong totals.
 
 ## What's only tested
 - That no mutation gives away a plan, an address or a request, beyond that a refused delete shows that someone once asked for the seeds, and that no reply gives an email address to anyone but staff.
 - Everything that the page shows. The proofs know a pumpkin by its id, so also the names and weights that are sent with it, and the tree on a pumpkin's own screen.
+- The value of each inbreeding figure, against a slow model on generated families and against cases that were worked by hand. Also its rounding, and that a pumpkin with different parents is saved with no mark.
 - The seeds left that are shown, which names count as the same, what a picker suggests, the names of relations, that a wrong year is refused, accounts and roles, and the emails.
 - Which requests, answers and changes of hands are accepted, against a plain model.
-- That data from before a pumpkin could be given up still opens.
+- That data from before a pumpkin could be given up, or sibbed, still opens.
 - Races, screens that are out of date, lost replies, crashes and restarts. Each race is run about 200 times, which isn't every order.
-- An exchange of 2,000 offers. The first screen loads every offer, so it would need paging on the server to go far past that.
+- That with 5,000 offers in inbred lines and a full plan, the server answers for the ranking and the first screen within a second each. They took about 0.1 and 0.35 seconds. The first screen loads every offer, so it would need paging on the server to go far past that.
 
 ## Stet's page parts
 The page uses the starter's look, data_table and its pagination, combobox, dialog, menus, tabs, toasts, relative_time, avatar and icons. It leaves these:
@@ -61,7 +68,7 @@ The page uses the starter's look, data_table and its pagination, combobox, dialo
 ## Putting it online
 Stet's pages are experimental, and `stet doc KNOWN.pages` lists their known bugs.
 
-A release from before pumpkins could be given up won't start on data in which an offered one has been given up or taken over, or a request closed. So take a backup before you upgrade from one.
+A release from before pumpkins could be sibbed won't start on data that has a sibbed one. Nor will a release from before they could be given up, once an offered one has been given up or taken over, or a request closed. So take a backup before you upgrade from either.
 
 Pumpkins are unlimited, and very long lines of descent slow a new release's first start. Its check for loops grows with the square of a line's length: 16 lines of 1,250 generations took 14 seconds.
 
