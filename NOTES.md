@@ -1,7 +1,7 @@
 # Notes
 
 ## Open questions
-None.
+- What should "Grant all" do when an offer has too few seeds left for a request? The ticket has each granted for the number that was asked, and rule 5 forbids that. For now that request stays waiting, whole, and later ones that fit are still granted. So with 7 left and requests for 5, 4 and 2, the 5 and the 2 are granted. It could instead give the second request the last 2, or stop at it, but a grant can't be taken back or added to, and the ticket lets no other request hold up the rest.
 
 ## Rules that always hold
 1. No pumpkin is its own ancestor, however many generations back.
@@ -16,6 +16,8 @@ None.
 10. Only you can change your mailing address. Only the member who granted you seeds sees it, and not once they're mailed, you've closed the request, or you're disabled.
 11. A cross has one inbreeding figure, whichever pumpkin is picked first and whichever screen shows it. A pumpkin recorded from that cross has the same figure, unless it's selfed.
 12. The figure is never over 100%, and is 0 exactly when the two trees share no ancestor.
+13. "Grant all" answers only requests that were made to you, and that were listed when you pressed it.
+14. No request is granted twice, however often it's tried, and from however many tabs.
 
 ## Other rules
 Who may see and do what:
@@ -47,6 +49,9 @@ Seeds:
 - A pumpkin has one offer, with a limit for each request. Its grower can pause it, which stops new requests but not answers.
 - You can't ask for your own seeds, and can have one waiting request for each offer, which you can withdraw. Once you've withdrawn ten for one offer you can't ask for it again, even from a new grower, so that nobody can bury a grower in requests.
 - A request reserves nothing. The grower may answer in any order, and grant fewer than were asked for.
+- "Grant all" is beside "To answer" while two or more requests wait, whether or not they can be granted. After a confirmation, it makes an ordinary grant of each, oldest first, for the number that was asked. That includes paused offers, and ignores numbers typed in the rows.
+- It passes over a request that has since been withdrawn or answered. One whose asker has left, or that asks for more than are left when its turn comes, stays waiting. None of those stops the rest.
+- A message then says how many requests and seeds were granted, even if none, and how many of the grower's requests still wait, including any that came after the press.
 - Every member sees how many of an offer's seeds have been granted, but not to whom.
 - A member has one mailing address. The one that they give with a new request replaces it, even for seeds that were granted earlier and haven't been mailed.
 - An asker can close a granted request that isn't marked as mailed, after a confirmation. Both then see it as closed, with the number granted. It leaves the grower's to-do count, and can't be marked as mailed or reopened. The seeds stay granted, and nobody is emailed.
@@ -60,6 +65,7 @@ Ranking:
 - The ranking opens with the most shared ancestors first, and one press reverses that.
 - Among offers that share as many ancestors, the one whose shared ancestor is fewer generations away is the closer. After that, the heavier pumpkin comes first.
 - One press orders it by inbreeding, highest first, and one more reverses that. Either way, ties go to the offer with more places known, and then to the heavier. Paging, reloading and links keep the order.
+- On a narrow screen, the ranking is a strip that scrolls sideways. It goes back to its first offer when an order or a page is chosen, and stays where it is when an offer is.
 - A plan has up to 12 pumpkins.
 
 Inbreeding:
@@ -71,5 +77,5 @@ Inbreeding:
 - Throughout one cross, only the links that either of its two trees draws count. A pumpkin whose parents neither tree draws has unknown parents, and isn't selfed. Years and weights play no part.
 - Figures are shown to one decimal place, with halves rounded up. Orders use the exact figure. Figures follow any correction of parents.
 - Each row of the ranking has the figure, and how many of that offer's 14 places are known. The comparison has it above the trees, and says "at least" if either has an unknown place.
-- On the first screen, each planned relative has its figure beside its count. The offers open in order of shared ancestors, and can be sorted either way by their highest figure with the plan. Someone with no plan sees no figures there.
+- On the first screen, each planned relative has its figure beside its count. The offers open in order of shared ancestors and then of weight, with no numbers in the headings, and can be sorted either way by their highest figure with the plan. Someone with no plan sees no figures there.
 - A pumpkin's screen has its own figure, worked out from its parents' two trees, or "Not known" if either parent is unknown.
