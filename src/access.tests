@@ -77,7 +77,7 @@ test "nobody can tell where a member lives before granting them seeds" with scen
 
       pry(outsiders)
     },
-    except: ["POST /_calls/requests/grant"],
+    except: ["POST /_calls/requests/grant", "POST /_calls/requests/grant_all"],
   )
 }
 
@@ -241,6 +241,7 @@ fn use_the_exchange(user: TestClient, neighbor: TestClient, name: Str) {
   user.send(Server.requests.grant(mailed, 1))
   user.send(Server.requests.mark_mailed(mailed))
   user.send(Server.requests.grant(neighbor.send(asking), 1))
+  _ = user.send(Server.requests.grant_all([neighbor.send(asking)]))
   user.send(Server.requests.decline(neighbor.send(asking)))
   _ = neighbor.send(asking)
 

@@ -116,6 +116,33 @@ fn check_grant(db: State, offer: Offer, request: Request, seeds: SeedCount) {
   }
 }
 
+// What one "Grant all" did, and how many of the grower's requests are waiting after it.
+pub data Tally { requests: Int, seeds: Int, still_waiting: Int }
+
+// `listed` has the ids of the requests that the grower saw. This goes through their own requests,
+// which begin with the oldest, so that list can't add anyone else's, repeat one or choose the order.
+export mutation grant_all(user: User, edit db: State, edit tx: Tx, listed: List<Text>) -> Tally {
+  seen = Set.of(listed)
+  var tally = Tally { requests: 0, seeds: 0, still_waiting: 0 }
+  for (id, request) in access.requests_to(db, user) {
+    if request.status is not :waiting { continue }
+    if seen.has(id) and try_to_grant(user, edit db, edit tx, id, request.wanted) {
+      tally.requests += 1
+      tally.seeds += request.wanted
+    } else {
+      tally.still_waiting += 1
+    }
+  }
+
+  tally
+}
+
+// `grant` refuses before it changes anything, so there's nothing to undo.
+fn try_to_grant(user: User, edit db: State, edit tx: Tx, id: Text, seeds: SeedCount) -> Bool {
+  grant(user, edit db, edit tx, id, seeds) catch calls.CallError(_) { return false }
+  true
+}
+
 export mutation decline(user: User, edit db: State, edit tx: Tx, id: Text) {
   request = access.request_to_answer(db, user, id)
   check_status(request, :waiting)
