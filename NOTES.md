@@ -49,7 +49,7 @@ Seeds:
 - A pumpkin has one offer, with a limit for each request. Its grower can pause it, which stops new requests but not answers.
 - You can't ask for your own seeds, and can have one waiting request for each offer, which you can withdraw. Once you've withdrawn ten for one offer you can't ask for it again, even from a new grower, so that nobody can bury a grower in requests.
 - A request reserves nothing. The grower may answer in any order, and grant fewer than were asked for.
-- "Grant all" is beside "To answer" while two or more requests wait, whether or not they can be granted. After a confirmation, it makes an ordinary grant of each, oldest first, for the number that was asked. That includes paused offers, and ignores numbers typed in the rows.
+- "Grant all" is beside "To answer" while two or more requests wait, whether or not they can be granted. After a confirmation, it makes an ordinary grant of each, oldest first, for the number that was asked. That includes paused offers. Numbers typed in the rows play no part, and confirming puts the suggested ones back.
 - It passes over a request that has since been withdrawn or answered. One whose asker has left, or that asks for more than are left when its turn comes, stays waiting. None of those stops the rest.
 - A message then says how many requests and seeds were granted, even if none, and how many of the grower's requests still wait, including any that came after the press.
 - Every member sees how many of an offer's seeds have been granted, but not to whom.

@@ -1,5 +1,6 @@
 // Granting every waiting request at once.
-import server/scenarios { Checkpoint, TestClient, checkpoint }
+import test_tabs { BrowserTab, css }
+import server/scenarios { Checkpoint, TestClient, becomes_true, checkpoint, kill, start, wait }
 import ./account { joined, signed_in }
 import ./helpers { ask_for, change_offer, grow, offer, seeds_left }
 import ./mailbox
@@ -105,5 +106,179 @@ test "a limit for each request that was lowered since doesn't cut a grant" {
     exchange = four_waiting()
     change_offer(exchange.ann, exchange.p, it => it.most_each = 1)
     expect grant_all(exchange.ann, exchange.asked) == (4, 11, 0)
+  })
+}
+
+// ## Through the page
+
+fn open_confirmation(grower: TestClient) -> BrowserTab {
+  tab = grower.open_tab("/requests")
+  tab.click("Grant all")
+  tab
+}
+
+// The toast's words, without its button.
+fn message(tab: BrowserTab) -> Text { tab.texts(css(".toast")).join(" and ").replace(" ×", "") }
+
+fn confirm(tab: BrowserTab) -> Text {
+  tab.click("Grant them")
+  message(tab)
+}
+
+const all_four = "You granted 4 requests and 11 seeds. No requests are still waiting."
+
+test "a grower grants four requests with one press, and they outlast a restart" with test_tabs {
+  play(() => {
+    exchange = four_waiting()
+    tab = open_confirmation(exchange.ann)
+    expect tab.is_visible("Grant all 4 waiting requests?")
+    expect confirm(tab) == all_four
+    for is_restarted in [false, true] {
+      if is_restarted {
+        kill()
+        start([])
+        tab.reload()
+      }
+
+      expect tab.texts(css("h2")) == ["To mail (4)"] and not tab.is_visible("Grant all")
+      expect tab.texts(css(".envelope small"))
+        == ["Mail 3 seeds to", "Mail 5 seeds to", "Mail 2 seeds to", "Mail 1 seed to"]
+      expect tab.texts(css(".envelope .note")) == List.filled(4, Text("1 Vine Lane"))
+      expect exchange.left() == (12, 7) and exchange.email_counts() == [2, 1, 1]
+    }
+
+    expect news_for("bo", exchange.since).sorted() == [
+      "You've been granted 1 seed from 1400 Q 2026.",
+      "You've been granted 3 seeds from 1500 P 2026.",
+    ]
+  })
+}
+
+test "canceling grants nothing, and neither a pause nor a typed number plays a part"
+    with test_tabs {
+  play(() => {
+    exchange = four_waiting()
+    tab = exchange.ann.open_tab("/requests")
+    tab.type("Seeds for di", "1")
+    tab.click("Grant all")
+    tab.click("Cancel")
+    expect answers(exchange.ann) == "waiting waiting waiting waiting"
+    expect tab.count(css(".toast")) == 0 and tab.value("Seeds for di") == "1"
+
+    change_offer(exchange.ann, exchange.p, it => it.is_paused = true)
+    tab.type("Seeds for cy", "1")
+    tab.click("Grant all")
+    expect confirm(tab) == all_four
+    expect not tab.screen().contains("may not have been saved")
+    expect answers(exchange.ann) == "3 5 2 1" and exchange.left() == (12, 7)
+    expect exchange.ann.send(Server.offers.packet(exchange.p)).stock?.terms.is_paused == true
+  })
+}
+
+// In this and the next two, the screen behind the confirmation may or may not have caught up.
+test "a request that's withdrawn during the confirmation is passed over, and a new one waits"
+    with test_tabs {
+  play(() => {
+    exchange = four_waiting()
+    tab = open_confirmation(exchange.ann)
+    exchange.cy.send(Server.requests.withdraw(exchange.asked[1]))
+    _ = ask_for(joined("ed"), exchange.q, 2)
+    if each(false, true) {
+      expect becomes_true(15s, () => tab.received_text().contains(`"ed"`))
+    }
+
+    expect confirm(tab) == "You granted 3 requests and 6 seeds. 1 request is still waiting."
+    expect answers(exchange.ann) == "3 withdrawn 2 1 waiting" and exchange.left() == (17, 7)
+    expect not tab.is_visible("Grant all")
+    tab.click("Grant ed's request for 1400 Q 2026")
+    expect exchange.left() == (17, 5)
+  })
+}
+
+test "a request that's answered in another tab keeps that answer" with test_tabs {
+  play(() => {
+    exchange = four_waiting()
+    (first, second) = (open_confirmation(exchange.ann), exchange.ann.open_tab("/requests"))
+    second.type("Seeds for cy", "2")
+    second.click("Grant cy's request for 1500 P 2026")
+    second.click("Decline di's request for 1400 Q 2026")
+    second.click("Decline it")
+    wait(each(0s, 15s))
+    expect confirm(first) == "You granted 2 requests and 4 seeds. No requests are still waiting."
+    expect answers(exchange.ann) == "3 2 declined 1" and exchange.left() == (15, 9)
+  })
+}
+
+test "the second of two tabs that confirm is told that none were granted" with test_tabs {
+  play(() => {
+    exchange = four_waiting()
+    (first, second) = (open_confirmation(exchange.ann), open_confirmation(exchange.ann))
+    expect confirm(first) == all_four
+    if each(false, true) {
+      expect becomes_true(15s, () => second.received_text().contains("Vine Lane"))
+    }
+
+    expect confirm(second) == "You granted 0 requests and 0 seeds. No requests are still waiting."
+    expect exchange.left() == (12, 7) and exchange.email_counts() == [2, 1, 1]
+  })
+}
+
+test "a request from a member who has left stays waiting" with test_tabs {
+  play(() => {
+    exchange = four_waiting()
+    signed_in("admin").send(Server.people.set_disabled(exchange.di_id, true))
+    tab = open_confirmation(exchange.ann)
+    expect confirm(tab) == "You granted 3 requests and 9 seeds. 1 request is still waiting."
+    expect tab.texts(css("h2")) == ["To answer (1)", "To mail (3)"]
+    expect tab.texts(css(".letter")).map(it => it.contains("This member has left"))
+      == [true, false, false, false]
+    expect exchange.left() == (12, 9) and exchange.email_counts() == [2, 1, 0]
+  })
+}
+
+test "a grower's press leaves the requests that they've made to others" with test_tabs {
+  play(() => {
+    Exchange { ann, bo, cy, .. } = four_waiting()
+    r = offer(bo, "1300 R 2026", 10)
+    for asker in [copy ann, cy] { _ = ask_for(asker, r, 2) }
+    expect confirm(open_confirmation(bo))
+      == "You granted 2 requests and 4 seeds. No requests are still waiting."
+    expect answers(ann) == "waiting waiting waiting waiting"
+  })
+}
+
+test "a grower whose seeds run out is told how many requests are left waiting" with test_tabs {
+  play(() => {
+    ann = joined("ann")
+    id = offer(ann, "1500 P 2026", 1)
+    for name in ["bo", "cy", "di"] { _ = ask_for(joined(name), id, 1) }
+    tab = open_confirmation(ann)
+    expect confirm(tab) == "You granted 1 request and 1 seed. 2 requests are still waiting."
+    expect tab.texts(css(".letter .badge")) == ["No seeds left", "No seeds left"]
+    expect tab.is_visible("Grant all")
+  })
+}
+
+test "the message counts what was granted, even if the call or its reply is lost" with test_tabs {
+  play(() => {
+    exchange = four_waiting()
+    tab = open_confirmation(exchange.ann)
+    tab.set_network(each(:lost_request(1), :lost_reply(1), :repeat(5s)))
+    tab.click("Grant them")
+    expect becomes_true(45s, () => message(tab) == all_four)
+    expect exchange.email_counts() == [2, 1, 1] and exchange.left() == (12, 7)
+  })
+}
+
+test "the button is beside its heading on a phone and a laptop" with test_tabs {
+  play(() => {
+    tab = four_waiting().ann.open_tab("/requests")
+    for width in [360, 1280] {
+      tab.resize(width, 800)
+      (heading, button) = (tab.bounding_box(css("h2")), tab.bounding_box("Grant all"))
+      expect button.x >= heading.x + heading.width
+      expect button.y < heading.y + heading.height and heading.y < button.y + button.height
+      expect not tab.overflows_horizontally(css("main"))
+    }
   })
 }

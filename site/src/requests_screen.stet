@@ -1,6 +1,7 @@
 // The requests for a grower's seeds, and those that they've made.
 import widgets/tabs
 import ../../src/mailbox { Letter }
+import ./grant_all { GrantAllButton }
 import ./pumpkin_views { PumpkinArt }
 import ./request_rows { ReceivedRow, SentRow }
 import ./shell { Shell }
@@ -39,7 +40,7 @@ view Received(letters: List<Letter>) {
       <PumpkinArt color={:cream}/><p>"Nobody has asked for your seeds yet."</p>
     </div>
   }
-  <Pile title="To answer" letters={letters.filter(it => it.status is :waiting)}/>
+  <ToAnswer letters={letters.filter(it => it.status is :waiting)}/>
   <Pile title="To mail" letters={letters.filter(it => it.status is :granted)}/>
   <Pile
     title="Done"
@@ -47,9 +48,26 @@ view Received(letters: List<Letter>) {
   />
 }
 
+view ToAnswer(letters: List<Letter>) {
+  // "Grant all" starts the rows afresh. Otherwise the page would warn that a number which was typed
+  // in one may not have been saved, and on a phone that would cover the message.
+  var fresh_starts = 0
+
+  if letters.is_empty() { return }
+  <div class="row">
+    <h2>"To answer ({letters.size})"</h2>
+    if letters.size >= 2 { <GrantAllButton waiting={letters} on.confirm={@fresh_starts += 1}/> }
+  </div>
+  <ReceivedRows key={@fresh_starts} letters={letters}/>
+}
+
 view Pile(title: Str, letters: List<Letter>) {
   if letters.is_empty() { return }
   <h2>"{title} ({letters.size})"</h2>
+  <ReceivedRows letters={letters}/>
+}
+
+view ReceivedRows(letters: List<Letter>) {
   <ul class="stack letters">
     for letter in letters { <ReceivedRow letter={letter}/> }
   </ul>
