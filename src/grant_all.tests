@@ -109,6 +109,19 @@ test "a limit for each request that was lowered since doesn't cut a grant" {
   })
 }
 
+test "a crash or a failing disk leaves all of the grants or none, and a repeat finishes them" {
+  set_time_limit(2m)
+  play(() => {
+    exchange = four_waiting()
+    granting = Server.requests.grant_all(exchange.asked)
+    same_call = exchange.ann.with_header("idempotency-key", "first-press")
+    _ = simulate(() => same_call.post_call(granting))
+    expect answers(exchange.ann) is "3 5 2 1" | "waiting waiting waiting waiting"
+    expect same_call.send(granting) == Tally { requests: 4, seeds: 11, still_waiting: 0 }
+    expect answers(exchange.ann) == "3 5 2 1" and exchange.left() == (12, 7)
+  })
+}
+
 // ## Through the page
 
 fn open_confirmation(grower: TestClient) -> BrowserTab {

@@ -10,21 +10,24 @@ import ./non_members
 import ./offers
 import ./people { invited }
 import ./plans
-import ./requests
+import ./requests { Tally }
 import ./seeds { Status, Terms }
 
 type Member = ann | bo | cy
 type Few = Int where 1 <= it <= 3
 type Stock = Int where 1 <= it <= 8
+type Unseen = Int where 0 <= it <= 1
 type Answer = grant(Few) | decline | mail | withdraw | close
 
 // Ann is the first grower. An answer is to the asker's latest request, by whoever may give it,
-// unless it's forged by the other of those two.
+// unless it's forged by the other of those two. `grant_all` lists every request that anyone has
+// made but the `unseen` newest, whatever has become of them.
 type Step =
   | ask(asker: Member, wanted: Few)
   | answer(is_to_bo: Bool, answer: Answer)
   | forge(is_to_bo: Bool, answer: Answer)
   | set_terms(offered: Stock, is_paused: Bool)
+  | grant_all(sender: Member, unseen: Unseen)
 
 type Steps = List<Step> where 10 <= it.size <= 30
 
@@ -91,6 +94,20 @@ fn Model.answered(self, request: Asked, answer: Answer) -> Asked? {
   }
 }
 
+fn Model.grant_oldest(edit self, grower: Member, count: Int) -> Tally {
+  var granted = List<Int>()
+  for at in 0..count {
+    request = copy @asked[at]
+    if request.grower == grower and @answered(request, :grant(request.wanted)) is some(answered) {
+      @asked[at] = answered
+      granted.push(request.wanted)
+    }
+  }
+
+  still_waiting = @asked.count(it => it.grower == grower and it.status is :waiting)
+  Tally { requests: granted.size, seeds: granted.sum(), still_waiting }
+}
+
 // Returns the reply's status.
 fn send_answer(member: TestClient, id: Str, answer: Answer) -> Int {
   member.post_call(match answer {
@@ -150,6 +167,12 @@ fn take_step(edit model: Model, members: [TestClient], pumpkin_id: Str, step: St
       if status == 200 {
         model = Model { ..model, offered, is_paused, is_offered: true }
       }
+    }
+    :grant_all(sender, unseen) => {
+      if model.disabled.has(sender) { return }
+      listed = model.asked[..max(0, model.asked.size - unseen)].map(it => it.id)
+      tally = members[Int(sender)].send(Server.requests.grant_all(listed.reversed()))
+      expect tally == model.grant_oldest(sender, listed.size)
     }
   }
 }

@@ -4,7 +4,7 @@ import calls { Edit, Seen }
 import random
 import sim { Seed }
 import tasks
-import server/scenarios { Call, Reply, wait }
+import server/scenarios { Call, Reply, checkpoint, wait }
 import ./account { joined, signed_in }
 import ./addresses
 import ./helpers { ask_for, grow, named, offer, seeds_left, seen_name }
@@ -14,6 +14,7 @@ import ./non_members
 import ./offers
 import ./people { invited }
 import ./pumpkins
+import ./request_mail { news_for }
 import ./requests
 import ./seeds { Terms }
 
@@ -178,5 +179,33 @@ test "a request that's closed and marked as mailed at once ends up as just one o
     expect statuses(replies).sorted() == [200, 400] and seeds_left(ann, id) == 5
     expect cy.send(Server.mailbox.sent())[0].status
       == if replies[0].status() == 200 { :closed } else { :mailed }
+  })
+}
+
+test "three tabs that grant all at once, amid a grant and a withdrawal, grant each request once" (
+  seed: Seed,
+) {
+  set_time_limit(2m)
+  play(() => {
+    (ann, bo, cy, di) = (joined("ann"), joined("bo"), joined("cy"), joined("di"))
+    id = offer(ann, "1500 Alder 2026", 20)
+    asked: List<Text> = [ask_for(bo, id, 3), ask_for(cy, id, 3), ask_for(di, id, 2)]
+    (granting_all, since) = (Server.requests.grant_all(asked), checkpoint())
+    replies = race(seed, [
+      ann.new_call(Server.requests.grant(asked[0], 1)),
+      cy.new_call(Server.requests.withdraw(asked[1])),
+      ann.new_call(granting_all),
+      ann.new_call(granting_all),
+      ann.new_call(granting_all),
+    ])
+
+    (is_cut, is_withdrawn) = (replies[0].status() == 200, replies[1].status() == 200)
+    granted: List<Int> = [if is_cut { 1 } else { 3 }, if is_withdrawn { 0 } else { 3 }, 2]
+    expect ann.send(Server.mailbox.received()).map(it => it.granted) == granted
+    expect seeds_left(ann, id) == 20 - granted.sum()
+    expect replies[2..].map(it => it.int_at("seeds")).sorted()
+      == [0, 0, granted.sum() - if is_cut { 1 } else { 0 }]
+    expect ["bo", "cy", "di"].map(name => news_for(name, since).size)
+      == granted.map(seeds => min(seeds, 1))
   })
 }
