@@ -32,6 +32,7 @@ pub data Comparison {
 pub data Ranking {
   mate: Summary,
   mate_tree: List<Summary?>,
+  order: Order,
   candidates: List<Candidate>,
   first_rank: Int,
   page: Size,
@@ -81,6 +82,7 @@ export query ranking(
   Ranking {
     mate: summary.summarize(db, mate_id, mate),
     mate_tree: summary.of_tree(db, mate_pedigree.tree),
+    order,
     candidates,
     first_rank: start + 1,
     page: shown_page,

@@ -1,4 +1,4 @@
-import test_tabs { css }
+import test_tabs { BrowserTab, css }
 import server/scenarios { TestClient, becomes_true }
 import ./account { joined }
 import ./helpers { ask_for, change_offer, correct, grow, offer, pick }
@@ -150,5 +150,64 @@ test "the links and the trees fit a phone, a tablet and a laptop" with test_tabs
       expect not tab.overflows_horizontally(css(".shell > header nav"))
       expect not tab.overflows_horizontally(css("main"))
     }
+  })
+}
+
+// ## The strip of offers on a phone
+
+// Whether all of the strip's offer at `place` is in sight, counting from 0.
+fn is_in_sight(tab: BrowserTab, place: Int) -> Bool {
+  (strip, row) =
+    (tab.bounding_box(css(".ranking ol")), tab.bounding_boxes(css(".candidate"))[place])
+  strip.x <= row.x and row.x + row.width <= strip.x + strip.width
+}
+
+fn scroll_to_fifth(tab: BrowserTab) {
+  distance = tab.bounding_boxes(css(".candidate"))[4].x - tab.bounding_box(css(".ranking ol")).x
+  tab.scroll_by(css(".ranking ol"), distance - 10.0, 0.0)
+  expect becomes_true(5s, () => is_in_sight(tab, 4))
+}
+
+// Whether the strip shows its first offer whole, and that's `name`, which is compared below it.
+fn begins_at(tab: BrowserTab, name: Str) -> Bool {
+  is_in_sight(tab, 0)
+    and tab.texts(css(".candidate .pumpkin-name"))[0] == name
+    and tab.is_visible("1000 Mate 2024 × {name}")
+}
+
+test "the strip begins at its first offer after an order or a page is chosen, but not an offer"
+    with test_tabs {
+  set_time_limit(2m)
+  play(() => {
+    ann = joined("ann")
+    mate = grow(ann, "1000 Mate 2024")
+    for pounds in 1..=5 { _ = offer(ann, "{pounds} Child 2026", 1, mate) }
+    for pounds in 6..=25 { _ = offer(ann, "{pounds} Stranger 2026", 1) }
+    tab = joined("bo").open_tab("/cross/{mate}")
+    tab.resize(390, 800)
+    scroll_to_fifth(tab)
+    tab.click("Least inbred")
+    expect begins_at(tab, "25 Stranger 2026")
+    scroll_to_fifth(tab)
+    tab.click("Next page")
+    expect begins_at(tab, "15 Stranger 2026")
+
+    scroll_to_fifth(tab)
+    tab.click(css(".candidate .pumpkin-name", text: "11 Stranger 2026"))
+    expect tab.is_visible("1000 Mate 2024 × 11 Stranger 2026") and is_in_sight(tab, 4)
+
+    // Choosing the same order again compares the first offer too.
+    tab.click("Most shared")
+    scroll_to_fifth(tab)
+    tab.click(css(".candidate .pumpkin-name", text: "1 Child 2026"))
+    tab.click("Most shared")
+    expect begins_at(tab, "5 Child 2026")
+
+    // The old offers stay until the new ones come, and can be scrolled meanwhile.
+    tab.set_network(:late_reply(3s), only: "crosses/ranking")
+    tab.click("Fewest shared")
+    scroll_to_fifth(tab)
+    expect tab.texts(css(".candidate .pumpkin-name"))[0] == "5 Child 2026"
+    expect becomes_true(10s, () => begins_at(tab, "25 Stranger 2026"))
   })
 }

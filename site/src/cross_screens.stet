@@ -42,6 +42,12 @@ view CrossScreen(
   live ranking = await Server.crosses.ranking(id, @order, @page, @offer)
   live plan = await Server.plans.mine()
   live mate = @ranking.mate
+  var turns = 0
+
+  fn turn_to(new_order: Order, new_page: Int) {
+    (@order, @page, @offer) = (new_order, new_page, none)
+    @turns += 1
+  }
 
   <title>"Cross with {@mate.name}"</title>
   <header>
@@ -58,9 +64,10 @@ view CrossScreen(
   </header>
   <div class="cross">
     <div class="stack ranking">
-      <OrderButtons order={@order} on.change={(@order, @page, @offer) = (value, 1, none)}/>
+      <OrderButtons order={@order} on.change={turn_to(value, 1)}/>
       if @ranking.candidates.is_empty() { <p class="empty">"No seeds are on offer right now."</p> }
-      <ol start={@ranking.first_rank}>
+      // On a phone, the key sends this back to its start at each turn, and when its offers come.
+      <ol key={(@turns, @ranking.order, @ranking.page)} start={@ranking.first_rank}>
         for candidate in @ranking.candidates key candidate.pumpkin.id {
           <CandidateRow
             candidate={candidate}
@@ -73,7 +80,7 @@ view CrossScreen(
         <Pagination
           page={@ranking.page}
           page_count={@ranking.page_count}
-          on.change={(@page, @offer) = (value, none)}
+          on.change={turn_to(@order, value)}
         />
       }
     </div>
