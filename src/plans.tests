@@ -1,10 +1,11 @@
 import calls { Seen }
-import test_tabs { css }
-import server/scenarios
+import test_tabs { BrowserTab, css }
+import server/scenarios { wait }
 import ./account { joined }
 import ./crosses { grow_family }
-import ./helpers { grow, named, pick }
+import ./helpers { grow, named, offer, pick }
 import ./main { play }
+import ./plans
 import ./pumpkins
 
 with scenarios
@@ -36,6 +37,49 @@ test "each offer shows how many ancestors it shares with each planned pumpkin" w
       == ["2 50.0% inbreeding with 800 Selfed 2023", "1 6.3% inbreeding with 800 Selfed 2023"]
     tab.click(css(".shared-count", text: "1"))
     expect tab.is_visible("800 Selfed 2023 × 1200 Sibling 2025")
+  })
+}
+
+fn listed_letters(tab: BrowserTab) -> Text {
+  tab.texts(css("td .pumpkin-name")).map(name => Text(name.words().list()[1])).join(" ")
+}
+
+test "the offers open by shared ancestors and then by weight, with no number in a heading"
+    with test_tabs {
+  play(() => {
+    (ann, bo) = (joined("ann"), joined("bo"))
+    (a, b) = (grow(ann, "500 A 2024"), grow(ann, "600 B 2024"))
+    for name in ["1200 X 2025", "1500 Y 2025"] { _ = offer(ann, name, 5, a, b) }
+    _ = offer(ann, "1800 Z 2025", 5)
+    bo.send(Server.plans.add(grow(ann, "1000 M 2025", a, b)))
+    (planned, unplanned) = (bo.open_tab("/"), joined("cy").open_tab("/"))
+    expect listed_letters(planned) == "Y X Z" and listed_letters(unplanned) == "Z Y X"
+
+    // Other orders leave ties as they were recorded. A third press goes back to the first order.
+    for letters in ["X Y Z", "X Y Z", "Y X Z"] {
+      planned.click("Seeds left")
+      expect listed_letters(planned) == letters
+    }
+
+    for letters in ["X Y Z", "Z Y X", "Y X Z"] {
+      planned.click("Seeds from")
+      expect listed_letters(planned) == letters
+    }
+
+    planned.type("Search", "2025")
+    wait(1s)
+    expect listed_letters(planned) == "Y X Z"
+
+    for tab in [planned, unplanned] {
+      tab.reload()
+      expect tab.texts(css("th"))[..2] == ["Seeds from", "Ancestors shared with my plan"]
+      expect not tab.texts(css("th")).join("").bytes.any(it => it.is_digit())
+    }
+
+    // The first order is also back once the column that was sorted by has gone.
+    planned.click("Highest inbreeding")
+    planned.click("Remove 1000 M 2025 from my plan")
+    expect listed_letters(planned) == "Z Y X"
   })
 }
 

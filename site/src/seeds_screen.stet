@@ -1,5 +1,5 @@
 // The first screen: every offer, and how it's related to what the grower plans to grow.
-import extra/data_table { DataTable }
+import extra/data_table { DataTable, Query }
 import ../../share/figures { percent }
 import ../../src/plans { Listing }
 import ./kinship_views { SharedCount }
@@ -24,11 +24,24 @@ view SeedsScreen() at "/" in Shell {
     data_table.column("pumpkin.grower", "Grower", cell_class: "wide-only"),
     data_table.column("seeds_left", "Seeds left", searchable: false),
   ].filter(column => column.field != "highest_inbreeding" or not @plan.is_empty())
+
+  // The table numbers its headings if it sorts by two columns. So in the opening order it sorts by
+  // one, and ties stay as they're given here, with the heaviest first.
+  var query = Query {}
+  live is_opening_order = not @columns.any(column => @query.sort.contains(column.field))
+  live rows = if @is_opening_order {
+    @listings.sorted_by(it => -it.pumpkin.weight.units)
+  } else {
+    @listings
+  }
+
   live table = data_table.table(
-    @listings,
+    @rows,
     listing => listing.pumpkin.id,
     @columns,
-    default_sort: "-most_shared,-pumpkin.weight",
+    @query,
+    default_sort: "-most_shared",
+    on.query: @query = value,
   )
 
   <title>"Seeds on offer"</title>
