@@ -120,7 +120,7 @@ fn check_grant(db: State, offer: Offer, request: Request, seeds: SeedCount) {
 pub data Tally { requests: Int, seeds: Int, still_waiting: Int }
 
 // `listed` has the ids of the requests that the grower saw. This goes through their own requests,
-// which begin with the oldest, so that list can't add anyone else's, repeat one or choose the order.
+// oldest first, so that list can't add anyone else's, repeat one or choose the order.
 export mutation grant_all(user: User, edit db: State, edit tx: Tx, listed: List<Text>) -> Tally {
   seen = Set.of(listed)
   var tally = Tally { requests: 0, seeds: 0, still_waiting: 0 }

@@ -5,7 +5,7 @@ import ../../src/mailbox { Letter }
 import ../../src/requests { Tally }
 
 pub view GrantAllButton(waiting: List<Letter>, on.confirm) {
-  // The list may change behind the confirmation, so this is given the ids as they were at the press.
+  // The list may change behind the confirmation, so this takes the ids at the press.
   action grant_all(listed: List<Text>) {
     skip if running
 
@@ -16,7 +16,11 @@ pub view GrantAllButton(waiting: List<Letter>, on.confirm) {
     ) {
       await on.confirm()
       tally = await Server.requests.grant_all(listed)
-      toasts.show(report(tally), kind: if tally.requests > 0 { :success } else { :info }, duration: 10s)
+      toasts.show(
+        report(tally),
+        kind: if tally.requests > 0 { :success } else { :info },
+        duration: 10s,
+      )
     }
   }
 

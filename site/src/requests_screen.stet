@@ -56,7 +56,9 @@ view ToAnswer(letters: List<Letter>) {
   if letters.is_empty() { return }
   <div class="row">
     <h2>"To answer ({letters.size})"</h2>
-    if letters.size >= 2 { <GrantAllButton waiting={letters} on.confirm={@fresh_starts += 1}/> }
+    if letters.size >= 2 {
+      <GrantAllButton waiting={letters} on.confirm={@fresh_starts += 1}/>
+    }
   </div>
   <ReceivedRows key={@fresh_starts} letters={letters}/>
 }
