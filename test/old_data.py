@@ -7,6 +7,8 @@ That was before a pumpkin could be given up or a request closed.
 
 In data/selfed.tar.gz, which commit 725b24c saved, Bo has also recorded 1700 Birch 2020, with 1000
 Birch 2020 as both parents. That was before a pumpkin could be sibbed.
+
+Joining takes an email, so the largest "Grant all" is tried here too, with those members.
 """
 import contextlib
 import http.client
@@ -16,6 +18,8 @@ import pathlib
 import subprocess
 import tarfile
 import time
+
+REQUEST_COUNT = 2000
 
 
 class Member:
@@ -74,6 +78,22 @@ def make_sibbed(bo):
     bo.call("pumpkins/update", id=pumpkin["id"], change=change)
 
 
+def grant_many(bo, cy):
+    for weight in range(1, REQUEST_COUNT + 1):
+        offered = bo.call("pumpkins/record", details=dict(weight=weight, grower_name="Alder", year=2020))
+        bo.call("offers/start", id=offered, terms={"offered": 10})
+        cy.call("requests/ask", pumpkin_id=offered, wanted=3, message="", address="1 Vine Lane")
+
+    listed = [it["id"] for it in bo.call("mailbox/received") if it["status"] == "waiting"]
+    start = time.monotonic()
+    tally = bo.call("requests/grant_all", listed=listed)
+    print(f"Granting {len(listed)} requests took {time.monotonic() - start:.2f} s.")
+
+    # Di's request for 2, which the earlier release saved, is one of them.
+    assert tally == dict(requests=REQUEST_COUNT + 1, seeds=3 * REQUEST_COUNT + 2, still_waiting=0), tally
+    assert bo.call("requests/grant_all", listed=listed)["requests"] == 0
+
+
 def unpack(name):
     os.mkdir(name, 0o700)
     with tarfile.open(pathlib.Path(__file__).parent / f"data/{name}.tar.gz") as saved:
@@ -107,3 +127,4 @@ with serving("selfed"):
     make_sibbed(Member("bo"))
 with serving("selfed"):
     assert cross_and_figure(Member("cy")) == ("1000 Birch 2020 × sib", 0.25)
+    grant_many(Member("bo"), Member("cy"))
