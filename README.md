@@ -1,6 +1,6 @@
 # Giant Pumpkin Seed Exchange
 
-Growers record their pumpkins and offer spare seeds. Each offer shows how many ancestors it shares with the pumpkins that you plan to grow, and how inbred each cross would be. Pick one to cross with, and the offers are ranked against it, with both family trees drawn. You ask for seeds, and their grower grants requests until they run out. A false claim to a pumpkin can be undone by whoever made it, or by staff once they've disabled them. NOTES.md has the rules.
+Growers record their pumpkins and offer spare seeds. Each offer shows how many ancestors it shares with the pumpkins that you plan to grow, and how inbred each cross would be. Pick one to cross with, and the offers are ranked against it, with both family trees drawn. You ask for seeds, and their grower grants requests, one at a time or all at once, until they run out. A false claim to a pumpkin can be undone by whoever made it, or by staff once they've disabled them. NOTES.md has the rules.
 
 "Inbreeding" is the chance that a seed of a cross gets the same gene from both sides. It counts only the links that the two family trees draw. Unknown and older ancestors can only make the true figure higher.
 
@@ -30,6 +30,12 @@ Those would all hold if every call were refused, so two decisions are proved as 
 - A grant is accepted exactly when the request is waiting, its asker isn't disabled and asked for at least that many, and enough are left.
 - If a pumpkin's name and year pass their checks, and its parents are recorded and from no later year, it's refused only if it really would be its own ancestor. That also goes for a parent that it keeps, which was already from a later year.
 
+For each "Grant all" that succeeds:
+- It changes only requests that were made to you, were waiting, and are in the list that the page sent. Each gets just the number that it asked for. That the page sends those that were listed at the press is only tested.
+- It leaves one of those waiting only if its asker is disabled, too few seeds are left for it, or you aren't the pumpkin's grower.
+- None is passed over for lack of seeds while a later request for as many or more of them is granted. That the oldest go first in every other case is only tested.
+- It reports how many requests and seeds it granted, and how many of yours still wait.
+
 For what the queries send:
 - The ranking has every open offer once, and no other, in order of how many ancestors each shares with the chosen pumpkin, or of its exact inbreeding figure. Ties in the figure go to the offer with more places known, and then to the heavier. Its pages leave none out. Breaking ties in the count, and finding the page of a linked offer, are only tested.
 - Its two trees are those of the two pumpkins. Each has the pumpkin and exactly three generations, each in its place. The shared ancestors are just those in both trees, and each counts once. A pumpkin that was recorded under two spellings is taken for two.
@@ -55,6 +61,7 @@ Rows that another release saved are checked at the start, for loops, missing pum
 - The value of each inbreeding figure, against a slow model on generated families and against cases that were worked by hand. Also its rounding, and that a pumpkin with different parents is saved with no mark.
 - The seeds left that are shown, which names count as the same, what a picker suggests, the names of relations, that a wrong year is refused, accounts and roles, and the emails.
 - Which requests, answers and changes of hands are accepted, against a plain model.
+- That "Grant all" succeeds, with 2,000 requests too. By hand, 5,000 took 0.2 seconds.
 - That data from before a pumpkin could be given up, or sibbed, still opens.
 - Races, screens that are out of date, lost replies, crashes and restarts. Each race is run about 200 times, which isn't every order.
 - That with 5,000 offers in inbred lines and a full plan, the server answers for the ranking and the first screen within a second each. They took about 0.1 and 0.35 seconds. The first screen loads every offer, so it would need paging on the server to go far past that.
