@@ -13,37 +13,37 @@ Those need Node 22.15 or later, and the tests need Chromium and Python 3. Anyone
 src/ is the server, and site/ is the page. Start at src/state.stet for the data and its rules, src/access.stet for who may see what, src/kinship.stet for how pumpkins are related, and src/inbreeding.stet for the figure. After changing a saved type, run `stet accept`.
 
 ## What's proved
-The proofs are about the server, and not the page. They trust Stet's store and its sign-in, and say nothing of a call that panics.
+The proofs are about the server, and not the page. They trust Stet's store and its sign-in, and say nothing of a call that panics. Where a rule says "disabled", it goes by the server's own list of disabled members. That this list follows their accounts is only tested.
 
 For every mutation:
 - No pumpkin becomes its own ancestor, however many generations back.
 - Only a pumpkin's grower can correct or delete it, or for a non-member's pumpkin, its recorder.
-- Only a pumpkin's present grower can change its parents, change it between selfed and sibbed, offer its seeds or grant them. Who grew it is on the word of whoever recorded it, or of the staff who handed it over. A parent's own keeper can still rename it.
-- A grower who isn't disabled never loses a pumpkin except by their own act. Only staff can take one over, and only from a disabled grower or recorder. That the server's list of disabled members follows their accounts is only tested.
+- Only a pumpkin's present grower can change its parents, change it between selfed and sibbed, offer its seeds or grant them. Who grew it is on the word of whoever recorded it, or of the staff who handed it over. A parent can still be renamed by its own grower or recorder.
+- A grower who isn't disabled never loses a pumpkin except by their own act. Only staff can take one over, and only from a disabled grower or recorder.
 - No change of hands alters any pumpkin's name or parents, or whether it's selfed or sibbed. One that's given up or taken over is left with no open offer and no waiting request.
-- An offer has a pumpkin. It counts every seed that's granted, and those never exceed the number offered.
+- Every offer belongs to a recorded pumpkin. It counts every seed that's granted, and those never exceed the number offered.
 - A request is made, withdrawn and closed only by its asker, and goes to the pumpkin's grower. It's answered only once, and only by that member, except that a takeover declines it. Once it's closed it never changes.
 - A grant is never taken back, and none is made to a disabled member.
 - Only you can change your plan or your address.
 
-Those would all hold if every call were refused, so two decisions are proved as well. That the mutations act on them, and accept other good calls, is only tested.
-- A grant is accepted exactly when the request is waiting, its asker isn't disabled and asked for at least that many, and enough are left.
-- If a pumpkin's name and year pass their checks, and its parents are recorded and from no later year, it's refused only if it really would be its own ancestor. That also goes for a parent that it keeps, which was already from a later year.
+Those would all hold if every call were refused, so two of the server's checks are proved to let good calls through. That the mutations act on those checks, and accept other good calls, is only tested.
+- A grower's grant passes exactly when the request is waiting, its asker isn't disabled and asked for at least that many, and enough seeds are left.
+- A pumpkin with a good name and year, whose parents are recorded and from no later year, is refused only if it really would be its own ancestor. It may also keep a parent that was already from a later year.
 
 For each "Grant all" that succeeds:
-- It changes only requests that were made to you, were waiting, and are in the list that the page sent. Each gets just the number that it asked for. That the page sends those that were listed at the press is only tested.
-- It leaves one of those waiting only if its asker is disabled, too few seeds are left for it, or you aren't the pumpkin's grower.
-- None is passed over for lack of seeds while a later request for as many or more of them is granted. That the oldest go first in every other case is only tested.
+- The only requests that it changes were made to you, were waiting, and are in the list that the page sent. Each gets just the number that it asked for. That the page sends the ones that were listed when you pressed is only tested.
+- A listed request of yours stays waiting only if its asker is disabled, too few seeds are left for it, or you aren't the pumpkin's grower.
+- If a listed request is passed over for lack of seeds, any later one that gets those seeds asked for fewer. Beyond that, granting the oldest first is only tested.
 - It reports how many requests and seeds it granted, and how many of yours still wait.
 
-For what the queries send:
-- The ranking has every open offer once, and no other, in order of how many ancestors each shares with the chosen pumpkin, or of its exact inbreeding figure. Ties in the figure go to the offer with more places known, and then to the heavier. Its pages leave none out. Breaking ties in the count, and finding the page of a linked offer, are only tested.
-- Its two trees are those of the two pumpkins. Each has the pumpkin and exactly three generations, each in its place. The shared ancestors are just those in both trees, and each counts once. A pumpkin that was recorded under two spellings is taken for two.
-- The first screen has every open offer once too. Beside each are just the planned pumpkins that share an ancestor with it, with the same counts, and the highest of their figures.
-- A cross has one figure, whichever pumpkin is picked first, in the ranking, in the comparison and on the first screen. A pumpkin with those parents has the same one, unless it's selfed, and has none if either parent is unknown.
-- A cross's figure is never over 100%, and is 0 exactly when the two trees share no ancestor. That it's the number that the rules in NOTES.md give is only tested.
+For what the queries send, where an offer is open if it has seeds left, isn't paused or hidden by a change of hands, and its grower isn't disabled:
+- The ranking has every open offer once, and no other, and its pages leave none out. It's in order of how many ancestors each shares with the chosen pumpkin, or of the unrounded inbreeding figure. Ties in the figure go to the offer with more places known, and then to the heavier. Breaking ties in the count, and finding the page of a linked offer, are only tested.
+- A comparison has the trees of its two pumpkins. Each tree has the pumpkin and exactly three generations, with every ancestor in its place. The shared ancestors are just the pumpkins in both trees, and each counts once. A pumpkin that was recorded under two spellings is taken for two.
+- The first screen has every open offer once too, though their order is only tested. Beside each are just the planned pumpkins that share an ancestor with it, with the counts that the ranking gives, and the highest of their figures.
+- A cross has one figure, whichever pumpkin is picked first, in the ranking, in the comparison and on the first screen. A pumpkin's own figure is that of its parents' cross, unless it's selfed. It has none if either parent is unknown.
+- A cross's figure is never over 100%, and is 0 exactly when the two trees share no ancestor. Beyond that, the value of any figure is only tested.
 - You're sent just the requests that you've made or received, whoever has the pumpkin now. With one that you've granted, you get the address that its asker has saved, but not once it's mailed or closed, or while they're disabled.
-- No query's reply or refusal depends on other people's requests or plans, or on any address but those and your own, except that everyone sees how many of an offer's seeds have been granted. This covers the queries that src/privacy.stet lists, which are all but the staff's list of people and the two that give your role. It doesn't cover mutations, emails or how long a reply takes.
+- No query tells you anything else about other people's requests, plans or addresses, even by refusing, except how many of an offer's seeds have been granted. This leaves out the staff's list of people and the two queries that give your role. Nor does it cover mutations, emails or how long a reply takes.
 
 ## What's checked on every change
 - A parent is a recorded pumpkin and stays one, and no pumpkin is given another's name.
