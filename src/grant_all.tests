@@ -2,14 +2,12 @@
 import test_tabs { BrowserTab, css }
 import server/scenarios { Checkpoint, TestClient, becomes_true, checkpoint, kill, start, wait }
 import ./account { joined, signed_in }
-import ./helpers { ask_for, change_offer, grow, offer, seeds_left }
-import ./mailbox
+import ./helpers { answers, ask_for, change_offer, offer, offer_up_to_five, seeds_left }
 import ./main { play }
 import ./offers
 import ./people { invited }
 import ./request_mail { news_for }
 import ./requests { Tally }
-import ./seeds { Terms }
 
 with scenarios
 
@@ -34,23 +32,10 @@ fn four_waiting() -> Exchange {
   Exchange { ann, bo, cy, di_id, p, q, asked, since: checkpoint() }
 }
 
-fn offer_up_to_five(grower: TestClient, name: Str, offered: Int) -> Text {
-  id = grow(grower, name)
-  grower.send(Server.offers.start(id, Terms { offered, most_each: 5 }))
-  id
-}
-
 fn Exchange.left(self) -> (Int, Int) { (seeds_left(@ann, @p), seeds_left(@ann, @q)) }
 
 fn Exchange.email_counts(self) -> List<Int> {
   ["bo", "cy", "di"].map(name => news_for(name, @since).size)
-}
-
-// What became of each request to a grower, oldest first.
-fn answers(grower: TestClient) -> Text {
-  grower.send(Server.mailbox.received())
-    .map(it => if it.status is :granted { Text("{it.granted}") } else { Text(it.status.name) })
-    .join(" ")
 }
 
 // The requests, the seeds, and how many still wait.

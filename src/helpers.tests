@@ -3,6 +3,7 @@ import calls { Edit, Seen }
 import test_tabs { BrowserTab, role }
 import server/scenarios { TestClient }
 import ./details { Details, Weight }
+import ./mailbox
 import ./non_members
 import ./offers
 import ./plans
@@ -52,6 +53,12 @@ pub fn offer(
   id
 }
 
+pub fn offer_up_to_five(grower: TestClient, name: Str, offered: Int) -> Text {
+  id = grow(grower, name)
+  grower.send(Server.offers.start(id, Terms { offered, most_each: 5 }))
+  id
+}
+
 pub fn change_offer(grower: TestClient, id: Str, change: fn(edit Terms)) {
   saved = grower.send(Server.offers.packet(id)).stock?.terms else panic("there's no offer")
   var changed = copy saved
@@ -62,6 +69,13 @@ pub fn change_offer(grower: TestClient, id: Str, change: fn(edit Terms)) {
 // Returns the new request's id.
 pub fn ask_for(asker: TestClient, pumpkin_id: Str, wanted: Int) -> Text {
   asker.send(Server.requests.ask(pumpkin_id, wanted, "", "1 Vine Lane"))
+}
+
+// What became of each request to a grower, oldest first.
+pub fn answers(grower: TestClient) -> Text {
+  grower.send(Server.mailbox.received())
+    .map(it => if it.status is :granted { Text("{it.granted}") } else { Text(it.status.name) })
+    .join(" ")
 }
 
 pub fn seeds_left(member: TestClient, id: Str) -> Int {

@@ -1,0 +1,109 @@
+// Seeds are granted or marked as mailed only for the requests that their grower confirmed.
+import test_tabs { BrowserTab, css }
+import server/scenarios { Checkpoint, TestClient, becomes_true, checkpoint, wait }
+import ./account { joined }
+import ./helpers { answers, ask_for, offer_up_to_five, seeds_left }
+import ./main { play }
+import ./request_mail { news_for }
+import ./requests
+
+with scenarios
+
+// `asked` has the requests' ids, oldest first, and `since` is just after those were made.
+pub data TwoWaiting {
+  ann: TestClient,
+  bo: TestClient,
+  cy: TestClient,
+  p: Text,
+  asked: List<Text>,
+  since: Checkpoint,
+}
+
+// Ann offers 20 seeds from P. Bo asks for 3, and then Cy for 5.
+pub fn two_waiting() -> TwoWaiting {
+  (ann, bo, cy) = (joined("ann"), joined("bo"), joined("cy"))
+  p = offer_up_to_five(ann, "1500 P 2026", 20)
+  asked = [ask_for(bo, p, 3), ask_for(cy, p, 5)]
+  TwoWaiting { ann, bo, cy, p, asked, since: checkpoint() }
+}
+
+fn question(tab: BrowserTab) -> Text { tab.texts(css("dialog h2")).join(" and ") }
+
+test "a grant is named before it's made, and canceling keeps the typed number" with test_tabs {
+  play(() => {
+    TwoWaiting { ann, bo, p, asked, since, .. } = two_waiting()
+    tab = ann.open_tab("/requests")
+    tab.type("Seeds for cy", "4")
+    tab.click("Grant cy's request for 1500 P 2026")
+    expect question(tab) == "Grant cy 4 seeds from 1500 P 2026?"
+    tab.click("Cancel")
+    expect news_for("bo", since).is_empty() and news_for("cy", since).is_empty()
+    expect answers(ann) == "waiting waiting" and tab.value("Seeds for cy") == "4"
+
+    tab.press_in("Seeds for cy", "enter")
+    expect question(tab) == "Grant cy 4 seeds from 1500 P 2026?"
+    tab.click("Grant it")
+    expect news_for("cy", since) == ["You've been granted 4 seeds from 1500 P 2026."]
+    expect answers(ann) == "waiting 4" and seeds_left(ann, p) == 16
+    expect not tab.screen().contains("may not have been saved")
+
+    tab.click("Grant bo's request for 1500 P 2026")
+    bo.send(Server.requests.withdraw(asked[0]))
+    expect becomes_true(15s, () => tab.is_visible("Withdrawn"))
+    expect question(tab) == ""
+    expect answers(ann) == "withdrawn 4" and seeds_left(ann, p) == 16
+  })
+}
+
+fn open_on_a_phone(grower: TestClient) -> BrowserTab {
+  tab = grower.open_tab("/requests")
+  tab.resize(390, 844)
+  tab
+}
+
+// The second tap comes half a second later, on whatever is at that spot by then.
+fn tap_twice(tab: BrowserTab, button: Str) {
+  box = tab.bounding_box(button)
+  (x, y) = (box.x + box.width / 2.0, box.y + box.height / 2.0)
+  for _ in 0..2 {
+    front = if tab.count(css("dialog")) > 0 { css("dialog") } else { css("html") }
+    corner = tab.bounding_box(front)
+    tab.finger_down(front, x - corner.x, y - corner.y)
+    tab.finger_up()
+    wait(500ms)
+  }
+}
+
+test "a second tap on Grant doesn't grant the request that moves under the finger" with test_tabs {
+  play(() => {
+    TwoWaiting { ann, since, .. } = two_waiting()
+    tap_twice(open_on_a_phone(ann), "Grant bo's request for 1500 P 2026")
+    expect answers(ann) is "waiting waiting" | "3 waiting"
+    expect news_for("cy", since).is_empty()
+  })
+}
+
+test "a second tap doesn't mark the next seeds as mailed, and marking them is named first"
+    with test_tabs {
+  play(() => {
+    TwoWaiting { ann, asked, since, .. } = two_waiting()
+    _ = ann.send(Server.requests.grant_all(asked))
+    tab = open_on_a_phone(ann)
+    tap_twice(tab, "Mark bo's seeds from 1500 P 2026 as mailed")
+    after_taps = answers(ann)
+    expect after_taps is "3 5" | "mailed 5"
+    tab.press("escape")
+
+    tab.click("Mark cy's seeds from 1500 P 2026 as mailed")
+    expect question(tab) == "Mark cy's 5 seeds from 1500 P 2026 as mailed?"
+    tab.click("Cancel")
+    expect news_for("cy", since) == ["You've been granted 5 seeds from 1500 P 2026."]
+    expect answers(ann) == after_taps
+    expect tab.texts(css(".envelope")).last() == "Mail 5 seeds to 1 Vine Lane"
+
+    tab.click("Mark cy's seeds from 1500 P 2026 as mailed")
+    tab.click("Mark it as mailed")
+    expect news_for("cy", since)[1..] == ["Your seeds from 1500 P 2026 are in the mail."]
+    expect answers(ann) == after_taps.replace("5", "mailed")
+  })
+}
