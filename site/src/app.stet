@@ -2,6 +2,8 @@
 // import that file here.
 import calls { CallError }
 import site
+import widgets/dialog
+import ../../src/requests
 import ./layout { Layout }
 import ./account_screen
 import ./cross_screens
@@ -14,6 +16,13 @@ import ./requests_screen
 import ./reset_screens
 import ./seeds_screen
 import ./welcome { Welcome }
+
+// An answer to a request is final, and a row can move under a finger. So no press on any screen
+// gives one without a yes.
+claim before Server.requests.grant(_, _) { dialog.confirm returned true }
+claim before Server.requests.grant_all(_) { dialog.confirm returned true }
+claim before Server.requests.decline(_) { dialog.confirm returned true }
+claim before Server.requests.mark_mailed(_) { dialog.confirm returned true }
 
 // The page's settings, which an ordinary app leaves as they are.
 const config = site.Config {}
