@@ -18,6 +18,7 @@
 12. The figure is never over 100%, and is 0 exactly when the two trees share no ancestor.
 13. "Grant all" answers only requests that were made to you, and that were listed when you pressed it.
 14. No request is granted twice, however often it's tried, and from however many tabs.
+15. Seeds are granted or marked as mailed only for requests that their grower confirmed.
 
 ## Other rules
 Who may see and do what:
@@ -49,6 +50,7 @@ Seeds:
 - A pumpkin has one offer, with a limit for each request. Its grower can pause it, which stops new requests but not answers.
 - You can't ask for your own seeds, and can have one waiting request for each offer, which you can withdraw. Once you've withdrawn ten for one offer you can't ask for it again, even from a new grower, so that nobody can bury a grower in requests.
 - A request reserves nothing. The grower may answer in any order, and grant fewer than were asked for.
+- "Grant" and "Mark as mailed" each ask first, naming the asker, the number of seeds and the pumpkin. Confirming does just that, or is refused. Canceling changes nothing, and keeps a typed number. If the button goes meanwhile, as when its request is withdrawn, the question closes with a notice.
 - "Grant all" is beside "To answer" while two or more requests wait, whether or not they can be granted. After a confirmation, it makes an ordinary grant of each, oldest first, for the number that was asked. That includes paused offers. Numbers typed in the rows play no part, and confirming puts the suggested ones back.
 - It passes over a request that has since been withdrawn or answered. One whose asker has left, or that asks for more than are left when its turn comes, stays waiting. None of those stops the rest.
 - A message then says how many requests and seeds were granted, even if none, and how many of the grower's requests still wait, including any that came after the press.

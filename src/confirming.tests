@@ -2,7 +2,7 @@
 import test_tabs { BrowserTab, css }
 import server/scenarios { Checkpoint, TestClient, becomes_true, checkpoint, wait }
 import ./account { joined }
-import ./helpers { answers, ask_for, offer_up_to_five, seeds_left }
+import ./helpers { answers, ask_for, change_offer, offer_up_to_five, seeds_left }
 import ./main { play }
 import ./request_mail { news_for }
 import ./requests
@@ -52,6 +52,42 @@ test "a grant is named before it's made, and canceling keeps the typed number" w
     expect becomes_true(15s, () => tab.is_visible("Withdrawn"))
     expect question(tab) == ""
     expect answers(ann) == "withdrawn 4" and seeds_left(ann, p) == 16
+  })
+}
+
+test "confirming does just what was named, or is refused, whatever changes meanwhile"
+    with test_tabs {
+  play(() => {
+    TwoWaiting { ann, p, asked, .. } = two_waiting()
+    tab = ann.open_tab("/requests")
+    tab.click("Grant cy's request for 1500 P 2026")
+
+    // Bo's row goes, and Cy's may come to suggest fewer seeds.
+    left = each(5, 2)
+    ann.send(Server.requests.grant(asked[0], 3))
+    change_offer(ann, p, it => it.offered = 3 + left)
+    wait(each(0s, 1m))
+    expect question(tab) == "Grant cy 5 seeds from 1500 P 2026?"
+    tab.click("Grant it")
+    expect answers(ann) == if left == 5 { "3 5" } else { "3 waiting" }
+    expect tab.is_visible("You have only 2 left.") == (left == 2)
+  })
+}
+
+test "a number that can't be granted is explained in its row" with test_tabs {
+  play(() => {
+    ann = two_waiting().ann
+    tab = ann.open_tab("/requests")
+    tab.type("Seeds for cy", "0")
+    tab.press_in("Seeds for cy", "enter")
+    expect tab.texts(css("li .field-error")) == ["Enter a number of seeds from 1 to 2,000."]
+    expect question(tab) == ""
+
+    tab.type("Seeds for cy", "6")
+    tab.press_in("Seeds for cy", "enter")
+    tab.click("Grant it")
+    expect tab.texts(css("li .field-error")) == ["They only asked for 5."]
+    expect answers(ann) == "waiting waiting" and tab.value("Seeds for cy") == "6"
   })
 }
 

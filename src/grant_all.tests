@@ -189,6 +189,7 @@ test "a request that's withdrawn during the confirmation is passed over, and a n
     expect answers(exchange.ann) == "3 withdrawn 2 1 waiting" and exchange.left() == (17, 7)
     expect not tab.is_visible("Grant all")
     tab.click("Grant ed's request for 1400 Q 2026")
+    tab.click("Grant it")
     expect exchange.left() == (17, 5)
   })
 }
@@ -199,6 +200,7 @@ test "a request that's answered in another tab keeps that answer" with test_tabs
     (first, second) = (open_confirmation(exchange.ann), exchange.ann.open_tab("/requests"))
     second.type("Seeds for cy", "2")
     second.click("Grant cy's request for 1500 P 2026")
+    second.click("Grant it")
     second.click("Decline di's request for 1400 Q 2026")
     second.click("Decline it")
     wait(each(0s, 15s))

@@ -33,11 +33,13 @@ test "seeds are asked for, granted in part and mailed, and both people follow al
     expect not grower.received_text().contains("Gourd")
     grower.type("Seeds for bo", "2")
     grower.click("Grant bo's request for 1500 Alder 2026")
+    grower.click("Grant it")
     expect grower.is_visible("Mail 2 seeds to") and grower.is_visible("2 Gourd Road")
     expect grower.texts(css("nav .badge")) == ["1"]
     expect becomes_true(15s, () => asker.is_visible("2 granted"))
 
     grower.click("Mark bo's seeds from 1500 Alder 2026 as mailed")
+    grower.click("Mark it as mailed")
     expect grower.texts(css("h2")) == ["Done (1)"] and grower.count(css("nav .badge")) == 0
     expect becomes_true(15s, () => asker.is_visible("2 mailed"))
     grower.click("My patch")
@@ -53,8 +55,10 @@ test "a grower is offered only the seeds that are left, and declines the rest" w
     tab = ann.open_tab("/requests")
     expect tab.texts(css(".what")) == ["bo", "cy", "di"].map(name => "{name} asked for 3 seeds")
     tab.click("Grant cy's request for 1500 Alder 2026")
+    tab.click("Grant it")
     expect tab.value("Seeds for bo") == "1"
     tab.click("Grant bo's request for 1500 Alder 2026")
+    tab.click("Grant it")
     expect tab.texts(css("h2")) == ["To answer (1)", "To mail (2)"]
     expect tab.is_visible("No seeds left") and tab.count(css("input[name=seeds]")) == 0
     tab.click("Decline di's request for 1500 Alder 2026")
@@ -116,6 +120,7 @@ test "a grower is told that an asker has left, and can still decline and mark as
     tab.click("Decline di's request for 1500 Alder 2026")
     tab.click("Decline it")
     tab.click("Mark di's seeds from 1500 Alder 2026 as mailed")
+    tab.click("Mark it as mailed")
     expect tab.texts(css(".letter .badge")) == ["Declined", "2 mailed"]
   })
 }

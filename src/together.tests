@@ -25,6 +25,7 @@ test "a grower whose Grant is overtaken by a withdrawal is told so" with test_ta
     tab = ann.open_tab("/requests")
     tab.set_network(:late_request(2s))
     tab.click("Grant bo's request for 1500 Alder 2026")
+    tab.click("Grant it")
     bo.send(Server.requests.withdraw(request))
     expect becomes_true(10s, () => tab.is_visible("That request has been withdrawn."))
     expect seeds_left(ann, id) == 5
@@ -39,6 +40,7 @@ test "a grower whose screen was opened before the asker left is told so" with te
     tab = ann.open_tab("/requests")
     tab.set_network(:late_request(2s))
     tab.click("Grant di's request for 1500 Alder 2026")
+    tab.click("Grant it")
     admin.send(Server.people.set_disabled(di_id, true))
     expect becomes_true(10s, () => tab.is_visible("This member has left."))
     expect seeds_left(ann, id) == 5
@@ -50,7 +52,10 @@ test "a double click on Grant doesn't also grant the next request" with test_tab
     ann = joined("ann")
     id = offer(ann, "1500 Alder 2026", 5)
     for name in ["bo", "cy"] { _ = ask_for(joined(name), id, 2) }
-    ann.open_tab("/requests").double_click("Grant bo's request for 1500 Alder 2026")
+    tab = ann.open_tab("/requests")
+    tab.double_click("Grant bo's request for 1500 Alder 2026")
+    expect seeds_left(ann, id) == 5
+    tab.double_click("Grant it")
     expect seeds_left(ann, id) == 3
   })
 }
@@ -110,6 +115,7 @@ test "a request is made once and granted once, whatever the network does" with t
     grower = ann.open_tab("/requests")
     grower.set_network(each(:lost_request(1), :lost_reply(1), :repeat(5s)))
     grower.click("Grant bo's request for 1500 Alder 2026")
+    grower.click("Grant it")
     wait(45s)
     expect grower.texts(css("h2")) == ["To mail (1)"] and seeds_left(ann, id) == 3
   })

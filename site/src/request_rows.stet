@@ -3,6 +3,7 @@ import widgets/dialog
 import widgets/relative_time { RelativeTime }
 import ../../src/mailbox { Letter }
 import ../../src/requests
+import ../../src/seeds { SeedCount }
 import ./pumpkin_views { PumpkinArt }
 
 pub view ReceivedRow(letter: Letter) {
@@ -68,6 +69,22 @@ view Row(letter: Letter, who_asked: Str, children: view()) {
 view AnswerForm(letter: Letter) {
   live subject = "{letter.asker}'s request for {letter.pumpkin.name}"
 
+  action grant(seeds: SeedCount) {
+    skip if running
+
+    if await dialog.confirm(
+      "Grant {letter.asker} {seeds.with_noun("seed", "seeds")} from {letter.pumpkin.name}?",
+      detail: "A grant can't be taken back.",
+      accept: "Grant it",
+    ) {
+      await Server.requests.grant(letter.id, seeds) catch refusal {
+        // A refusal may come with a new suggestion, and drawing that clears the field's message.
+        await next_draw()
+        fail refusal
+      }
+    }
+  }
+
   action decline() {
     skip if running
 
@@ -77,7 +94,7 @@ view AnswerForm(letter: Letter) {
   }
 
   // allow(unchecked-edit): The number is only a suggestion, and replaces nothing.
-  <form class="row" on.submit={await Server.requests.grant(letter.id, form)}>
+  <form class="row" on.submit={grant(form)}>
     if letter.has_asker_left {
       <span class="badge warning">"This member has left"</span>
     } else if letter.seeds_left > 0 {
@@ -101,6 +118,18 @@ view AnswerForm(letter: Letter) {
 view Envelope(letter: Letter) {
   live seeds = letter.granted.with_noun("seed", "seeds")
 
+  action mark_mailed() {
+    skip if running
+
+    if await dialog.confirm(
+      "Mark {letter.asker}'s {@seeds} from {letter.pumpkin.name} as mailed?",
+      detail: "You'll no longer see their address on this request, and it can't be undone.",
+      accept: "Mark it as mailed",
+    ) {
+      await Server.requests.mark_mailed(letter.id)
+    }
+  }
+
   <div class="envelope">
     <small class="muted">
       if letter.has_asker_left { "{@seeds} granted" } else { "Mail {@seeds} to" }
@@ -115,7 +144,7 @@ view Envelope(letter: Letter) {
   </div>
   <button
     aria-label="Mark {letter.asker}'s seeds from {letter.pumpkin.name} as mailed"
-    on.click={await Server.requests.mark_mailed(letter.id)}
+    on.click={mark_mailed()}
   >
     "Mark as mailed"
   </button>
