@@ -8,6 +8,9 @@ That was before a pumpkin could be given up or a request closed.
 In data/selfed.tar.gz, which commit 725b24c saved, Bo has also recorded 1700 Birch 2020, with 1000
 Birch 2020 as both parents. That was before a pumpkin could be sibbed.
 
+In data/twins.tar.gz, which commit dc43f44 saved, Bo has recorded both 1500 McMullen 2015 and 1500
+Mc Mullen 2015, each with an offspring. That was while a space made a different name.
+
 Joining takes an email, so the largest "Grant all" is tried here too, with those members.
 """
 import contextlib
@@ -27,11 +30,11 @@ class Member:
         self.headers = {"content-type": "application/json", "origin": os.environ["URL"].rstrip("/")}
         self.call("account/sign_in", email=f"{name}@example.com", password="a-long-test-password")
 
-    def call(self, export, **arguments):
+    def call(self, export, status=200, **arguments):
         connection.request("POST", f"/_calls/{export}", json.dumps(arguments), self.headers)
         reply = connection.getresponse()
         body = reply.read()
-        assert reply.status == 200, (export, reply.status, body)
+        assert reply.status == status, (export, reply.status, body)
         if cookies := reply.headers.get_all("set-cookie"):
             self.headers["cookie"] = "; ".join(cookie.split(";")[0] for cookie in cookies)
         return json.loads(body or "null")
@@ -78,6 +81,23 @@ def make_sibbed(bo):
     bo.call("pumpkins/update", id=pumpkin["id"], change=change)
 
 
+def check_twins(bo):
+    for name, child_name in [("1500 McMullen 2015", "1600 Birch 2016"), ("1500 Mc Mullen 2015", "1700 Birch 2016")]:
+        twin = bo.call("registry/suggest", typed=name)[0]
+        [child] = bo.call("registry/profile", id=twin["id"])["offspring"]
+        tree = bo.call("registry/profile", id=child["id"])["tree"]
+        assert [it["name"] for it in tree if it] == [child_name, name], tree
+
+        saved = bo.call("pumpkins/to_edit", id=twin["id"])
+        change = {"was": saved, "now": saved | {"notes": "Recorded twice"}}
+        bo.call("pumpkins/update", id=twin["id"], change=change)
+        assert bo.call("registry/profile", id=twin["id"])["notes"] == "Recorded twice"
+
+    third = dict(weight=1500, grower_name="Mc-Mullen", year=2015)
+    refusal = bo.call("pumpkins/record", status=400, details=third)
+    assert refusal["message"] == "1500 McMullen 2015 has already been recorded."
+
+
 def grant_many(bo, cy):
     for weight in range(1, REQUEST_COUNT + 1):
         offered = bo.call("pumpkins/record", details=dict(weight=weight, grower_name="Alder", year=2020))
@@ -120,6 +140,10 @@ connection = http.client.HTTPConnection("127.0.0.1", int(os.environ["PORT"]), ti
 unpack("false_claim")
 with serving("false_claim"):
     check(Member("bo"), Member("cy"))
+
+unpack("twins")
+with serving("twins"):
+    check_twins(Member("bo"))
 
 unpack("selfed")
 with serving("selfed"):
