@@ -7,6 +7,8 @@ import ./helpers { correct, grow }
 import ./main { play }
 import ./non_members
 import ./pumpkins
+import ./rules
+import ./state { Pumpkin, State }
 
 with scenarios
 
@@ -72,4 +74,53 @@ test "a picker suggests a pumpkin first for another form of its name, which its 
     correct(ann, id, it => it.grower_name = "OBrien")
     expect ann.open_tab("/pumpkins/{id}").is_visible(role(:heading, "1500 OBrien 2015"))
   })
+}
+
+// Each row's forms count as one name.
+table Surname | forms: List<Text> {
+  mcmullen    | ["McMullen", "Mc Mullen", "mc-mullen"]
+  macmullen   | ["MacMullen", "Mac.Mullen"]
+  yildiz      | ["Yıldız", "YILDIZ", "Yildiz"]
+}
+
+data Form { surname: Surname, choice: u8 }
+
+fn Form.pumpkin(self, notes: Str = "") -> Pumpkin {
+  grower_name = @surname.forms[Int(@choice) % @surname.forms.size]
+  Pumpkin { keeper: :grower("ann"), details: Details { ..grown(1500, grower_name, 1950), notes } }
+}
+
+// An earlier release may have saved any twins at all.
+type Saved = List<Form> where it.size <= 4
+
+fn state_with(saved: Saved) -> State {
+  var db = State {}
+  for at, form in saved { db.pumpkins.insert("{at}", form.pumpkin()) }
+  db
+}
+
+test "a pumpkin may keep its name, or be given one that counts as no other's" (
+  saved: Saved,
+  given: Form,
+) {
+  before = state_with(saved)
+  changed = given.pumpkin(notes: "Corrected")
+
+  // The last id is a new pumpkin's.
+  for id in 0..=saved.size {
+    is_kept = saved.get(id)?.pumpkin().details.grower_name == changed.details.grower_name
+    is_free =
+      (saved[..id] + saved[min(id + 1, saved.size)..]).all(it => it.surname != given.surname)
+
+    var after = copy before
+    if is_kept or is_free {
+      pumpkins.save(edit after, "{id}", changed, Moment.epoch())
+    } else {
+      expect pumpkins.save(edit after, "{id}", changed, Moment.epoch()) fails e
+        and e.message.ends_with("has already been recorded.")
+      after.pumpkins.put("{id}", changed)
+    }
+
+    expect rules.only_free_names(before, after) == (is_kept or is_free)
+  }
 }

@@ -101,7 +101,7 @@ const weights: List<details.Weight> = [2, 20, 202, 202.5, 1202, 2025]
 const surnames: List<Text> = ["Lee", "L\u{e9}e", "Leeman", "van Lee"]
 
 // If it's first, no number of others can crowd it out.
-test "a pumpkin is the first suggestion for its own name" (choices: List<(u8, u8)>) {
+test "a pumpkin is the first suggestion for any form of its name" (choices: List<(u8, u8)>) {
   set_time_limit(2m)
   play(() => {
     ann = joined("ann")
@@ -119,7 +119,9 @@ test "a pumpkin is the first suggestion for its own name" (choices: List<(u8, u8
     }
 
     for name, id in ids {
-      for typed in [copy name, " {name.lower_ascii()} "] {
+      other_forms = ["Le e", "L'EE", "-Lee."].map(form => name.replace("Lee", form))
+      for typed in [copy name, " {name.lower_ascii()} ", name.replace("van ", "van")]
+          + other_forms {
         expect ann.send(Server.registry.suggest(typed)).first()?.id == id
       }
     }
