@@ -19,6 +19,7 @@
 13. "Grant all" answers only requests that were made to you, and that were listed when you pressed it.
 14. No request is granted twice, however often it's tried, and from however many tabs.
 15. Seeds are granted or marked as mailed only for requests that their grower confirmed.
+16. No pumpkin is given a name that counts as another's, since a duplicate would hide a shared ancestor.
 
 ## Other rules
 Who may see and do what:
@@ -27,11 +28,12 @@ Who may see and do what:
 - Staff also see email addresses, invite and disable members, take over a disabled member's pumpkin, and hand a non-member's pumpkin to its grower once they've joined. Admins also give roles. Neither has any other say over pumpkins or seeds.
 
 Pumpkins:
-- A pumpkin is named as growers do, by its weight in pounds, its grower and its year: 2145 McMullen 2015. No two have the same name, since a duplicate would hide a shared ancestor.
-- Names that differ only in case, in invisible characters, or in the kind of space, apostrophe or hyphen are the same name. Accents and spelling count. Two that an earlier release saved both stay, and can still be corrected.
+- A pumpkin is named as growers do, by its weight in pounds, its grower and its year: 2145 McMullen 2015. It's shown as it was entered.
+- In the grower's name, case, invisible characters, spaces, apostrophes (including the prime), hyphens and periods don't count, and i, I, ı and İ are one letter. Other accents and spelling count, and so do the weight and the year.
+- Twins that an earlier release saved both stay, and can still be corrected. Each may keep its name or take a free one, but not another form of the one that they share (rule 16).
 - Two records of one pumpkin are never merged.
 - A member may record any number of pumpkins.
-- A picker suggests up to twenty pumpkins: the one whose whole name was typed, and then the heaviest that have each typed word.
+- A picker suggests up to twenty pumpkins: the one whose whole name was typed, in any form, and then the heaviest that have each typed word. Of twins, the one that's spelled as it was typed comes first.
 - Any member may record a non-member's pumpkin. Its recorder can correct all but its parents, or delete it while it has no offspring. Its parents stay fixed, and nobody can offer its seeds, until staff hand it to its grower.
 - A pumpkin's keeper, who is its grower or else its recorder, may correct its name even once it's a parent. Other growers' trees then show the new name.
 - Either parent may be unknown, and both may be the same pumpkin. It's then marked as selfed (one plant) or sibbed (two plants from that pumpkin's seeds), and reads "× self" or "× sib". The forms ask only then, with selfed chosen. One that was saved before there were marks is selfed.

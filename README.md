@@ -4,6 +4,8 @@ Growers record their pumpkins and offer spare seeds. Each offer shows how many a
 
 "Inbreeding" is the chance that a seed of a cross gets the same gene from both sides. It counts only the links that the two family trees draw. Unknown and older ancestors can only make the true figure higher.
 
+A pumpkin can't be recorded twice under one name. In the grower's name, case, spaces, apostrophes, hyphens and periods don't count, and i, I, ı and İ are one letter. Other accents and spelling still count. So "Çelik" and "Celik", or "McMullen" and "MacMullen", are taken for two pumpkins, and their offspring won't show as related through them. That's also true of twins that an earlier release saved.
+
     stet run --watch    # serves it at http://127.0.0.1:8081, and prints the mail, such as the code to join
     stet test           # add --scripts to try the built server too
     stet prove
@@ -46,7 +48,7 @@ For what the queries send, where an offer is open if it has seeds left, isn't pa
 - No query tells you anything else about other people's requests, plans or addresses, even by refusing, except how many of an offer's seeds have been granted. This leaves out the staff's list of people and the two queries that give your role. Nor does it cover mutations, emails or how long a reply takes.
 
 ## What's checked on every change
-- A parent is a recorded pumpkin and stays one, and no pumpkin is given another's name.
+- A parent is a recorded pumpkin and stays one, and no pumpkin is given a name that counts as another's.
 - Nobody gets more seeds than they asked for, or has two waiting requests for one offer.
 - Nobody can leave more than ten waiting or withdrawn requests for one offer.
 - Only staff can set someone else's name, or mark a grower as disabled.
@@ -62,7 +64,7 @@ Rows that another release saved are checked at the start, for loops, missing pum
 - The seeds left that are shown, which names count as the same, what a picker suggests, the names of relations, that a wrong year is refused, accounts and roles, and the emails.
 - Which requests, answers and changes of hands are accepted, against a plain model.
 - That "Grant all" succeeds, with 2,000 requests too. By hand, 5,000 took 0.2 seconds.
-- That data from before a pumpkin could be given up, or sibbed, still opens.
+- That data from before a pumpkin could be given up, or sibbed, still opens. So does data with twins whose names now count as the same.
 - Races, screens that are out of date, lost replies, crashes and restarts. Each race is run about 200 times, which isn't every order.
 - That with 5,000 offers in inbred lines and a full plan, the server answers for the ranking and the first screen within a second each. They took about 0.1 and 0.35 seconds. The first screen loads every offer, so it would need paging on the server to go far past that.
 

@@ -127,9 +127,10 @@ fn check_year(details: Details, now: Moment) {
 }
 
 fn check_name(db: State, id: Str, details: Details) {
+  // A pumpkin may keep its name, even if an earlier release saved a twin.
+  if db.pumpkins.get(id)?.details.name() == details.name() { return }
   namesakes = db.pumpkins.all_with_key(it => it.name, details.name_key()).to_list()
-  if namesakes.any(((other_id, _)) => other_id == id) { return }
-  (_, other) = namesakes.first() else return
+  (_, other) = namesakes.first_where(((other_id, _)) => other_id != id) else return
   advice = if other.keeper is :recorder(_) {
     " If you grew it, staff can hand it to you."
   } else {

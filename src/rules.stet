@@ -2,6 +2,7 @@
 import server/private_rows { Private }
 import server/saved_state { Tx }
 import server/store
+import ./details { key_of_name }
 import ./roles { Role }
 import ./seeds { Offer, Request, most_withdrawn }
 import ./state { Pumpkin, State }
@@ -88,8 +89,8 @@ fn loses_grower(before: State, after: State, pumpkin_id: Str) -> Bool {
 pub fn only_free_names(before: State, after: State) -> Bool {
   after.pumpkins.all_new_values(
     before.pumpkins,
-    pumpkin => pumpkin.details.name_key(),
-    name => after.pumpkins.count_by(it => it.name, name) == 1,
+    pumpkin => pumpkin.details.name(),
+    name => after.pumpkins.count_by(it => it.name, key_of_name(name)) == 1,
   )
 }
 
