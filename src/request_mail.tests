@@ -44,6 +44,26 @@ test "asking and withdrawing over and over sends the grower one email a day" {
   })
 }
 
+test "a grower hears of each request in a day, but for one that follows a withdrawal" {
+  play(() => {
+    (ann, bo) = (joined("ann"), joined("bo"))
+    (id, since) = (offer(ann, "1500 Alder 2026", 20), checkpoint())
+    var totals = List<Int>()
+    for nth in 1..=5 {
+      request = ask_for(bo, id, 2)
+      totals.push(news_for("ann", since).size)
+      match nth {
+        1 | 4 => ann.send(Server.requests.decline(request))
+        2 => ann.send(Server.requests.grant(request, 2))
+        3 => bo.send(Server.requests.withdraw(request))
+        else => {}
+      }
+    }
+
+    expect totals == [1, 2, 3, 3, 4]
+  })
+}
+
 test "a grower hears of a request that's withdrawn and made again while the mail is down" {
   play(() => {
     (ann, bo) = (joined("ann"), joined("bo"))
