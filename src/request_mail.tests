@@ -120,7 +120,9 @@ test "everyone gets each email that's due, however late it's sent" (
     }
 
     wait(15m)
-    expect news_for("ann", since) == ["A grower has asked for seeds from 1500 Alder 2026."]
+    answered = endings.count(it => it is not :withdrawn)
+    expect news_for("ann", since)
+      == List.filled(1 + answered, Text("A grower has asked for seeds from 1500 Alder 2026."))
     expect news_for("bo", since).sorted() == due_to_bo.sorted()
   })
 }

@@ -17,6 +17,32 @@ export mutation ask(
   message: Note,
   address: Address,
 ) -> Text {
+  // The grower hears of every request, unless it takes the place of one that was withdrawn.
+  claim if succeeds and request_mail.announce(_, result, :waiting) never called {
+    any id: Text {
+      asked_today(old db, user, pumpkin_id, old tx.now, id) == Status.withdrawn
+        and every later: Text {
+          if id < later {
+            asked_today(old db, user, pumpkin_id, old tx.now, later) is none
+          }
+        }
+    }
+  }
+
+  // Nobody can send a grower a second email in a day without an answer in between.
+  claim request_mail.announce.calls.size <= 1
+  claim if request_mail.announce called {
+    every id: Text {
+      if asked_today(old db, user, pumpkin_id, old tx.now, id) is not none {
+        any later: Text {
+          id <= later
+            and asked_today(old db, user, pumpkin_id, old tx.now, later)
+              is some(:granted | :mailed | :closed | :declined)
+        }
+      }
+    }
+  }
+
   pumpkin = access.pumpkin(db, user, pumpkin_id)
   if reason_not_to_ask(db, user, pumpkin_id) is some(reason) { fail calls.invalid(reason) }
   offer = db.offers.get(pumpkin_id) else panic("that would be a reason not to ask")
@@ -51,6 +77,16 @@ fn has_asked_since(db: State, user: User, grower_id: Str, pumpkin_id: Str, since
   access.requests_from(db, user).any(
     ((_, it)) => it.grower_id == grower_id and it.pumpkin_id == pumpkin_id and it.asked_at > since
   )
+}
+
+// A request's status, if the user made it in the last 24 hours, for these seeds and to their
+// present grower. Later requests have greater ids.
+spec fn asked_today(db: State, user: User, pumpkin_id: Text, now: Moment, id: Text) -> Status? {
+  request = try db.requests.row(id)
+  is_alike = request.asker_id == user.id
+    and request.pumpkin_id == pumpkin_id
+    and db.pumpkins.row(pumpkin_id)?.keeper == Keeper.grower(request.grower_id)
+  if is_alike and request.asked_at > now - 24h { request.status } else { none }
 }
 
 // The page asks this too, so that it only offers what would be allowed.
