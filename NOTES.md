@@ -20,6 +20,7 @@
 14. No request is granted twice, however often it's tried, and from however many tabs.
 15. Seeds are granted or marked as mailed only for requests that their grower confirmed.
 16. No pumpkin is given a name that counts as another's, since a duplicate would hide a shared ancestor.
+17. A member can't send a grower a second email about the same seeds within a day, unless a request of theirs was answered in between.
 
 ## Other rules
 Who may see and do what:
@@ -62,7 +63,7 @@ Seeds:
 - When the seeds run out, the offer leaves the lists. Its requests wait until the grower offers more or declines them.
 - While a grower's account is disabled, their offers leave the lists and take no requests. Their pumpkins stay, unless staff take them over.
 - While an asker is disabled, the grower sees "This member has left" on their waiting and granted requests, and no address. A grant is refused with those words. Those requests stay in the to-do count, can be declined or marked as mailed, and work as before once the asker is enabled.
-- A grower is emailed about each request, unless that member asked them for the same seeds in the last 24 hours. The asker is emailed when it's granted, mailed or declined. An email that's delayed is still sent, even if the request has moved on, and may come out of order. A disabled account gets none.
+- A grower is emailed about each request, unless that member's previous request to them for those seeds was made in the last 24 hours, and was withdrawn. The asker is emailed when it's granted, mailed or declined. An email that's delayed is still sent, even if the request has moved on, and may come out of order. A disabled account gets none.
 
 Ranking:
 - A pumpkin counts in its own tree, since what gets crossed are plants grown from its seeds. A tree is the pumpkin, its parents, its grandparents and its great-grandparents, and whatever is in both trees is shared.

@@ -57,7 +57,8 @@ export mutation ask(
   :grower(grower_id) = pumpkin.keeper else panic("only a grower can make an offer")
   addresses.save(edit db, user, address)
   id = tx.new_id()
-  if not has_asked_since(db, user, grower_id, pumpkin_id, tx.now - 24h) {
+  previous = latest_today(db, user, grower_id, pumpkin_id, tx.now)
+  if previous is not some((_, Request { status: :withdrawn, .. })) {
     request_mail.announce(edit tx, id, :waiting)
   }
 
@@ -73,10 +74,23 @@ export mutation ask(
   id
 }
 
-fn has_asked_since(db: State, user: User, grower_id: Str, pumpkin_id: Str, since: Moment) -> Bool {
-  access.requests_from(db, user).any(
-    ((_, it)) => it.grower_id == grower_id and it.pumpkin_id == pumpkin_id and it.asked_at > since
-  )
+// The user's latest request to this grower for these seeds, if they made one in the last 24 hours.
+fn latest_today(
+  db: State,
+  user: User,
+  grower_id: Text,
+  pumpkin_id: Text,
+  now: Moment,
+) -> (Text, Request)? {
+  proved require db.pumpkins.row(pumpkin_id)?.keeper == Keeper.grower(grower_id)
+  claim if result is some((id, it)) { asked_today(db, user, pumpkin_id, now, id) == it.status }
+  claim every id: Text {
+    asked_today(db, user, pumpkin_id, now, id) is none or (result is some((last, _)) and id <= last)
+  }
+
+  access.requests_from(db, user).last_where(((_, it)) => {
+    it.grower_id == grower_id and it.pumpkin_id == pumpkin_id and it.asked_at > now - 24h
+  })
 }
 
 // A request's status, if the user made it in the last 24 hours, for these seeds and to their
