@@ -2,6 +2,7 @@
 import test_tabs { BrowserTab, css }
 import server/scenarios { Checkpoint, TestClient, becomes_true, checkpoint, kill, start, wait }
 import ./account { joined, signed_in }
+import ./confirming { TwoWaiting, two_waiting }
 import ./helpers { answers, ask_for, change_offer, offer, offer_up_to_five, seeds_left }
 import ./main { play }
 import ./offers
@@ -124,6 +125,7 @@ fn confirm(tab: BrowserTab) -> Text {
 }
 
 const all_four = "You granted 4 requests and 11 seeds. No requests are still waiting."
+const none_granted = "You granted 0 requests and 0 seeds. No requests are still waiting."
 
 test "a grower grants four requests with one press, and they outlast a restart" with test_tabs {
   play(() => {
@@ -218,8 +220,39 @@ test "the second of two tabs that confirm is told that none were granted" with t
       expect becomes_true(15s, () => second.received_text().contains("Vine Lane"))
     }
 
-    expect confirm(second) == "You granted 0 requests and 0 seeds. No requests are still waiting."
+    expect confirm(second) == none_granted
     expect exchange.left() == (12, 7) and exchange.email_counts() == [2, 1, 1]
+  })
+}
+
+test "the confirmation stays while requests are withdrawn, even the last" with test_tabs {
+  play(() => {
+    TwoWaiting { ann, bo, cy, p, asked, .. } = two_waiting()
+    (tab, is_bo_waiting) = (open_confirmation(ann), each(true, false))
+    cy.send(Server.requests.withdraw(asked[1]))
+    if not is_bo_waiting { bo.send(Server.requests.withdraw(asked[0])) }
+    wait(1m)
+    expect tab.is_visible("Grant all 2 waiting requests?")
+    expect (confirm(tab), seeds_left(ann, p))
+      == if is_bo_waiting {
+        (Text("You granted 1 request and 3 seeds. No requests are still waiting."), 17)
+      } else {
+        (Text(none_granted), 20)
+      }
+  })
+}
+
+test "the confirmation stays for a minute after another tab's is confirmed" with test_tabs {
+  play(() => {
+    TwoWaiting { ann, p, since, .. } = two_waiting()
+    (first, second) = (open_confirmation(ann), open_confirmation(ann))
+    if each(false, true) { second.hide() }
+    expect confirm(first) == "You granted 2 requests and 8 seeds. No requests are still waiting."
+    wait(1m)
+    second.show()
+    wait(5s)
+    expect confirm(second) == none_granted and seeds_left(ann, p) == 12
+    expect ["bo", "cy"].map(name => news_for(name, since).size) == [1, 1]
   })
 }
 
