@@ -256,6 +256,49 @@ test "the confirmation stays for a minute after another tab's is confirmed" with
   })
 }
 
+// What may become of a request behind the confirmation.
+type Fate = waits | withdrawn | declined | granted | mailed
+type Fates = List<Fate> where 2 <= it.size <= 4
+
+test "whatever becomes of the listed requests, confirming grants just those that remain" (
+  fates: Fates,
+  is_another_made: Bool,
+) with test_tabs {
+  set_time_limit(3m)
+  play(() => {
+    ann = joined("ann")
+    id = offer(ann, "1500 P 2026", 20)
+    askers = ["bo", "cy", "di", "ed"][..fates.size].map(name => joined(name))
+    asked = askers.map(asker => ask_for(asker, id, 3))
+    tab = open_confirmation(ann)
+    for at, fate in fates {
+      if fate is :withdrawn { askers[at].send(Server.requests.withdraw(asked[at])) }
+      if fate is :declined { ann.send(Server.requests.decline(asked[at])) }
+      if fate is :granted | :mailed { ann.send(Server.requests.grant(asked[at], 1)) }
+      if fate is :mailed { ann.send(Server.requests.mark_mailed(asked[at])) }
+      wait(5s)
+    }
+
+    if is_another_made { _ = ask_for(joined("flo"), id, 2) }
+    wait(5s)
+    remaining = fates.count(it => it is :waits)
+    expect confirm(tab).starts_with(
+      "You granted {remaining.with_noun("request", "requests")} and {3 * remaining} seeds."
+    )
+
+    expected = fates.map(it => match it {
+      :waits => "3"
+      :granted => "1"
+      else => it.name
+    })
+
+    expect answers(ann) == "{expected.join(" ")}{if is_another_made { " waiting" } else { "" }}"
+    expect not tab.is_visible("Grant all")
+    expect tab.texts(css("h2")).filter(it => it.starts_with("To answer"))
+      == List.filled(Int(is_another_made), Text("To answer (1)"))
+  })
+}
+
 test "a request from a member who has left stays waiting" with test_tabs {
   play(() => {
     exchange = four_waiting()
