@@ -55,6 +55,7 @@ Seeds:
 - A request reserves nothing. The grower may answer in any order, and grant fewer than were asked for.
 - "Grant" and "Mark as mailed" each ask first, naming the asker, the number of seeds and the pumpkin. Confirming does just that, or is refused. Canceling changes nothing, and keeps a typed number. If the button goes meanwhile, as when its request is withdrawn, the question closes with a notice.
 - "Grant all" is beside "To answer" while two or more requests wait, whether or not they can be granted. After a confirmation, it makes an ordinary grant of each, oldest first, for the number that was asked. That includes paused offers. Numbers typed in the rows play no part, and confirming puts the suggested ones back.
+- Its confirmation stays until it's answered, however few requests are left.
 - It passes over a request that has since been withdrawn or answered. One whose asker has left, or that asks for more than are left when its turn comes, stays waiting. None of those stops the rest.
 - A message then says how many requests and seeds were granted, even if none, and how many of the grower's requests still wait, including any that came after the press.
 - Every member sees how many of an offer's seeds have been granted, but not to whom.

@@ -24,7 +24,8 @@ pub view GrantAllButton(waiting: List<Letter>, on.confirm) {
     }
   }
 
-  <button on.click={grant_all(waiting.map(it => it.id))}>"Grant all"</button>
+  // A confirmation closes if its button is removed, so this is only hidden.
+  <button hidden={waiting.size < 2} on.click={grant_all(waiting.map(it => it.id))}>"Grant all"</button>
 }
 
 fn report(tally: Tally) -> Text {

@@ -53,14 +53,11 @@ view ToAnswer(letters: List<Letter>) {
   // in one may not have been saved, and on a phone that would cover the message.
   var fresh_starts = 0
 
-  if letters.is_empty() { return }
-  <div class="row">
+  <div class="row" hidden={letters.is_empty()}>
     <h2>"To answer ({letters.size})"</h2>
-    if letters.size >= 2 {
-      <GrantAllButton waiting={letters} on.confirm={@fresh_starts += 1}/>
-    }
+    <GrantAllButton waiting={letters} on.confirm={@fresh_starts += 1}/>
   </div>
-  <ReceivedRows key={@fresh_starts} letters={letters}/>
+  if not letters.is_empty() { <ReceivedRows key={@fresh_starts} letters={letters}/> }
 }
 
 view Pile(title: Str, letters: List<Letter>) {
