@@ -45,3 +45,56 @@ test "the offers keep their place after Back, a reload or a link, and the menu s
     expect tab.address() == "/"
   })
 }
+
+table Listing | address: Str | headings: List<Text> {
+  offers      | "/"          | ["Seeds from", "Ancestors shared with my plan", "Grower", "Seeds left"]
+  pumpkins    | "/pumpkins"  | ["Year", "Pounds"]
+}
+
+type Move = search(u8) | sort(u8) | next_page | set_page_size(is_small: Bool)
+type Moves = List<Move> where 1 <= it.size <= 6
+
+const searches: List<Text> = ["", "Child", "1", " child  2026 ", "a&b=c #?%+ ı"]
+
+fn make_move(tab: BrowserTab, listing: Listing, move: Move) {
+  match move {
+    :search(choice) => tab.type("Search", searches[Int(choice) % searches.size])
+    :sort(choice) => tab.click(listing.headings[Int(choice) % listing.headings.size])
+    :next_page => if tab.is_visible("Next page") and tab.is_enabled("Next page") {
+      tab.click("Next page")
+    }
+    :set_page_size(is_small) => if tab.is_visible("Rows per page") {
+      tab.type("Rows per page", if is_small { "10" } else { "50" })
+    }
+  }
+
+  wait(1s)
+}
+
+// All that the screen shows, with what's in its fields, and which way its headings point.
+fn place(tab: BrowserTab) -> (Text, List<Text>, List<Text>) {
+  (tab.screen(), tab.texts(css("[aria-sort=ascending]")), tab.texts(css("[aria-sort=descending]")))
+}
+
+test "wherever someone gets to in a table, it's the same after Back, a reload or a link" (
+  listing: Listing,
+  moves: Moves,
+) with test_tabs {
+  set_time_limit(3m)
+  play(() => {
+    ann = joined("ann")
+    offer_sixty_one(ann)
+    tab = ann.open_tab(listing.address)
+    expect tab.is_enabled("Next page") and tab.value("Rows per page") == "25"
+    for move in moves { make_move(tab, listing, move) }
+    left_at = place(tab)
+
+    tab.click("My patch")
+    tab.back()
+    expect place(tab) == left_at
+    tab.reload()
+    expect place(tab) == left_at
+    tab.visit(tab.address())
+    expect place(tab) == left_at
+  })
+}
