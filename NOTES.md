@@ -72,6 +72,7 @@ Ranking:
 - Among offers that share as many ancestors, the one whose shared ancestor is fewer generations away is the closer. After that, the heavier pumpkin comes first.
 - One press orders it by inbreeding, highest first, and one more reverses that. Either way, ties go to the offer with more places known, and then to the heavier. Paging, reloading and links keep the order.
 - On a narrow screen, the ranking is a strip that scrolls sideways. It goes back to its first offer when an order or a page is chosen, and stays where it is when an offer is.
+- The first screen and the list of pumpkins keep their search, order, page and page size after Back, a reload or a link. Their links in the menu start afresh.
 - A plan has up to 12 pumpkins.
 
 Inbreeding:

@@ -46,6 +46,39 @@ test "the offers keep their place after Back, a reload or a link, and the menu s
   })
 }
 
+test "the offers are searched, sorted and paged without waiting for the server" with test_tabs {
+  play(() => {
+    offer_sixty_one(joined("ann"))
+    tab = joined("bo").open_tab("/")
+    wait(5s)
+    tab.set_network(:late_request(1m), optional: true)
+    tab.type("Search", "Child")
+    wait(1s)
+    tab.click("Seeds left")
+    tab.click("Next page")
+    expect names(tab)[0] == "26 Child 2026"
+  })
+}
+
+test "an address that makes no sense gives the opening order, and a page that exists"
+    with test_tabs {
+  play(() => {
+    offer_sixty_one(joined("ann"))
+    tab = joined("bo").open_tab("/")
+    for sort in ["nonsense", "no_seeds_left", "highest_inbreeding"] {
+      tab.visit("/?sort={sort}&page=-1")
+      expect names(tab)[..2] == ["999 Other 2026", "60 Child 2026"]
+    }
+
+    tab.visit("/?page=99")
+    expect names(tab).last() == "1 Child 2026"
+    for beyond_any_table in ["page=99999999999", "page_size=0"] {
+      tab.visit("/?{beyond_any_table}")
+      expect names(tab).first() == "999 Other 2026"
+    }
+  })
+}
+
 table Listing | address: Str | headings: List<Text> {
   offers      | "/"          | ["Seeds from", "Ancestors shared with my plan", "Grower", "Seeds left"]
   pumpkins    | "/pumpkins"  | ["Year", "Pounds"]

@@ -7,7 +7,13 @@ import ./plan_views { PlanBed }
 import ./pumpkin_views { PumpkinTitle }
 import ./shell { Shell }
 
-view SeedsScreen() at "/" in Shell {
+view SeedsScreen(
+  edit search: Text = "",
+  edit sort: Text = "",
+  edit page: Int = 1,
+  edit page_size: Int = 25,
+) at "/" in Shell {
+  live query = Query { search: @search, sort: @sort, page: @page, page_size: @page_size }
   live plan = await Server.plans.mine()
   live listings = await Server.plans.offers_against()
   live columns = [
@@ -27,8 +33,8 @@ view SeedsScreen() at "/" in Shell {
 
   // The table numbers its headings if it sorts by two columns. So in the opening order it sorts by
   // one, and ties stay as they're given here, with the heaviest first.
-  var query = Query {}
-  live is_opening_order = not @columns.any(column => @query.sort.contains(column.field))
+  live sorted_by = data_table.read_sorts(@sort).map(it => it.field)
+  live is_opening_order = not @columns.any(column => @sorted_by.has(column.field))
   live rows = if @is_opening_order {
     @listings.sorted_by(it => -it.pumpkin.weight.units)
   } else {
@@ -41,7 +47,7 @@ view SeedsScreen() at "/" in Shell {
     @columns,
     @query,
     default_sort: "-most_shared",
-    on.query: @query = value,
+    on.query: (@search, _, @sort, @page, @page_size) = value.parts(),
   )
 
   <title>"Seeds on offer"</title>
