@@ -1,7 +1,7 @@
 # Notes
 
 ## Open questions
-- What should "Grant all" do when an offer has too few seeds left for a request? The ticket has each granted for the number that was asked, and rule 5 forbids that. For now that request stays waiting, whole, and later ones that fit are still granted. So with 7 left and requests for 5, 4 and 2, the 5 and the 2 are granted. It could instead give the second request the last 2, or stop at it, but a grant can't be taken back or added to, and the ticket lets no other request hold up the rest.
+None.
 
 ## Rules that always hold
 1. No pumpkin is its own ancestor, however many generations back.
@@ -27,13 +27,15 @@ Who may see and do what:
 - A visitor can only join, sign in or reset a password. Anyone can join.
 - A member sees every pumpkin and offer, and its grower's name. They record and correct their own pumpkins, offer seeds, keep a plan, and ask for seeds.
 - Staff also see email addresses, invite and disable members, take over a disabled member's pumpkin, and hand a non-member's pumpkin to its grower once they've joined. Admins also give roles. Neither has any other say over pumpkins or seeds.
+- Staff are trusted, and nobody is emailed about a change of hands.
+- Members' names needn't be unique, and can't be changed.
 
 Pumpkins:
 - A pumpkin is named as growers do, by its weight in pounds, its grower and its year: 2145 McMullen 2015. It's shown as it was entered.
 - In the grower's name, case, invisible characters, spaces, apostrophes (including the prime), hyphens and periods don't count, and i, I, ı and İ are one letter. Other accents and spelling count, and so do the weight and the year.
 - Twins that an earlier release saved both stay, and can still be corrected. Each may keep its name or take a free one, but not another form of the one that they share (rule 16).
 - Two records of one pumpkin are never merged.
-- A member may record any number of pumpkins.
+- A member may record any number of pumpkins, in lines of descent of any length.
 - A picker suggests up to twenty pumpkins: the one whose whole name was typed, in any form, and then the heaviest that have each typed word. Of twins, the one that's spelled as it was typed comes first.
 - Any member may record a non-member's pumpkin. Its recorder can correct all but its parents, or delete it while it has no offspring. Its parents stay fixed, and nobody can offer its seeds, until staff hand it to its grower.
 - A pumpkin's keeper, who is its grower or else its recorder, may correct its name even once it's a parent. Other growers' trees then show the new name.
@@ -56,22 +58,22 @@ Seeds:
 - "Grant" and "Mark as mailed" each ask first, naming the asker, the number of seeds and the pumpkin. Confirming does just that, or is refused. Canceling changes nothing, and keeps a typed number. If the button goes meanwhile, as when its request is withdrawn, the question closes with a notice.
 - "Grant all" is beside "To answer" while two or more requests wait, whether or not they can be granted. After a confirmation, it makes an ordinary grant of each, oldest first, for the number that was asked. That includes paused offers. Numbers typed in the rows play no part, and confirming puts the suggested ones back.
 - Its confirmation stays until it's answered, however few requests are left.
-- It passes over a request that has since been withdrawn or answered. One whose asker has left, or that asks for more than are left when its turn comes, stays waiting. None of those stops the rest.
+- It passes over a request that has since been withdrawn or answered. One whose asker has left, or that asks for more than are left when its turn comes, stays waiting, whole. None of those stops the rest, so with 7 left and requests for 5, 4 and 2, the 5 and the 2 are granted.
 - A message then says how many requests and seeds were granted, even if none, and how many of the grower's requests still wait, including any that came after the press.
 - Every member sees how many of an offer's seeds have been granted, but not to whom.
 - A member has one mailing address. The one that they give with a new request replaces it, even for seeds that were granted earlier and haven't been mailed.
 - An asker can close a granted request that isn't marked as mailed, after a confirmation. Both then see it as closed, with the number granted. It leaves the grower's to-do count, and can't be marked as mailed or reopened. The seeds stay granted, and nobody is emailed.
 - When the seeds run out, the offer leaves the lists. Its requests wait until the grower offers more or declines them.
-- While a grower's account is disabled, their offers leave the lists and take no requests. Their pumpkins stay, unless staff take them over.
+- While a grower's account is disabled, their offers leave the lists and take no requests. Their pumpkins stay, unless staff take them over. Those who have asked for their seeds aren't told.
 - While an asker is disabled, the grower sees "This member has left" on their waiting and granted requests, and no address. A grant is refused with those words. Those requests stay in the to-do count, can be declined or marked as mailed, and work as before once the asker is enabled.
-- A grower is emailed about each request, unless that member's previous request to them for those seeds was made in the last 24 hours, and was withdrawn. The asker is emailed when it's granted, mailed or declined. An email that's delayed is still sent, even if the request has moved on, and may come out of order. A disabled account gets none.
+- A grower is emailed about each request, unless that member's previous request to them for those seeds was made in the last 24 hours, and was withdrawn. The asker is emailed when it's granted, mailed or declined. An email that's delayed is still sent, even if the request has moved on, and may come out of order. One that can't be sent for three days is dropped. A disabled account gets none.
 
 Ranking:
-- A pumpkin counts in its own tree, since what gets crossed are plants grown from its seeds. A tree is the pumpkin, its parents, its grandparents and its great-grandparents, and whatever is in both trees is shared.
+- A pumpkin counts in its own tree, since what gets crossed are plants grown from its seeds. A tree is the pumpkin, its parents, its grandparents and its great-grandparents, and whatever is in both trees is shared. An offer that shares nothing reads "No known link", even if there's an older one on record.
 - The ranking opens with the most shared ancestors first, and one press reverses that.
 - Among offers that share as many ancestors, the one whose shared ancestor is fewer generations away is the closer. After that, the heavier pumpkin comes first.
 - One press orders it by inbreeding, highest first, and one more reverses that. Either way, ties go to the offer with more places known, and then to the heavier. Paging, reloading and links keep the order.
-- On a narrow screen, the ranking is a strip that scrolls sideways. It goes back to its first offer when an order or a page is chosen, and stays where it is when an offer is.
+- On a narrow screen, the ranking is a strip that scrolls sideways. It goes back to its first offer when an order or a page is chosen, and stays where it is when an offer is. A link, a reload or Back opens it at its first, whichever offer is compared.
 - The first screen and the list of pumpkins keep their search, order, page and page size after Back, a reload or a link. Their links in the menu start afresh.
 - A plan has up to 12 pumpkins.
 

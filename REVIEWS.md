@@ -1,4 +1,5 @@
 # Reviews
+The bugs below have since been fixed, and the owner has settled every question. NOTES.md has the answers.
 
 ## 2027-01-08, of commit 62abe4f
 

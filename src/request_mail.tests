@@ -78,6 +78,20 @@ test "a grower hears of a request that's withdrawn and made again while the mail
   })
 }
 
+test "an email outlasts an outage of under three days, and is dropped after that" {
+  set_time_limit(2m)
+  play(() => {
+    (ann, bo) = (joined("ann"), joined("bo"))
+    (id, since, outage) = (offer(ann, "1500 Alder 2026", 5), checkpoint(), each(71h, 73h))
+    set_peer("smtp", :down)
+    _ = ask_for(bo, id, 1)
+    wait(outage)
+    set_peer("smtp", :ok)
+    wait(1h)
+    expect news_for("ann", since).size == Int(outage < 72h)
+  })
+}
+
 type Ending = withdrawn | declined | granted | mailed
 type Endings = List<Ending> where it.size <= 6
 
