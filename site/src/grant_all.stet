@@ -25,7 +25,9 @@ pub view GrantAllButton(waiting: List<Letter>, on.confirm) {
   }
 
   // A confirmation closes if its button is removed, so this is only hidden.
-  <button hidden={waiting.size < 2} on.click={grant_all(waiting.map(it => it.id))}>"Grant all"</button>
+  <button hidden={waiting.size < 2} on.click={grant_all(waiting.map(it => it.id))}>
+    "Grant all"
+  </button>
 }
 
 fn report(tally: Tally) -> Text {
