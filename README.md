@@ -15,7 +15,7 @@ Those need Node 22.15 or later, and the tests need Chromium and Python 3. Anyone
 src/ is the server, and site/ is the page. Start at src/state.stet for the data and its rules, src/access.stet for who may see what, src/kinship.stet for how pumpkins are related, and src/inbreeding.stet for the figure. After changing a saved type, run `stet accept`.
 
 ## What's proved
-The proofs are about the server, and not the page. They trust Stet's store and its sign-in, and say nothing of a call that panics. Where a rule says "disabled", it goes by the server's own list of disabled members. That this list follows their accounts is only tested.
+All but the last of these proofs are about the server, and not the page. They trust Stet's store and its sign-in, and say nothing of a call that panics. Where a rule says "disabled", it goes by the server's own list of disabled members. That this list follows their accounts is only tested.
 
 For every mutation:
 - No pumpkin becomes its own ancestor, however many generations back.
@@ -38,6 +38,10 @@ For each "Grant all" that succeeds:
 - If a listed request is passed over for lack of seeds, any later one that gets those seeds asked for fewer. Beyond that, granting the oldest first is only tested.
 - It reports how many requests and seeds it granted, and how many of yours still wait.
 
+For each request for seeds that's made:
+- An email to the grower is queued, unless the member's latest request to them for those seeds in the last 24 hours was withdrawn.
+- None is queued if the member asked them for those seeds in the last 24 hours, unless that request or a later one was answered. Sending what's queued is only tested.
+
 For what the queries send, where an offer is open if it has seeds left, isn't paused or hidden by a change of hands, and its grower isn't disabled:
 - The ranking has every open offer once, and no other, and its pages leave none out. It's in order of how many ancestors each shares with the chosen pumpkin, or of the unrounded inbreeding figure. Ties in the figure go to the offer with more places known, and then to the heavier. Breaking ties in the count, and finding the page of a linked offer, are only tested.
 - A comparison has the trees of its two pumpkins. Each tree has the pumpkin and exactly three generations, with every ancestor in its place. The shared ancestors are just the pumpkins in both trees, and each counts once. A pumpkin that was recorded under two spellings is taken for two.
@@ -46,6 +50,8 @@ For what the queries send, where an offer is open if it has seeds left, isn't pa
 - A cross's figure is never over 100%, and is 0 exactly when the two trees share no ancestor. Beyond that, the value of any figure is only tested.
 - You're sent just the requests that you've made or received, whoever has the pumpkin now. With one that you've granted, you get the address that its asker has saved, but not once it's mailed or closed, or while they're disabled.
 - No query tells you anything else about other people's requests, plans or addresses, even by refusing, except how many of an offer's seeds have been granted. This leaves out the staff's list of people and the two queries that give your role. Nor does it cover mutations, emails or how long a reply takes.
+
+The page never grants or declines a request, or marks its seeds as mailed, until it has asked a question and been told yes. That rests on Stet's experimental model of pages. That the question names just what's then done is only tested, and the server can't tell whether it was asked.
 
 ## What's checked on every change
 - A parent is a recorded pumpkin and stays one, and no pumpkin is given a name that counts as another's.
@@ -59,9 +65,9 @@ Rows that another release saved are checked at the start, for loops, missing pum
 
 ## What's only tested
 - That no mutation gives away a plan, an address or a request, beyond that a refused delete shows that someone once asked for the seeds, and that no reply gives an email address to anyone but staff.
-- Everything that the page shows. The proofs know a pumpkin by its id, so also the names and weights that are sent with it, and the tree on a pumpkin's own screen.
+- Everything that the page shows, and that a list keeps its place. The proofs know a pumpkin by its id, so also the names and weights that are sent with it, and the tree on a pumpkin's own screen.
 - The value of each inbreeding figure, against a slow model on generated families and against cases that were worked by hand. Also its rounding, and that a pumpkin with different parents is saved with no mark.
-- The seeds left that are shown, which names count as the same, what a picker suggests, the names of relations, that a wrong year is refused, accounts and roles, and the emails.
+- The seeds left that are shown, which names count as the same, what a picker suggests, the names of relations, that a wrong year is refused, accounts and roles, and the emails, apart from when a grower's is queued.
 - Which requests, answers and changes of hands are accepted, against a plain model.
 - That "Grant all" succeeds, with 2,000 requests too. By hand, 5,000 took 0.2 seconds.
 - That data from before a pumpkin could be given up, or sibbed, still opens. So does data with twins whose names now count as the same.
