@@ -74,6 +74,13 @@ Rows that another release saved are checked at the start, for loops, missing pum
 - Races, screens that are out of date, lost replies, crashes and restarts. Each race is run about 200 times, which isn't every order.
 - That with 5,000 offers in inbred lines and a full plan, the server answers for the ranking and the first screen within a second each. They took about 0.1 and 0.35 seconds. The first screen loads every offer, so it would need paging on the server to go far past that.
 
+## Limits
+- A pumpkin is known by its weight in pounds, its grower and its year, as in 2145 McMullen 2015. Two records of one pumpkin are never merged.
+- An offer that shares nothing within three generations reads "No known link", even if there's an older one on record.
+- A plan holds up to 12 pumpkins.
+- Members' names needn't be unique, and can't be changed.
+- Staff are trusted. Nobody is emailed when a pumpkin changes hands, and an asker isn't told when a grower is disabled.
+
 ## Stet's page parts
 The page uses the starter's look, data_table and its pagination, combobox, dialog, menus, tabs, toasts, relative_time, avatar and icons. It leaves these:
 - tree_view is an outline to fold and select from. A pedigree is read all at once, with a column for each generation.
