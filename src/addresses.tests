@@ -35,6 +35,24 @@ test "a grower sees the asker's current address, from the grant until the seeds 
   })
 }
 
+test "a grower is told that an asker has removed their address, and can still mark seeds as mailed"
+    with test_tabs {
+  play(() => {
+    (ann, bo) = (joined("ann"), joined("bo"))
+    ann.send(Server.requests.grant(ask_for(bo, offer(ann, "1500 P 2026", 3), 2), 2))
+    asker = bo.open_tab("/account")
+    asker.type("Mailing address", "")
+    asker.click("Save address")
+
+    grower = ann.open_tab("/requests")
+    expect grower.texts(css(".envelope > *"))
+      == ["Mail 2 seeds to", "They've removed their address."]
+    grower.click("Mark bo's seeds from 1500 P 2026 as mailed")
+    grower.click("Mark it as mailed")
+    expect grower.texts(css(".letter .badge")) == ["2 mailed"]
+  })
+}
+
 test "each granted request has its own asker's address, and only for the grower who granted it" {
   play(() => {
     (ann, bo, cy) = (joined("ann"), joined("bo"), joined("cy"))

@@ -1,8 +1,8 @@
 // Undoing a false claim to have grown a pumpkin.
 import calls { Edit, Seen }
 import test_tabs { css }
-import server/scenarios { TestClient, checkpoint }
-import ./account { joined, signed_in }
+import server/scenarios { TestClient, anonymous, checkpoint }
+import ./account { joined, mailed_code, signed_in }
 import ./helpers {
   ask_for, change_offer, correct, give_up, grow, hand_over, listed, named, offer, seeds_left,
   take_over,
@@ -18,9 +18,33 @@ import ./pumpkins
 import ./registry
 import ./request_mail { news_for }
 import ./requests
+import ./reset
 import ./seeds { Status, Terms }
 
 with scenarios
+
+test "a non-member's pumpkin goes neither to whoever claims it, nor to someone who's only invited"
+    with test_tabs {
+  play(() => {
+    (ann, bo, admin) = (joined("ann"), joined("bo"), signed_in("admin"))
+    id = ann.send(Server.non_members.record(named("2145 McMullen 2015")))
+    expect grow(bo, "2145 McMullen 2015") fails e
+      and e.message
+        == "2145 McMullen 2015 has already been recorded. If you grew it, staff can hand it to you."
+
+    since = checkpoint()
+    admin.send(Server.people.invite("Gene", "gene@example.com", :member))
+    code = mailed_code("gene", since)
+    gene = admin.send(Server.people.list()).first_where(it => it.name == "Gene") else never
+    expect hand_over(admin, id, gene.id) fails e and e.message == "Choose a member who can sign in."
+
+    tab = admin.open_tab("/people")
+    tab.click("Delete gene@example.com")
+    expect tab.count(css("main li")) == 3 and not tab.screen().contains("Gene")
+    expect anonymous().send(Server.reset.set_password(code, "a-password")) fails _
+    expect anonymous().send(Server.account.sign_in("gene@example.com", "a-password")) fails _
+  })
+}
 
 test "a grower gives up a pumpkin, after being told what will happen" with test_tabs {
   play(() => {

@@ -104,6 +104,41 @@ test "a grower picks a pumpkin, and sees each offer's count and both trees" with
   })
 }
 
+// Each offer in the ranking, with its count of shared ancestors and its relation.
+fn ranked_against(tab: BrowserTab, mate: Str) -> List<Text> {
+  tab.visit("/cross/{mate}")
+  (names, counts) =
+    (tab.texts(css(".candidate .pumpkin-name")), tab.texts(css(".candidate .shared-count")))
+  relations = tab.texts(css(".candidate small")).map(it => it.replace(" · 5 left", ""))
+  List.filled_by(names.size, at => "{names[at]}, {counts[at]}, {relations[at]}")
+}
+
+test "each offer's relation is named from the side of the pumpkin that was picked" with test_tabs {
+  play(() => {
+    ann = joined("ann")
+    a = offer(ann, "100 A 2020", 5)
+    b = offer(ann, "200 B 2020", 5, mother: a)
+    d = offer(ann, "400 D 2020", 5, mother: offer(ann, "300 C 2020", 5, mother: b))
+    e = offer(ann, "500 E 2020", 5, mother: b)
+    tab = joined("bo").open_tab("/")
+    expect ranked_against(tab, d) == [
+      "400 D 2020, 4, The same pumpkin",
+      "300 C 2020, 3, Its parent",
+      "200 B 2020, 2, Its grandparent",
+      "500 E 2020, 2, Its aunt",
+      "100 A 2020, 1, Its great-grandparent",
+    ]
+    expect ranked_against(tab, e).has("400 D 2020, 2, Its niece")
+    expect ranked_against(tab, a) == [
+      "100 A 2020, 1, The same pumpkin",
+      "200 B 2020, 1, Its offspring",
+      "500 E 2020, 1, Its descendant",
+      "300 C 2020, 1, Its descendant",
+      "400 D 2020, 1, Its descendant",
+    ]
+  })
+}
+
 test "a request goes to the offer it was begun for, though another takes first place"
     with test_tabs {
   play(() => {

@@ -67,6 +67,28 @@ test "a grower is offered only the seeds that are left, and declines the rest" w
   })
 }
 
+test "a request waits while no seeds are left, and its row leads the grower to offer more"
+    with test_tabs {
+  play(() => {
+    (ann, bo, cy) = (joined("ann"), joined("bo"), joined("cy"))
+    id = offer(ann, "1500 P 2026", 3)
+    (from_bo, _) = (ask_for(bo, id, 3), ask_for(cy, id, 2))
+    ann.send(Server.requests.grant(from_bo, 3))
+    asker = cy.open_tab("/requests?tray=sent")
+    expect asker.texts(css(".letter .badge")) == ["Waiting, but none are left"]
+
+    grower = ann.open_tab("/requests")
+    grower.click("Offer more")
+    expect grower.address() == "/pumpkins/{id}" and grower.texts(css("h1")) == ["1500 P 2026"]
+    grower.click("Change offer")
+    grower.type("Seeds offered in all", "4")
+    grower.click("Save offer")
+    expect becomes_true(15s, () => asker.texts(css(".letter .badge")) == ["Waiting"])
+    grower.visit("/requests")
+    expect grower.value("Seeds for cy") == "1"
+  })
+}
+
 test "a member withdraws a request, and needn't type their address to ask again" with test_tabs {
   play(() => {
     (ann, bo) = (joined("ann"), joined("bo"))

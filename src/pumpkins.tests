@@ -1,5 +1,5 @@
 import test_tabs { css }
-import server/scenarios { TestClient }
+import server/scenarios { TestClient, move_clock }
 import ./account { joined, signed_in }
 import ./helpers { correct, grow, named, pick, sibbed }
 import ./main { play }
@@ -48,6 +48,17 @@ test "a pumpkin can be from this year, but not from the next" {
     _ = ann.send(Server.pumpkins.record(details))
     expect ann.send(Server.pumpkins.record(Details { ..details, year: 2028 })) fails e
       and e.message == "It isn't 2028 yet."
+  })
+}
+
+test "a year begins when the first time zone reaches it" {
+  play(() => {
+    move_clock((time.parse("2027-12-31T09:59:00Z") else never) - Clock.now())
+    ann = joined("ann")
+    expect grow(ann, "1500 Alder 2028") fails e and e.message == "It isn't 2028 yet."
+    move_clock((time.parse("2027-12-31T10:00:00Z") else never) - Clock.now())
+    _ = grow(ann, "1500 Alder 2028")
+    expect ann.send(Server.pumpkins.mine()).map(it => it.pumpkin.name) == ["1500 Alder 2028"]
   })
 }
 

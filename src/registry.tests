@@ -82,6 +82,25 @@ test "the second page of the registry starts where the first ends" {
   })
 }
 
+test "a picker suggests the whole name that was typed, and then the heaviest, up to twenty"
+    with test_tabs {
+  play(() => {
+    ann = joined("ann")
+    for pounds in 1..=25 { _ = grow(ann, "{pounds} Alder 2026") }
+    cases: List<(Text, List<Int>)> = [
+      ("alder", List.filled_by(20, at => 25 - at)),
+      ("3 Alder 2026", [3, 23, 13]),
+      ("2 Alder 2026", [2] + List.filled_by(19, at => 25 - at)),
+    ]
+
+    tab = ann.open_tab("/cross")
+    for (typed, suggested) in cases {
+      tab.type("Find a pumpkin", typed)
+      expect tab.texts(role(:option)) == suggested.map(pounds => "{pounds} Alder 2026")
+    }
+  })
+}
+
 test "a light pumpkin can be chosen as a parent, though twenty heavier ones match its name"
     with test_tabs {
   play(() => {

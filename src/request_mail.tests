@@ -1,7 +1,8 @@
 import server/scenarios { Checkpoint, checkpoint, kill, set_peer, start, wait }
-import ./account { joined }
+import ./account { joined, signed_in }
 import ./helpers { ask_for, offer }
 import ./main { play }
+import ./people { invited }
 import ./requests
 
 with scenarios
@@ -25,6 +26,29 @@ test "the grower is told of a request, and the asker of each answer" {
     expect news_for("bo", since)[1..] == ["Your seeds from 1500 Alder 2026 are in the mail."]
     ann.send(Server.requests.decline(ask_for(cy, id, 1)))
     expect news_for("cy", since) == ["Your request for seeds from 1500 Alder 2026 was declined."]
+  })
+}
+
+// The last line of each email that was sent to this member.
+fn links_for(name: Str, since: Checkpoint) -> List<Text> {
+  sent = since.outgoing_calls("MAIL {name}@example.com")
+  sent.map(call => Text(scenarios.last_as_reply([call]).body.trim().lines().last() else ""))
+}
+
+test "an email links to its reader's tray, and one that's due to a disabled member is never sent" {
+  play(() => {
+    (ann, bo, (di, di_id), admin) = (joined("ann"), joined("bo"), invited("di"), signed_in("admin"))
+    (id, since) = (offer(ann, "1500 P 2026", 3), checkpoint())
+    asked = [ask_for(bo, id, 1), ask_for(di, id, 1)]
+    admin.send(Server.people.set_disabled(di_id, true))
+    for request in asked { ann.send(Server.requests.decline(request)) }
+    wait(1m)
+    admin.send(Server.people.set_disabled(di_id, false))
+    wait(24h)
+    expect links_for("bo", since) == ["https://app.example/requests?tray=sent"]
+    expect links_for("di", since).is_empty()
+    expect links_for("ann", since)
+      == List.filled(2, Text("https://app.example/requests?tray=received"))
   })
 }
 
