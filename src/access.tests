@@ -2,13 +2,15 @@ import calls { Edit, Seen }
 import server/access_test { Customer }
 import server/scenarios { TestClient, anonymous, checkpoint }
 import server/two_worlds
-import ./account { joined, mailed_code, signed_in }
 import ./addresses
 import ./crosses { Order }
-import ./helpers { ask_for, correct, give_up, grow, hand_over, named, offer, take_over }
+import ./helpers {
+  ask_for, correct, give_up, grow, hand_over, invited, joined, mailed_code, named, offer, signed_in,
+  take_over,
+}
 import ./main { play }
 import ./non_members
-import ./people { invited }
+import ./people
 import ./plans
 import ./pumpkins
 import ./requests

@@ -1,8 +1,7 @@
 import calls { Edit }
 import test_tabs { css }
 import server/scenarios { TestClient, checkpoint, wait }
-import ./account { joined }
-import ./helpers { ask_for, offer, seeds_left }
+import ./helpers { ask_for, joined, offer, seeds_left }
 import ./mailbox
 import ./main { play }
 import ./requests

@@ -2,21 +2,20 @@
 import calls { Edit, Seen }
 import test_tabs { css }
 import server/scenarios { TestClient, anonymous, checkpoint }
-import ./account { joined, mailed_code, signed_in }
-import ./helpers {
-  ask_for, change_offer, correct, give_up, grow, hand_over, listed, named, offer, seeds_left,
-  take_over,
-}
+import ./account
 import ./crosses
+import ./helpers {
+  ask_for, change_offer, correct, give_up, grow, hand_over, invited, joined, listed, mailed_code,
+  named, news_for, offer, seeds_left, signed_in, take_over,
+}
 import ./mailbox
 import ./main { play }
 import ./non_members
 import ./offers
-import ./people { invited }
+import ./people
 import ./plans
 import ./pumpkins
 import ./registry
-import ./request_mail { news_for }
 import ./requests
 import ./reset
 import ./seeds { Status, Terms }

@@ -1,10 +1,8 @@
 // Seeds are granted or marked as mailed only for the requests that their grower confirmed.
 import test_tabs { BrowserTab, css }
 import server/scenarios { Checkpoint, TestClient, becomes_true, checkpoint, wait }
-import ./account { joined }
-import ./helpers { answers, ask_for, change_offer, offer_up_to_five, seeds_left }
+import ./helpers { answers, ask_for, change_offer, joined, news_for, offer_up_to_five, seeds_left }
 import ./main { play }
-import ./request_mail { news_for }
 import ./requests
 
 with scenarios

@@ -1,10 +1,9 @@
 import test_tabs { BrowserTab, css }
 import server/scenarios { TestClient, becomes_true }
-import ./account { joined }
-import ./helpers { ask_for, change_offer, correct, grow, offer, pick }
+import ./helpers { ask_for, change_offer, correct, grow, joined, offer, pick }
+import ./mailbox
 import ./main { play }
 import ./requests
-import ./mailbox
 
 with scenarios
 

@@ -1,13 +1,14 @@
 // Granting every waiting request at once.
 import test_tabs { BrowserTab, css }
 import server/scenarios { Checkpoint, TestClient, becomes_true, checkpoint, kill, start, wait }
-import ./account { joined, signed_in }
 import ./confirming { TwoWaiting, two_waiting }
-import ./helpers { answers, ask_for, change_offer, offer, offer_up_to_five, seeds_left }
+import ./helpers {
+  answers, ask_for, change_offer, invited, joined, news_for, offer, offer_up_to_five, seeds_left,
+  signed_in,
+}
 import ./main { play }
 import ./offers
-import ./people { invited }
-import ./request_mail { news_for }
+import ./people
 import ./requests { Tally }
 
 with scenarios

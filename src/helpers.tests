@@ -1,16 +1,78 @@
-// Steps that many scenes share. Each makes the calls that the page would.
+// Steps that many scenes share.
+//
+// `Server.FILE.NAME(…)` makes the call that the page would. A client's `send` sends it and returns
+// the result, or fails as it would on the page. `post_call` returns the whole reply.
 import calls { Edit, Seen }
 import test_tabs { BrowserTab, role }
-import server/scenarios { TestClient }
-import ./details { Details, Weight }
+import server/scenarios {
+  Checkpoint, Reply, TestClient, anonymous, as_user, becomes_true, checkpoint, last_as_reply, wait,
+}
+import ../share/joining { anyone_may_join }
+import ./account
+import ./details { Details }
 import ./mailbox
 import ./non_members
 import ./offers
+import ./people
 import ./plans
 import ./pumpkins
 import ./registry
 import ./requests
+import ./reset
+import ./roles { Role }
 import ./seeds { Terms }
+
+// ## Members
+
+pub fn joined(name: Str) -> TestClient {
+  if not anyone_may_join { return invited(name).0 }
+  since = checkpoint()
+  _ = post_join(name, none)
+  as_user(name).with_login(post_join(name, mailed_code(name, since)))
+}
+
+pub fn post_join(name: Str, code: Text?) -> Reply {
+  anonymous().post_call(Server.account.join(name, "{name}@example.com", "a-password", code))
+}
+
+// Returns someone whom the admin has invited, and their account's id.
+pub fn invited(name: Str, role: Role = :member) -> (TestClient, Text) {
+  (admin, since) = (signed_in("admin"), checkpoint())
+  admin.send(Server.people.invite(name, "{name}@example.com", role))
+  anonymous().send(Server.reset.set_password(mailed_code(name, since), "a-password"))
+  (signed_in(name), id_of(admin, name))
+}
+
+pub fn id_of(staff: TestClient, name: Str) -> Text {
+  everyone = staff.send(Server.people.list())
+  copy (everyone.first_where(it => it.email == "{name}@example.com") else panic("not listed")).id
+}
+
+// The settings in `play` add an admin, who is `signed_in("admin")`.
+pub fn signed_in(name: Str) -> TestClient {
+  signing_in = Server.account.sign_in("{name}@example.com", "a-password")
+  as_user(name).with_login(anonymous().post_call(signing_in))
+}
+
+// ## Emails
+
+// Returns the code in the newest mail to them, which starts with that or with a link that ends in
+// it.
+pub fn mailed_code(name: Str, since: Checkpoint) -> Text {
+  to_them: Text = "MAIL {name.lower_ascii()}@example.com"
+  expect becomes_true(20s, () => not since.outgoing_calls(to_them).is_empty())
+  line = copy last_as_reply(since.outgoing_calls(to_them)).body.lines()[0]
+  Text(line.cut('#').1 else line)
+}
+
+// Waits for the mail to go out, and returns the first line of each that was sent to this member.
+pub fn news_for(name: Str, since: Checkpoint) -> List<Text> {
+  wait(10s)
+  sent = since.outgoing_calls("MAIL {name}@example.com")
+  sent.map(call => Text(last_as_reply([call]).body.lines()[0]))
+}
+
+// ## Pumpkins
 
 // Reads a name such as "1500 Alder 2026".
 pub fn named(name: Str, mother: Text? = none, pollinator: Text? = none) -> Details {
@@ -39,6 +101,8 @@ pub fn correct(grower: TestClient, id: Str, change: fn(edit Details)) {
   change(edit changed)
   _ = grower.send(Server.pumpkins.update(id, Edit.of(saved, changed)))
 }
+
+// ## Offers and requests
 
 // Records a pumpkin, offers its seeds, and returns its id.
 pub fn offer(
@@ -87,6 +151,8 @@ pub fn listed(member: TestClient) -> List<(Text, Int)> {
   member.send(Server.plans.offers_against()).map(it => (it.pumpkin.name, it.seeds_left))
 }
 
+// ## Changing hands
+
 pub fn seen_name(member: TestClient, id: Str) -> Seen<Text> {
   Seen.of(member.send(Server.registry.profile(id)).pumpkin.name)
 }
@@ -101,6 +167,14 @@ pub fn take_over(staff: TestClient, id: Str) {
 
 pub fn hand_over(staff: TestClient, id: Str, grower_id: Str) {
   staff.send(Server.non_members.hand_over(id, seen_name(staff, id), grower_id))
+}
+
+// ## On the page
+
+pub fn sign_in_by_form(tab: BrowserTab, name: Str, password: Str) {
+  tab.type("Email", "{name}@example.com")
+  tab.type("Password", password)
+  tab.click("Sign in")
 }
 
 // Chooses a pumpkin in a picker, by typing its weight and clicking its name.

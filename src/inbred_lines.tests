@@ -2,11 +2,11 @@
 import calls { Edit }
 import test_tabs { BrowserTab, css }
 import server/scenarios { TestClient }
-import ./account { joined, signed_in }
-import ./helpers { correct, give_up, grow, hand_over, offer, pick, sibbed }
+import ./helpers {
+  correct, give_up, grow, hand_over, invited, joined, offer, pick, sibbed, signed_in,
+}
 import ./main { play }
 import ./offers
-import ./people { invited }
 import ./plans
 import ./pumpkins
 import ./registry

@@ -1,8 +1,7 @@
 // A list's search, order, page and page size are in its address.
 import test_tabs { BrowserTab, css }
 import server/scenarios { TestClient, wait }
-import ./account { joined }
-import ./helpers { offer }
+import ./helpers { joined, offer }
 import ./main { play }
 
 with scenarios

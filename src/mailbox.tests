@@ -1,10 +1,9 @@
 // Asking for seeds and answering, through the page.
 import test_tabs { css }
 import server/scenarios { becomes_true }
-import ./account { joined, signed_in }
-import ./helpers { ask_for, offer }
+import ./helpers { ask_for, invited, joined, offer, signed_in }
 import ./main { play }
-import ./people { invited }
+import ./people
 import ./requests
 
 with scenarios

@@ -2,13 +2,12 @@
 // rules say what's never saved, and this says which calls have to be accepted.
 import calls { Edit, Seen }
 import server/scenarios { TestClient, kill, start }
-import ./account { joined, signed_in }
-import ./helpers { offer }
+import ./helpers { invited, joined, offer, signed_in }
 import ./mailbox { Letter }
 import ./main { play }
 import ./non_members
 import ./offers
-import ./people { invited }
+import ./people
 import ./plans
 import ./requests { Tally }
 import ./seeds { Status, Terms }

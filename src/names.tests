@@ -1,9 +1,8 @@
 // Recording, renaming and finding a pumpkin whose name can be typed in several ways.
 import test_tabs { role }
 import server/scenarios { TestClient }
-import ./account { joined }
 import ./details { Details, Weight }
-import ./helpers { correct, grow }
+import ./helpers { correct, grow, joined }
 import ./main { play }
 import ./non_members
 import ./pumpkins

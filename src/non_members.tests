@@ -1,10 +1,7 @@
-import test_tabs { css, role }
+import test_tabs { css }
 import server/scenarios
-import ./account { joined, signed_in }
-import ./helpers { correct, grow, named, pick }
+import ./helpers { correct, grow, invited, joined, named, pick, signed_in }
 import ./main { play }
-import ./offers
-import ./people { invited }
 import ./seeds { Terms }
 
 with scenarios

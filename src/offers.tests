@@ -1,10 +1,9 @@
 import calls { Seen }
 import test_tabs { css }
 import server/scenarios
-import ./account { joined, signed_in }
-import ./helpers { ask_for, grow, named, offer }
+import ./helpers { ask_for, grow, invited, joined, named, offer, signed_in }
 import ./main { play }
-import ./people { invited }
+import ./people
 import ./plans
 import ./pumpkins
 

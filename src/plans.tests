@@ -1,11 +1,9 @@
 import calls { Seen }
 import test_tabs { BrowserTab, css }
 import server/scenarios { wait }
-import ./account { joined }
 import ./crosses { grow_family }
-import ./helpers { grow, named, offer, pick }
+import ./helpers { grow, joined, named, offer, pick }
 import ./main { play }
-import ./plans
 import ./pumpkins
 
 with scenarios

@@ -1,7 +1,6 @@
 import test_tabs { css }
 import server/scenarios { TestClient, move_clock }
-import ./account { joined, signed_in }
-import ./helpers { correct, grow, named, pick, sibbed }
+import ./helpers { correct, grow, joined, named, pick, sibbed, signed_in }
 import ./main { play }
 import ./non_members
 import ./registry

@@ -5,16 +5,16 @@ import random
 import sim { Seed }
 import tasks
 import server/scenarios { Call, Reply, checkpoint, wait }
-import ./account { joined, signed_in }
 import ./addresses
-import ./helpers { ask_for, grow, named, offer, seeds_left, seen_name }
+import ./helpers {
+  ask_for, grow, invited, joined, named, news_for, offer, seeds_left, seen_name, signed_in,
+}
 import ./mailbox
 import ./main { play }
 import ./non_members
 import ./offers
-import ./people { invited }
+import ./people
 import ./pumpkins
-import ./request_mail { news_for }
 import ./requests
 import ./seeds { Terms }
 

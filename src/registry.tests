@@ -1,8 +1,7 @@
 import test_tabs { css, role }
 import server/scenarios
-import ./account { joined }
 import ./details { Details }
-import ./helpers { grow, sibbed }
+import ./helpers { grow, joined, sibbed }
 import ./main { play }
 import ./pumpkins
 

@@ -1,18 +1,10 @@
 import server/scenarios { Checkpoint, checkpoint, kill, set_peer, start, wait }
-import ./account { joined, signed_in }
-import ./helpers { ask_for, offer }
+import ./helpers { ask_for, invited, joined, news_for, offer, signed_in }
 import ./main { play }
-import ./people { invited }
+import ./people
 import ./requests
 
 with scenarios
-
-// Waits for the mail to go out, and returns the first line of each that was sent to this member.
-pub fn news_for(name: Str, since: Checkpoint) -> List<Text> {
-  wait(10s)
-  sent = since.outgoing_calls("MAIL {name}@example.com")
-  sent.map(call => Text(scenarios.last_as_reply([call]).body.lines()[0]))
-}
 
 test "the grower is told of a request, and the asker of each answer" {
   play(() => {

@@ -1,10 +1,11 @@
 import calls { Seen }
-import server/scenarios { TestClient }
-import ./account { joined, signed_in }
-import ./helpers { ask_for, change_offer, grow, named, offer, seeds_left }
+import server/scenarios
+import ./helpers {
+  ask_for, change_offer, grow, invited, joined, named, offer, seeds_left, signed_in,
+}
 import ./mailbox
 import ./main { play }
-import ./people { invited }
+import ./people
 import ./pumpkins
 
 with scenarios

@@ -3,17 +3,16 @@ import calls { Edit, Seen }
 import test_tabs { css }
 import extra/data_table { Query }
 import server/scenarios { anonymous, becomes_true, kill, start, wait }
-import ./account { joined, signed_in }
+import ./crosses
 import ./details { Details }
-import ./helpers { ask_for, correct, grow, named, offer, seeds_left }
+import ./helpers { ask_for, correct, grow, invited, joined, named, offer, seeds_left, signed_in }
 import ./mailbox
 import ./main { play }
-import ./people { invited }
+import ./people
 import ./plans
 import ./pumpkins
 import ./registry
 import ./requests
-import ./crosses
 
 with scenarios
 
