@@ -1,35 +1,18 @@
 // Seeds are granted or marked as mailed only for the requests that their grower confirmed.
 import test_tabs { BrowserTab, css }
-import server/scenarios { Checkpoint, TestClient, becomes_true, checkpoint, wait }
-import ./helpers { answers, ask_for, change_offer, joined, news_for, offer_up_to_five, seeds_left }
+import server/scenarios { TestClient, becomes_true, wait }
+import ./fixtures { Exchange, exchange_with }
+import ./helpers { answers, change_offer, news_for, seeds_left }
 import ./main { play }
 import ./requests
 
 with scenarios
 
-// `asked` has the requests' ids, oldest first, and `since` is just after those were made.
-pub data TwoWaiting {
-  ann: TestClient,
-  bo: TestClient,
-  cy: TestClient,
-  p: Text,
-  asked: List<Text>,
-  since: Checkpoint,
-}
-
-// Ann offers 20 seeds from P. Bo asks for 3, and then Cy for 5.
-pub fn two_waiting() -> TwoWaiting {
-  (ann, bo, cy) = (joined("ann"), joined("bo"), joined("cy"))
-  p = offer_up_to_five(ann, "1500 P 2026", 20)
-  asked = [ask_for(bo, p, 3), ask_for(cy, p, 5)]
-  TwoWaiting { ann, bo, cy, p, asked, since: checkpoint() }
-}
-
 fn question(tab: BrowserTab) -> Text { tab.texts(css("dialog h2")).join(" and ") }
 
 test "a grant is named before it's made, and canceling keeps the typed number" with test_tabs {
   play(() => {
-    TwoWaiting { ann, bo, p, asked, since, .. } = two_waiting()
+    Exchange { ann, bo, p, asked, since, .. } = exchange_with(waiting: 2)
     tab = ann.open_tab("/requests")
     tab.type("Seeds for cy", "4")
     tab.click("Grant cy's request for 1500 P 2026")
@@ -56,7 +39,7 @@ test "a grant is named before it's made, and canceling keeps the typed number" w
 test "confirming does just what was named, or is refused, whatever changes meanwhile"
     with test_tabs {
   play(() => {
-    TwoWaiting { ann, p, asked, .. } = two_waiting()
+    Exchange { ann, p, asked, .. } = exchange_with(waiting: 2)
     tab = ann.open_tab("/requests")
     tab.click("Grant cy's request for 1500 P 2026")
 
@@ -74,7 +57,7 @@ test "confirming does just what was named, or is refused, whatever changes meanw
 
 test "a number that can't be granted is explained in its row" with test_tabs {
   play(() => {
-    ann = two_waiting().ann
+    ann = exchange_with(waiting: 2).ann
     tab = ann.open_tab("/requests")
     tab.type("Seeds for cy", "0")
     tab.press_in("Seeds for cy", "enter")
@@ -110,7 +93,7 @@ fn tap_twice(tab: BrowserTab, button: Str) {
 
 test "a second tap on Grant doesn't grant the request that moves under the finger" with test_tabs {
   play(() => {
-    TwoWaiting { ann, since, .. } = two_waiting()
+    Exchange { ann, since, .. } = exchange_with(waiting: 2)
     tap_twice(open_on_a_phone(ann), "Grant bo's request for 1500 P 2026")
     expect answers(ann) is "waiting waiting" | "3 waiting"
     expect news_for("cy", since).is_empty()
@@ -120,7 +103,7 @@ test "a second tap on Grant doesn't grant the request that moves under the finge
 test "a second tap doesn't mark the next seeds as mailed, and marking them is named first"
     with test_tabs {
   play(() => {
-    TwoWaiting { ann, asked, since, .. } = two_waiting()
+    Exchange { ann, asked, since, .. } = exchange_with(waiting: 2)
     _ = ann.send(Server.requests.grant_all(asked))
     tab = open_on_a_phone(ann)
     tap_twice(tab, "Mark bo's seeds from 1500 P 2026 as mailed")

@@ -1,28 +1,12 @@
 import test_tabs { BrowserTab, css }
 import server/scenarios { TestClient, becomes_true }
+import ./fixtures { grow_relatives }
 import ./helpers { ask_for, change_offer, correct, grow, joined, offer, pick }
 import ./mailbox
 import ./main { play }
 import ./requests
 
 with scenarios
-
-pub data Family { mate: Text, sibling: Text, stranger: Text }
-
-// Against the mate, the sibling shares 500, 600 and 700. The cousin shares only 500, though that's
-// in its tree four times, and the half sibling shares only 600. The stranger shares nothing.
-pub fn grow_family(grower: TestClient) -> Family {
-  (founder, pollen) = (grow(grower, "500 Founder 2022"), grow(grower, "600 Pollen 2022"))
-  mother = grow(grower, "700 Mother 2023", founder)
-  selfed = grow(grower, "800 Selfed 2023", founder, founder)
-  _ = offer(grower, "1900 Cousin 2025", 4, selfed, selfed)
-  _ = offer(grower, "1100 Half 2025", 5, pollen)
-  Family {
-    mate: grow(grower, "1000 Mate 2024", mother, pollen),
-    stranger: offer(grower, "2000 Stranger 2025", 6),
-    sibling: offer(grower, "1200 Sibling 2025", 2, pollen, mother),
-  }
-}
 
 fn ranked_names(
   member: TestClient,
@@ -35,7 +19,7 @@ fn ranked_names(
 
 test "offers are ranked by shared ancestors, and then by how near those are" {
   play(() => {
-    (family, bo) = (grow_family(joined("ann")), joined("bo"))
+    (family, bo) = (grow_relatives(joined("ann")), joined("bo"))
     closest: List<Text> = [
       "1200 Sibling 2025", "1100 Half 2025", "1900 Cousin 2025", "2000 Stranger 2025",
     ]
@@ -48,7 +32,7 @@ test "offers are ranked by shared ancestors, and then by how near those are" {
 test "the ranking follows a corrected parent, and drops offers that run out or are paused" {
   play(() => {
     (ann, bo) = (joined("ann"), joined("bo"))
-    family = grow_family(ann)
+    family = grow_relatives(ann)
     correct(ann, family.stranger, it => it.mother = family.mate)
     expect ranked_names(bo, family.mate)[0] == "2000 Stranger 2025"
     change_offer(ann, family.stranger, it => it.is_paused = true)
@@ -73,7 +57,7 @@ test "offers that tie are ranked by weight, across pages, and a page past the en
 
 test "a grower picks a pumpkin, and sees each offer's count and both trees" with test_tabs {
   play(() => {
-    _ = grow_family(joined("ann"))
+    _ = grow_relatives(joined("ann"))
     tab = joined("bo").open_tab("/cross")
     pick(tab, "Find a pumpkin", "1000 Mate 2024")
     expect tab.texts(css(".candidate .shared-count")) == ["3", "1", "1", "0"]
@@ -142,7 +126,7 @@ test "a request goes to the offer it was begun for, though another takes first p
     with test_tabs {
   play(() => {
     (ann, bo) = (joined("ann"), joined("bo"))
-    family = grow_family(ann)
+    family = grow_relatives(ann)
     tab = bo.open_tab("/cross/{family.mate}")
     tab.click("Ask for seeds")
     tab.type("Mailing address", "2 Gourd Road")
@@ -176,7 +160,7 @@ test "a link to an offer opens the page of the ranking that it's on" with test_t
 test "the links and the trees fit a phone, a tablet and a laptop" with test_tabs {
   play(() => {
     ann = joined("ann")
-    family = grow_family(ann)
+    family = grow_relatives(ann)
     _ = ask_for(joined("bo"), family.sibling, 1)
     tab = ann.open_tab("/cross/{family.mate}")
     for width in [360, 700, 768, 820, 940, 1280] {

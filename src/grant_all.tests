@@ -1,38 +1,14 @@
 // Granting every waiting request at once.
 import test_tabs { BrowserTab, css }
-import server/scenarios { Checkpoint, TestClient, becomes_true, checkpoint, kill, start, wait }
-import ./confirming { TwoWaiting, two_waiting }
-import ./helpers {
-  answers, ask_for, change_offer, invited, joined, news_for, offer, offer_up_to_five, seeds_left,
-  signed_in,
-}
+import server/scenarios { TestClient, becomes_true, checkpoint, kill, start, wait }
+import ./fixtures { Exchange, exchange_with }
+import ./helpers { answers, ask_for, change_offer, joined, news_for, offer, seeds_left, signed_in }
 import ./main { play }
 import ./offers
 import ./people
 import ./requests { Tally }
 
 with scenarios
-
-// `asked` has the requests' ids, oldest first, and `since` is just after those were made.
-data Exchange {
-  ann: TestClient,
-  bo: TestClient,
-  cy: TestClient,
-  di_id: Text,
-  p: Text,
-  q: Text,
-  asked: List<Text>,
-  since: Checkpoint,
-}
-
-// Ann offers seeds from P and Q. Bo asks for 3 from P, Cy for 5 from P, Di for 2 from Q, and Bo
-// for 1 from Q.
-fn four_waiting() -> Exchange {
-  (ann, bo, cy, (di, di_id)) = (joined("ann"), joined("bo"), joined("cy"), invited("di"))
-  (p, q) = (offer_up_to_five(ann, "1500 P 2026", 20), offer_up_to_five(ann, "1400 Q 2026", 10))
-  asked = [ask_for(bo, p, 3), ask_for(cy, p, 5), ask_for(di, q, 2), ask_for(bo, q, 1)]
-  Exchange { ann, bo, cy, di_id, p, q, asked, since: checkpoint() }
-}
 
 fn Exchange.left(self) -> (Int, Int) { (seeds_left(@ann, @p), seeds_left(@ann, @q)) }
 
@@ -48,7 +24,7 @@ fn grant_all(grower: TestClient, listed: List<Text>) -> (Int, Int, Int) {
 
 test "only the listed requests are granted, and each once, however often it's listed or sent" {
   play(() => {
-    exchange = four_waiting()
+    exchange = exchange_with(waiting: 4)
     listed = exchange.asked[1..] + exchange.asked[1..] + ["no such request"]
     expect grant_all(exchange.ann, []) == (0, 0, 4)
     expect grant_all(exchange.ann, listed) == (3, 8, 1)
@@ -60,7 +36,7 @@ test "only the listed requests are granted, and each once, however often it's li
 
 test "nobody grants a request that was made to someone else" {
   play(() => {
-    Exchange { ann, bo, cy, asked, .. } = four_waiting()
+    Exchange { ann, bo, cy, asked, .. } = exchange_with(waiting: 4)
     r = offer(bo, "1300 R 2026", 10)
     to_bo: List<Text> = [ask_for(ann, r, 2), ask_for(cy, r, 2)]
     expect grant_all(bo, asked) == (0, 0, 2)
@@ -73,7 +49,7 @@ test "nobody grants a request that was made to someone else" {
 test "the oldest get the seeds, and a request for more than are left waits without stopping others" {
   play(() => {
     ann = joined("ann")
-    (id, since) = (offer_up_to_five(ann, "1500 P 2026", 7), checkpoint())
+    (id, since) = (offer(ann, "1500 P 2026", 7, most_each: 5), checkpoint())
     asked = [("bo", 5), ("cy", 4), ("di", 2), ("ed", 1)].map(
       ((name, wanted)) => ask_for(joined(name), id, wanted)
     )
@@ -90,7 +66,7 @@ test "the oldest get the seeds, and a request for more than are left waits witho
 
 test "a limit for each request that was lowered since doesn't cut a grant" {
   play(() => {
-    exchange = four_waiting()
+    exchange = exchange_with(waiting: 4)
     change_offer(exchange.ann, exchange.p, it => it.most_each = 1)
     expect grant_all(exchange.ann, exchange.asked) == (4, 11, 0)
   })
@@ -99,7 +75,7 @@ test "a limit for each request that was lowered since doesn't cut a grant" {
 test "a crash or a failing disk leaves all of the grants or none, and a repeat finishes them" {
   set_time_limit(2m)
   play(() => {
-    exchange = four_waiting()
+    exchange = exchange_with(waiting: 4)
     granting = Server.requests.grant_all(exchange.asked)
     same_call = exchange.ann.with_header("idempotency-key", "first-press")
     _ = simulate(() => same_call.post_call(granting))
@@ -130,7 +106,7 @@ const none_granted = "You granted 0 requests and 0 seeds. No requests are still 
 
 test "a grower grants four requests with one press, and they outlast a restart" with test_tabs {
   play(() => {
-    exchange = four_waiting()
+    exchange = exchange_with(waiting: 4)
     tab = open_confirmation(exchange.ann)
     expect tab.is_visible("Grant all 4 waiting requests?")
     expect confirm(tab) == all_four
@@ -158,7 +134,7 @@ test "a grower grants four requests with one press, and they outlast a restart" 
 test "canceling grants nothing, and neither a pause nor a typed number plays a part"
     with test_tabs {
   play(() => {
-    exchange = four_waiting()
+    exchange = exchange_with(waiting: 4)
     tab = exchange.ann.open_tab("/requests")
     tab.type("Seeds for di", "1")
     tab.click("Grant all")
@@ -180,7 +156,7 @@ test "canceling grants nothing, and neither a pause nor a typed number plays a p
 test "a request that's withdrawn during the confirmation is passed over, and a new one waits"
     with test_tabs {
   play(() => {
-    exchange = four_waiting()
+    exchange = exchange_with(waiting: 4)
     tab = open_confirmation(exchange.ann)
     exchange.cy.send(Server.requests.withdraw(exchange.asked[1]))
     _ = ask_for(joined("ed"), exchange.q, 2)
@@ -199,7 +175,7 @@ test "a request that's withdrawn during the confirmation is passed over, and a n
 
 test "a request that's answered in another tab keeps that answer" with test_tabs {
   play(() => {
-    exchange = four_waiting()
+    exchange = exchange_with(waiting: 4)
     (first, second) = (open_confirmation(exchange.ann), exchange.ann.open_tab("/requests"))
     second.type("Seeds for cy", "2")
     second.click("Grant cy's request for 1500 P 2026")
@@ -214,7 +190,7 @@ test "a request that's answered in another tab keeps that answer" with test_tabs
 
 test "the second of two tabs that confirm is told that none were granted" with test_tabs {
   play(() => {
-    exchange = four_waiting()
+    exchange = exchange_with(waiting: 4)
     (first, second) = (open_confirmation(exchange.ann), open_confirmation(exchange.ann))
     expect confirm(first) == all_four
     if each(false, true) {
@@ -228,7 +204,7 @@ test "the second of two tabs that confirm is told that none were granted" with t
 
 test "the confirmation stays while requests are withdrawn, even the last" with test_tabs {
   play(() => {
-    TwoWaiting { ann, bo, cy, p, asked, .. } = two_waiting()
+    Exchange { ann, bo, cy, p, asked, .. } = exchange_with(waiting: 2)
     (tab, is_bo_waiting) = (open_confirmation(ann), each(true, false))
     cy.send(Server.requests.withdraw(asked[1]))
     if not is_bo_waiting { bo.send(Server.requests.withdraw(asked[0])) }
@@ -245,7 +221,7 @@ test "the confirmation stays while requests are withdrawn, even the last" with t
 
 test "the confirmation stays for a minute after another tab's is confirmed" with test_tabs {
   play(() => {
-    TwoWaiting { ann, p, since, .. } = two_waiting()
+    Exchange { ann, p, since, .. } = exchange_with(waiting: 2)
     (first, second) = (open_confirmation(ann), open_confirmation(ann))
     if each(false, true) { second.hide() }
     expect confirm(first) == "You granted 2 requests and 8 seeds. No requests are still waiting."
@@ -302,7 +278,7 @@ test "whatever becomes of the listed requests, confirming grants just those that
 
 test "a request from a member who has left stays waiting" with test_tabs {
   play(() => {
-    exchange = four_waiting()
+    exchange = exchange_with(waiting: 4)
     signed_in("admin").send(Server.people.set_disabled(exchange.di_id, true))
     tab = open_confirmation(exchange.ann)
     expect confirm(tab) == "You granted 3 requests and 9 seeds. 1 request is still waiting."
@@ -315,7 +291,7 @@ test "a request from a member who has left stays waiting" with test_tabs {
 
 test "a grower's press leaves the requests that they've made to others" with test_tabs {
   play(() => {
-    Exchange { ann, bo, cy, .. } = four_waiting()
+    Exchange { ann, bo, cy, .. } = exchange_with(waiting: 4)
     r = offer(bo, "1300 R 2026", 10)
     for asker in [copy ann, cy] { _ = ask_for(asker, r, 2) }
     expect confirm(open_confirmation(bo))
@@ -338,7 +314,7 @@ test "a grower whose seeds run out is told how many requests are left waiting" w
 
 test "the message counts what was granted, even if the call or its reply is lost" with test_tabs {
   play(() => {
-    exchange = four_waiting()
+    exchange = exchange_with(waiting: 4)
     tab = open_confirmation(exchange.ann)
     tab.set_network(each(:lost_request(1), :lost_reply(1), :repeat(5s)))
     tab.click("Grant them")
@@ -349,7 +325,7 @@ test "the message counts what was granted, even if the call or its reply is lost
 
 test "the button is beside its heading on a phone and a laptop" with test_tabs {
   play(() => {
-    tab = four_waiting().ann.open_tab("/requests")
+    tab = exchange_with(waiting: 4).ann.open_tab("/requests")
     for width in [360, 1280] {
       tab.resize(width, 800)
       (heading, button) = (tab.bounding_box(css("h2")), tab.bounding_box("Grant all"))

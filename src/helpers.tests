@@ -3,7 +3,7 @@
 // `Server.FILE.NAME(…)` makes the call that the page would. A client's `send` sends it and returns
 // the result, or fails as it would on the page. `post_call` returns the whole reply.
 import calls { Edit, Seen }
-import test_tabs { BrowserTab, role }
+import test_tabs { BrowserTab, css, role }
 import server/scenarios {
   Checkpoint, Reply, TestClient, anonymous, as_user, becomes_true, checkpoint, last_as_reply, wait,
 }
@@ -111,15 +111,10 @@ pub fn offer(
   offered: Int,
   mother: Text? = none,
   pollinator: Text? = none,
+  most_each: Int = 3,
 ) -> Text {
   id = grow(grower, name, mother, pollinator)
-  grower.send(Server.offers.start(id, Terms { offered }))
-  id
-}
-
-pub fn offer_up_to_five(grower: TestClient, name: Str, offered: Int) -> Text {
-  id = grow(grower, name)
-  grower.send(Server.offers.start(id, Terms { offered, most_each: 5 }))
+  grower.send(Server.offers.start(id, Terms { offered, most_each }))
   id
 }
 
@@ -181,4 +176,11 @@ pub fn sign_in_by_form(tab: BrowserTab, name: Str, password: Str) {
 pub fn pick(tab: BrowserTab, field: Str, name: Str) {
   tab.type(field, name.cut(' ').0)
   tab.click(role(:option, name))
+}
+
+// The grower's name in each offer of the ranking or the first screen, as "D E" for the offers
+// 1300 D 2020 and 1400 E 2020.
+pub fn letters(tab: BrowserTab) -> Text {
+  names = tab.texts(css(".candidate .pumpkin-name, td .pumpkin-name"))
+  names.map(name => Text(name.words().list()[1])).join(" ")
 }

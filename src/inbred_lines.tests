@@ -3,7 +3,7 @@ import calls { Edit }
 import test_tabs { BrowserTab, css }
 import server/scenarios { TestClient }
 import ./helpers {
-  correct, give_up, grow, hand_over, invited, joined, offer, pick, sibbed, signed_in,
+  correct, give_up, grow, hand_over, invited, joined, letters, offer, pick, sibbed, signed_in,
 }
 import ./main { play }
 import ./offers
@@ -14,7 +14,7 @@ import ./seeds { Terms }
 
 with scenarios
 
-data Family {
+data InbredLines {
   a: Text,
   b: Text,
   c: Text,
@@ -28,10 +28,10 @@ data Family {
   m: Text,
 }
 
-fn grow_family(ann: TestClient) -> Family {
+fn grow_inbred_lines(ann: TestClient) -> InbredLines {
   (a, b, c) = (grow(ann, "1000 A 2020"), grow(ann, "1100 B 2020"), grow(ann, "1200 C 2020"))
   (d, s) = (grow(ann, "1300 D 2020", a, b), grow(ann, "1700 S 2020", a, a))
-  Family {
+  InbredLines {
     a,
     b,
     c,
@@ -55,7 +55,7 @@ fn own_figure(tab: BrowserTab, id: Str) -> Text {
 test "a pumpkin's screen has its own figure, and says if it was selfed or sibbed" with test_tabs {
   play(() => {
     ann = joined("ann")
-    Family { a, d, s, t, u, m, .. } = grow_family(ann)
+    InbredLines { a, d, s, t, u, m, .. } = grow_inbred_lines(ann)
     tab = joined("bo").open_tab("/")
     expect own_figure(tab, s) == "50.0%" and tab.is_visible("1000 A 2020 × self")
     expect own_figure(tab, t) == "25.0%" and tab.is_visible("1000 A 2020 × sib")
@@ -70,7 +70,7 @@ test "a pumpkin's screen has its own figure, and says if it was selfed or sibbed
 test "only its grower changes a mark, and the figures follow" with test_tabs {
   play(() => {
     (ann, (bo, bo_id), admin) = (joined("ann"), invited("bo"), signed_in("admin"))
-    Family { a, b, s, t, u, .. } = grow_family(ann)
+    InbredLines { a, b, s, t, u, .. } = grow_inbred_lines(ann)
     tab = bo.open_tab("/")
     change = Edit.of(ann.send(Server.pumpkins.to_edit(s)), sibbed("1700 S 2020", a))
     for other in [bo, admin] {
@@ -103,7 +103,7 @@ test "only its grower changes a mark, and the figures follow" with test_tabs {
 
 test "a non-member's pumpkin can be recorded as sibbed, and stays so" with test_tabs {
   play(() => {
-    _ = grow_family(joined("ann"))
+    _ = grow_inbred_lines(joined("ann"))
     di = joined("di")
     tab = di.open_tab("/cross")
     tab.click("Add one grown by a non-member")
@@ -132,16 +132,11 @@ fn compared(tab: BrowserTab, mate: Str, other: Str) -> Text {
   Text(tab.texts(css(".cross-figure")).join(" and ").strip_prefix("Inbreeding: ") else "missing")
 }
 
-// The letters of the pumpkins whose names are at `selector`.
-fn letters(tab: BrowserTab, selector: Str = ".candidate .pumpkin-name") -> Text {
-  tab.texts(css(selector)).map(name => Text(name.words().list()[1])).join(" ")
-}
-
 test "a cross has one figure in the ranking, in the comparison and once it's recorded"
     with test_tabs {
   play(() => {
     (ann, bo) = (joined("ann"), joined("bo"))
-    Family { a, c, d, e, f, .. } = grow_family(ann)
+    InbredLines { a, c, d, e, f, .. } = grow_inbred_lines(ann)
     offer_all(ann, [a, c, d, e, f])
     tab = bo.open_tab("/cross/{d}")
     expect letters(tab) == "D E A F C"
@@ -156,7 +151,7 @@ test "a cross has one figure in the ranking, in the comparison and once it's rec
 test "a pumpkin crossed with itself is two plants from its seeds" with test_tabs {
   play(() => {
     ann = joined("ann")
-    Family { s, t, u, m, .. } = grow_family(ann)
+    InbredLines { s, t, u, m, .. } = grow_inbred_lines(ann)
     tab = ann.open_tab("/")
     expect compared(tab, s, s) == "at least 50.0%"
     expect compared(tab, t, t) == "at least 37.5%"
@@ -169,7 +164,7 @@ test "a pumpkin crossed with itself is two plants from its seeds" with test_tabs
 test "only the links that the two trees draw count, whatever the years" with test_tabs {
   play(() => {
     ann = joined("ann")
-    a = grow_family(ann).a
+    a = grow_inbred_lines(ann).a
     g3 = grow(ann, "3 G 2020", grow(ann, "2 G 2020", grow(ann, "1 G 2020", a)))
     h3 = grow(ann, "3 H 2020", grow(ann, "2 H 2020", grow(ann, "1 H 2020", a)))
     (g4, joint, x) =
@@ -190,7 +185,7 @@ test "only the links that the two trees draw count, whatever the years" with tes
 test "the comparison says \"at least\" unless both trees are full" with test_tabs {
   play(() => {
     ann = joined("ann")
-    u = grow_family(ann).u
+    u = grow_inbred_lines(ann).u
     var last = copy u
     for n in 1..=4 { last = grow(ann, "{n} V 2020", last, last) }
     tab = ann.open_tab("/")
@@ -204,7 +199,7 @@ test "the comparison says \"at least\" unless both trees are full" with test_tab
 test "one press orders the ranking by inbreeding, and one more reverses it" with test_tabs {
   play(() => {
     ann = joined("ann")
-    Family { c, d, s, u, w, m, .. } = grow_family(ann)
+    InbredLines { c, d, s, u, w, m, .. } = grow_inbred_lines(ann)
     offer_all(ann, [c, d, s, u, w])
     tab = joined("bo").open_tab("/cross/{m}")
     expect letters(tab) == "D S U C W"
@@ -250,11 +245,11 @@ test "each planned relative has its figure, and the offers can be sorted by the 
     with test_tabs {
   play(() => {
     (ann, bo) = (joined("ann"), joined("bo"))
-    Family { c, d, f, s, u, w, m, .. } = grow_family(ann)
+    InbredLines { c, d, f, s, u, w, m, .. } = grow_inbred_lines(ann)
     offer_all(ann, [c, d, s, u, w])
     for id in [m, f] { bo.send(Server.plans.add(id)) }
     tab = bo.open_tab("/")
-    expect letters(tab, "td .pumpkin-name") == "D S U C W"
+    expect letters(tab) == "D S U C W"
     expect tab.texts(css(".relatives a")) == [
       "3 18.8% inbreeding with 1800 M 2020",
       "1 6.3% inbreeding with 1500 F 2020",
@@ -267,9 +262,9 @@ test "each planned relative has its figure, and the offers can be sorted by the 
     ]
 
     tab.click("Highest inbreeding")
-    expect letters(tab, "td .pumpkin-name") == "C W D S U"
+    expect letters(tab) == "C W D S U"
     tab.click("Highest inbreeding")
-    expect letters(tab, "td .pumpkin-name") == "S U D C W"
+    expect letters(tab) == "S U D C W"
     expect tab.texts(css(".highest")) == ["31.3%", "31.3%", "18.8%", "12.5%", "12.5%"]
 
     for name in ["1800 M 2020", "1500 F 2020"] { tab.click("Remove {name} from my plan") }
@@ -282,7 +277,7 @@ test "each planned relative has its figure, and the offers can be sorted by the 
 test "an offer's highest figure needn't be with the relative that shares the most" with test_tabs {
   play(() => {
     ann = joined("ann")
-    Family { c, d, u, m, .. } = grow_family(ann)
+    InbredLines { c, d, u, m, .. } = grow_inbred_lines(ann)
     offer_all(ann, [m, c])
     for id in [d, u] { ann.send(Server.plans.add(id)) }
     tab = ann.open_tab("/")
@@ -296,7 +291,7 @@ test "the figures fit a phone, a tablet and a laptop" with test_tabs {
   set_time_limit(2m)
   play(() => {
     ann = joined("ann")
-    Family { d, t, u, m, .. } = grow_family(ann)
+    InbredLines { d, t, u, m, .. } = grow_inbred_lines(ann)
     offer_all(ann, [d, t, u, m])
     for id in [m, u] { ann.send(Server.plans.add(id)) }
     tab = ann.open_tab("/")

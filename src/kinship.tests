@@ -1,25 +1,20 @@
-import server/store
-import ./details { Details }
-import ./state { Pumpkin }
+import ./fixtures { pumpkin_table }
 
-fn add(edit pumpkins: Pumpkins, id: Str, mother: Text? = none, pollinator: Text? = none) {
-  details = Details { weight: 1000, grower_name: id, year: 2026, mother, pollinator }
-  pumpkins.insert(id, Pumpkin { keeper: :grower("ann"), details })
-}
-
-fn family() -> Pumpkins {
-  var pumpkins: Pumpkins = store.Table()
-  for id in ["a", "b", "c"] { add(edit pumpkins, id) }
-  add(edit pumpkins, "ab", "a", "b")
-  add(edit pumpkins, "ba", "b", "a")
-  add(edit pumpkins, "ac", "a", "c")
-  add(edit pumpkins, "a open", "a")
-  add(edit pumpkins, "a open too", "a")
-  add(edit pumpkins, "ac open", "ac")
-  add(edit pumpkins, "selfed", "ab", "ab")
-  add(edit pumpkins, "twice", "selfed", "selfed")
-  add(edit pumpkins, "thrice", "twice", "twice")
-  pumpkins
+fn one_of_each_relation() -> Pumpkins {
+  pumpkin_table([
+    ("a", none, none),
+    ("b", none, none),
+    ("c", none, none),
+    ("ab", "a", "b"),
+    ("ba", "b", "a"),
+    ("ac", "a", "c"),
+    ("a open", "a", none),
+    ("a open too", "a", none),
+    ("ac open", "ac", none),
+    ("selfed", "ab", "ab"),
+    ("twice", "selfed", "selfed"),
+    ("thrice", "twice", "twice"),
+  ])
 }
 
 test "each relation is named, with its shared ancestors counted once and the steps between" {
@@ -41,7 +36,7 @@ test "each relation is named, with its shared ancestors counted once and the ste
     ("twice", "ac open", :distant, 1, 5),
   ]
 
-  pumpkins = family()
+  pumpkins = one_of_each_relation()
   for (mate, offered, expected, shared_count, steps) in cases {
     found = between(tree_of(pumpkins, mate), tree_of(pumpkins, offered))
     expect found == Kinship { shared_count, steps, relation: expected }
@@ -61,18 +56,15 @@ test "the count agrees with asking about each pumpkin in turn" (
   crosses: List<(u8?, u8?)>,
   choice: u8,
 ) {
-  var pumpkins: Pumpkins = store.Table()
-  add(edit pumpkins, "0")
+  var rows: List<(Text, Text?, Text?)> = [("0", none, none)]
   for (mother, pollinator) in crosses {
-    count = pumpkins.size()
-    add(
-      edit pumpkins,
-      "{count}",
-      mother.map(n => "{Int(n) % count}"),
-      pollinator.map(n => "{Int(n) % count}"),
+    count = rows.size
+    rows.push(
+      ("{count}", mother.map(n => "{Int(n) % count}"), pollinator.map(n => "{Int(n) % count}"))
     )
   }
 
+  pumpkins = pumpkin_table(rows)
   (first, second) = ("{crosses.size}", "{Int(choice) % pumpkins.size()}")
   expected = pumpkins.all()
     .keys()

@@ -1,8 +1,8 @@
 import calls { Seen }
-import test_tabs { BrowserTab, css }
+import test_tabs { css }
 import server/scenarios { wait }
-import ./crosses { grow_family }
-import ./helpers { grow, joined, named, offer, pick }
+import ./fixtures { grow_relatives }
+import ./helpers { grow, joined, letters, named, offer, pick }
 import ./main { play }
 import ./pumpkins
 
@@ -10,7 +10,7 @@ with scenarios
 
 test "each offer shows how many ancestors it shares with each planned pumpkin" with test_tabs {
   play(() => {
-    family = grow_family(joined("ann"))
+    family = grow_relatives(joined("ann"))
     tab = joined("bo").open_tab("/")
     expect tab.texts(css(".relatives")) == List.filled(4, Text("No plan yet"))
     pick(tab, "Add a pumpkin", "800 Selfed 2023")
@@ -38,10 +38,6 @@ test "each offer shows how many ancestors it shares with each planned pumpkin" w
   })
 }
 
-fn listed_letters(tab: BrowserTab) -> Text {
-  tab.texts(css("td .pumpkin-name")).map(name => Text(name.words().list()[1])).join(" ")
-}
-
 test "the offers open by shared ancestors and then by weight, with no number in a heading"
     with test_tabs {
   play(() => {
@@ -51,22 +47,22 @@ test "the offers open by shared ancestors and then by weight, with no number in 
     _ = offer(ann, "1800 Z 2025", 5)
     bo.send(Server.plans.add(grow(ann, "1000 M 2025", a, b)))
     (planned, unplanned) = (bo.open_tab("/"), joined("cy").open_tab("/"))
-    expect listed_letters(planned) == "Y X Z" and listed_letters(unplanned) == "Z Y X"
+    expect letters(planned) == "Y X Z" and letters(unplanned) == "Z Y X"
 
     // Other orders leave ties as they were recorded. A third press goes back to the first order.
-    for letters in ["X Y Z", "X Y Z", "Y X Z"] {
+    for order in ["X Y Z", "X Y Z", "Y X Z"] {
       planned.click("Seeds left")
-      expect listed_letters(planned) == letters
+      expect letters(planned) == order
     }
 
-    for letters in ["X Y Z", "Z Y X", "Y X Z"] {
+    for order in ["X Y Z", "Z Y X", "Y X Z"] {
       planned.click("Seeds from")
-      expect listed_letters(planned) == letters
+      expect letters(planned) == order
     }
 
     planned.type("Search", "2025")
     wait(1s)
-    expect listed_letters(planned) == "Y X Z"
+    expect letters(planned) == "Y X Z"
 
     for tab in [planned, unplanned] {
       tab.reload()
@@ -77,7 +73,7 @@ test "the offers open by shared ancestors and then by weight, with no number in 
     // The first order is also back once the column that was sorted by has gone.
     planned.click("Highest inbreeding")
     planned.click("Remove 1000 M 2025 from my plan")
-    expect listed_letters(planned) == "Z Y X"
+    expect letters(planned) == "Z Y X"
   })
 }
 
