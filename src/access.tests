@@ -1,20 +1,37 @@
 import calls { Edit, Seen }
+import extra/data_table { Query }
 import server/access_test { Customer }
 import server/scenarios { TestClient, anonymous, checkpoint }
 import server/two_worlds
 import ./addresses
 import ./crosses { Order }
 import ./helpers {
-  ask_for, correct, give_up, grow, hand_over, invited, joined, mailed_code, named, offer, signed_in,
-  take_over,
+  ask_for, correct, give_up, grow, hand_over, invited, joined, mailed_code, named, offer,
+  seeds_left, signed_in, take_over,
 }
 import ./main { play }
 import ./non_members
 import ./people
 import ./plans
 import ./pumpkins
+import ./registry
 import ./requests
 import ./reset
+
+test "a visitor can't see or do anything" with scenarios {
+  play(() => {
+    id = offer(joined("ann"), "1500 Alder 2026", 5)
+    (request, visitor) = (ask_for(joined("bo"), id, 2), anonymous())
+    expect visitor.send(Server.registry.list(Query {})) fails e and e.kind is :signed_out
+    expect visitor.send(Server.registry.profile(id)) fails e and e.kind is :signed_out
+    expect visitor.send(Server.crosses.ranking(id, :closest, 1, none)) fails e
+      and e.kind is :signed_out
+    expect seeds_left(visitor, id) fails e and e.kind is :signed_out
+    expect grow(visitor, "900 Birch 2026") fails e and e.kind is :signed_out
+    expect ask_for(visitor, id, 1) fails e and e.kind is :signed_out
+    expect visitor.send(Server.requests.grant(request, 1)) fails e and e.kind is :signed_out
+  })
+}
 
 const saving_a_pumpkin =
   "/_calls/pumpkins/record /_calls/pumpkins/update /_calls/non_members/record"

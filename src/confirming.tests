@@ -2,7 +2,7 @@
 import test_tabs { BrowserTab, css }
 import server/scenarios { TestClient, becomes_true, wait }
 import ./fixtures { Exchange, exchange_with }
-import ./helpers { answers, change_offer, news_for, seeds_left }
+import ./helpers { answers, ask_for, change_offer, joined, news_for, offer, seeds_left }
 import ./main { play }
 import ./requests
 
@@ -69,6 +69,19 @@ test "a number that can't be granted is explained in its row" with test_tabs {
     tab.click("Grant it")
     expect tab.texts(css("li .field-error")) == ["They only asked for 5."]
     expect answers(ann) == "waiting waiting" and tab.value("Seeds for cy") == "6"
+  })
+}
+
+test "a double click on Grant doesn't also grant the next request" with test_tabs {
+  play(() => {
+    ann = joined("ann")
+    id = offer(ann, "1500 Alder 2026", 5)
+    for name in ["bo", "cy"] { _ = ask_for(joined(name), id, 2) }
+    tab = ann.open_tab("/requests")
+    tab.double_click("Grant bo's request for 1500 Alder 2026")
+    expect seeds_left(ann, id) == 5
+    tab.double_click("Grant it")
+    expect seeds_left(ann, id) == 3
   })
 }
 

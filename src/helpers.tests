@@ -137,6 +137,11 @@ pub fn answers(grower: TestClient) -> Text {
     .join(" ")
 }
 
+// The address on each request to a grower, oldest first.
+pub fn addresses_seen_by(grower: TestClient) -> List<Text?> {
+  grower.send(Server.mailbox.received()).map(letter => letter.address)
+}
+
 pub fn seeds_left(member: TestClient, id: Str) -> Int {
   member.send(Server.offers.packet(id)).stock?.left else panic("there's no offer")
 }
