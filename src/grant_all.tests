@@ -188,13 +188,25 @@ test "a request that's answered in another tab keeps that answer" with test_tabs
   })
 }
 
-test "the second of two tabs that confirm is told that none were granted" with test_tabs {
+// When the second tab's confirmation is answered.
+type Delay = at_once | once_updated | after_a_minute | after_a_minute_hidden
+
+test "a second tab's confirmation stays after the first is confirmed, and then grants none"
+    with test_tabs {
+  set_time_limit(2m)
   play(() => {
-    exchange = exchange_with(waiting: 4)
+    (exchange, delay) = (exchange_with(waiting: 4), each(Delay.all))
     (first, second) = (open_confirmation(exchange.ann), open_confirmation(exchange.ann))
+    if delay is :after_a_minute_hidden { second.hide() }
     expect confirm(first) == all_four
-    if each(false, true) {
+    if delay is :once_updated {
       expect becomes_true(15s, () => second.received_text().contains("Vine Lane"))
+    }
+
+    if delay is :after_a_minute | :after_a_minute_hidden {
+      wait(1m)
+      second.show()
+      wait(5s)
     }
 
     expect confirm(second) == none_granted
@@ -216,20 +228,6 @@ test "the confirmation stays while requests are withdrawn, even the last" with t
       } else {
         (Text(none_granted), 20)
       }
-  })
-}
-
-test "the confirmation stays for a minute after another tab's is confirmed" with test_tabs {
-  play(() => {
-    Exchange { ann, p, since, .. } = exchange_with(waiting: 2)
-    (first, second) = (open_confirmation(ann), open_confirmation(ann))
-    if each(false, true) { second.hide() }
-    expect confirm(first) == "You granted 2 requests and 8 seeds. No requests are still waiting."
-    wait(1m)
-    second.show()
-    wait(5s)
-    expect confirm(second) == none_granted and seeds_left(ann, p) == 12
-    expect ["bo", "cy"].map(name => news_for(name, since).size) == [1, 1]
   })
 }
 
