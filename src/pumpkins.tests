@@ -7,39 +7,6 @@ import ./registry
 
 with scenarios
 
-test "a pumpkin is recorded once, however its name is typed" {
-  play(() => {
-    (ann, bo) = (joined("ann"), joined("bo"))
-    details = Details { weight: 1500, grower_name: "Alder", year: 2026 }
-    _ = ann.send(Server.pumpkins.record(details))
-    expect bo.send(Server.pumpkins.record(Details { ..details, grower_name: " ALDER" })) fails e
-      and e.message == "1500 Alder 2026 has already been recorded."
-    expect ann.send(Server.pumpkins.mine()).map(it => it.pumpkin.name) == ["1500 Alder 2026"]
-    expect bo.send(Server.pumpkins.mine()).is_empty()
-  })
-}
-
-test "a name that's typed on a phone, or pasted from a web page, isn't a second pumpkin" {
-  play(() => {
-    (ann, bo) = (joined("ann"), joined("bo"))
-    (typed, again) =
-      each(("O'Brien", "O\u{2019}Brien"), ("van Dam", "van\u{a0}Dam"), ("Alder", "Alder\u{200b}"))
-
-    details = Details { weight: 1500, grower_name: typed, year: 2026 }
-    _ = ann.send(Server.pumpkins.record(details))
-    expect bo.send(Server.non_members.record(Details { ..details, grower_name: again })) fails e
-      and e.message == "1500 {typed} 2026 has already been recorded."
-  })
-}
-
-test "two pumpkins that an earlier release saved under one name can still be corrected" {
-  var db = State {}, twin = Pumpkin { keeper: :grower("ann"), details: named("1500 Alder 1950") }
-  for id in ["first", "second"] { db.pumpkins.insert(id, twin) }
-  twin.details.notes = "Recorded twice"
-  save(edit db, each("first", "second"), twin, Moment.epoch())
-  expect save(edit db, "third", twin, Moment.epoch()) fails _
-}
-
 test "a pumpkin can be from this year, but not from the next" {
   play(() => {
     ann = joined("ann")

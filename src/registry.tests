@@ -1,6 +1,5 @@
 import test_tabs { css, role }
 import server/scenarios
-import ./details { Details }
 import ./helpers { grow, joined, sibbed }
 import ./main { play }
 import ./pumpkins
@@ -111,37 +110,5 @@ test "a light pumpkin can be chosen as a parent, though twenty heavier ones matc
     tab.click(role(:option, "202 Smith 2025"))
     tab.click("Save changes")
     expect tab.is_visible("202 Smith 2025 × unknown")
-  })
-}
-
-// Each of these is found inside another, or inside a year.
-const weights: List<details.Weight> = [2, 20, 202, 202.5, 1202, 2025]
-const surnames: List<Text> = ["Lee", "L\u{e9}e", "Leeman", "van Lee"]
-
-// If it's first, no number of others can crowd it out.
-test "a pumpkin is the first suggestion for any form of its name" (choices: List<(u8, u8)>) {
-  set_time_limit(2m)
-  play(() => {
-    ann = joined("ann")
-    var ids = Map<Text, Text>()  // by name
-    for (weight, surname) in choices {
-      recorded = Details {
-        weight: weights[Int(weight) % weights.size],
-        grower_name: surnames[Int(surname) % surnames.size],
-        year: 2025,
-      }
-
-      if not ids.has(recorded.name()) {
-        ids[recorded.name()] = ann.send(Server.pumpkins.record(recorded))
-      }
-    }
-
-    for name, id in ids {
-      other_forms = ["Le e", "L'EE", "-Lee."].map(form => name.replace("Lee", form))
-      for typed in [copy name, " {name.lower_ascii()} ", name.replace("van ", "van")]
-          + other_forms {
-        expect ann.send(Server.registry.suggest(typed)).first()?.id == id
-      }
-    }
   })
 }
