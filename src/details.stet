@@ -48,60 +48,11 @@ pub fn Details.parents(self) -> (Text?, Text?, Mark) {
 }
 
 // Growers know a pumpkin by its weight, its grower and its year, as in "1810.5 Stevens 2010".
+// names.stet says which names count as the same.
 pub fn Details.name(self) -> Text {
   pounds = "{@weight}"
   grower = unicode.trim(@grower_name).words().list().join(" ")
   "{pounds.strip_suffix(".0") else pounds} {grower} {@year}"
-}
-
-// Two records with the same key are taken to be the same pumpkin.
-pub fn Details.name_key(self) -> Text { key_of_name(@name()) }
-
-// Only the letters of the grower's name count, while a weight keeps its decimal point.
-pub fn key_of_name(name: Str) -> Text {
-  plain = plain_spelling(name)
-  words = plain.words().list()
-  [weight, .., year] = words else return plain
-  "{weight} {letters_of(words[1..words.size - 1].join(""))} {year}"
-}
-
-// Names that read the same have the same plain spelling, whichever keyboard or web page they came
-// from.
-pub fn plain_spelling(name: Str) -> Text {
-  var plain = ""
-  for c in name.chars {
-    if as_read(c) is some(seen) { plain.push_char(seen) }
-  }
-
-  unicode.name_key(unicode.nfkc(plain).words().list().join(" "))
-}
-
-// Returns none for a character that can't be seen.
-fn as_read(c: Char) -> Char? {
-  if c.is_space() { return ' ' }
-  if c is '\u{2018}' | '\u{2019}' | '\u{2bb}' | '\u{2bc}' | '`' | '\u{b4}' { return '\'' }
-  if c is '\u{2032}' | '\u{2b9}' { return '\'' }  // a prime
-  if c is '\u{2212}' { return '-' }               // a minus sign
-  match unicode.category(c) {
-    :dash_punctuation => '-'
-    :control => none
-    else => if unicode.is_default_ignorable(c) { none } else { c }
-  }
-}
-
-const dot_above = '\u{307}'
-
-// Turkish pairs i with İ and ı with I, and other languages pair i with I, so all four are one
-// letter. In a plain spelling, İ is an i with a dot above.
-fn letters_of(plain: Str) -> Text {
-  var letters = "", is_on_i = false
-  for c in unicode.nfd(plain).chars {
-    if as_read(c) is some('\'' | '-' | '.') or (c == dot_above and is_on_i) { continue }
-    if unicode.mark_category(c) is none { is_on_i = c is 'i' | 'ı' }
-    letters.push_char(if c is 'ı' { 'i' } else { c })
-  }
-
-  letters
 }
 
 test "a name has a fraction of a pound only if there is one, and no stray spaces" {

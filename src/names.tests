@@ -1,6 +1,5 @@
 // Which names are the same, and what follows for recording, renaming and finding a pumpkin.
 import test_tabs { role }
-import unicode
 import server/scenarios { TestClient }
 import ./details { Details, Weight }
 import ./helpers { correct, grow, joined }
@@ -9,7 +8,7 @@ import ./non_members
 import ./pumpkins
 import ./registry
 import ./rules
-import ./state { Pumpkin, State }
+import ./state { State }
 
 with scenarios
 
@@ -19,7 +18,21 @@ fn grown(weight: Weight, grower_name: Str, year: Int = 2015) -> Details {
 
 // ## Which names are the same
 
-fn key_with(surname: Str) -> Text { grown(1500, surname).name_key() }
+fn key_with(surname: Str) -> Text { matching_key(grown(1500, surname).name()) }
+
+test "the spelling key ignores case and keyboards, and the matching key ignores more" {
+  shown: List<Text> = ["1500 O’Brien 2015", "1500 O BRIEN 2015"]
+  expect shown.map(name => spelling_key(name)) == ["1500 o'brien 2015", "1500 o brien 2015"]
+  expect shown.all(name => matching_key(name) == "1500 obrien 2015")
+}
+
+test "an apostrophe or a dash doesn't count, whether NFKC would destroy it or make it" {
+  expect key_with(each("O´Brien", "O\u{2033}Brien", "O⁻Brien")) == key_with("OBrien")
+}
+
+test "digits and commas count" {
+  expect key_with(each("Alder 2", "Alder,")) != key_with("Alder")
+}
 
 // A surname is made of these, and each row has the ways that one gets typed or pasted.
 table Letter | spellings: List<Text> {
@@ -69,7 +82,9 @@ test "a weight and a year count in full, and don't run into the grower's name" {
   weights: List<Weight> = [15, 150, 150.5, 1505]
   for weight in weights {
     for grower_name in ["x", "5x", ".5 x", "0 x", "x 2015", "."] {
-      for year in [2015, 2016] { keys.add(grown(weight, grower_name, year).name_key()) }
+      for year in [2015, 2016] {
+        keys.add(matching_key(grown(weight, grower_name, year).name()))
+      }
     }
   }
 

@@ -5,6 +5,7 @@ import server/backend { Tx, User }
 import ./access
 import ./details { Details }
 import ./lineage
+import ./names
 import ./offers { Stock }
 import ./state { Pumpkin, State }
 import ./summary { Summary }
@@ -127,10 +128,7 @@ fn check_year(details: Details, now: Moment) {
 }
 
 fn check_name(db: State, id: Str, details: Details) {
-  // A pumpkin may keep its name, even if an earlier release saved a twin.
-  if db.pumpkins.get(id)?.details.name() == details.name() { return }
-  namesakes = db.pumpkins.all_with_key(it => it.name, details.name_key()).to_list()
-  (_, other) = namesakes.first_where(((other_id, _)) => other_id != id) else return
+  other = names.taken_by(db.pumpkins, id, details.name()) else return
   advice = if other.keeper is :recorder(_) {
     " If you grew it, staff can hand it to you."
   } else {

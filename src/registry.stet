@@ -4,9 +4,9 @@ import extra/data_table { Query, ServerPage }
 import server/backend { User }
 import ../share/figures { Figure }
 import ./access
-import ./details
 import ./inbreeding
 import ./kinship
+import ./names
 import ./state { Pumpkin, Pumpkins, State }
 import ./summary { Summary }
 
@@ -69,12 +69,7 @@ export query suggest(user: User, db: State, typed: Text) -> List<Summary> {
 
 // The pumpkin with just the name that was typed, and then the heaviest of the others.
 fn best_matches(pumpkins: Pumpkins, typed: Str, found: [(Text, Pumpkin)]) -> List<(Text, Pumpkin)> {
-  name = typed.first_bytes(most_typed_bytes)
-  var named = pumpkins.all_with_key(it => it.name, details.key_of_name(name)).to_list()
-
-  // Of twins that an earlier release saved, the one that's spelled as it was typed comes first.
-  spelling = details.plain_spelling(name)
-  named.sort_by(((_, pumpkin)) => details.plain_spelling(pumpkin.details.name()) != spelling)
+  named = names.pumpkins_called(pumpkins, typed.first_bytes(most_typed_bytes))
   var others = found.filter(((id, _)) => not named.any(row => row.0 == id))
   others.sort_by(((_, pumpkin)) => -pumpkin.details.weight.units)
   var best = named + others

@@ -2,7 +2,7 @@
 import server/private_rows { Private }
 import server/saved_state { Tx }
 import server/store
-import ./details { key_of_name }
+import ./names
 import ./roles { Role }
 import ./seeds { Offer, Request, most_withdrawn }
 import ./state { Pumpkin, State }
@@ -86,11 +86,14 @@ fn loses_grower(before: State, after: State, pumpkin_id: Str) -> Bool {
     and after.pumpkins.get(pumpkin_id)?.keeper is some(:recorder(_))
 }
 
+// A name is new if it's shown differently, and is free if no other has its matching key. So a twin
+// that an earlier release saved can keep its name. If the key said what's new, a twin could also be
+// given another form of the name that it shares.
 pub fn only_free_names(before: State, after: State) -> Bool {
   after.pumpkins.all_new_values(
     before.pumpkins,
     pumpkin => pumpkin.details.name(),
-    name => after.pumpkins.count_by(it => it.name, key_of_name(name)) == 1,
+    name => after.pumpkins.count_by(it => it.name, names.matching_key(name)) == 1,
   )
 }
 

@@ -7,6 +7,7 @@ import server/store
 import ./details { Details }
 import ./invariants
 import ./lineage
+import ./names
 import ./roles { Role }
 import ./rules
 import ./seeds { Address, Offer, Request }
@@ -49,7 +50,7 @@ pub PumpkinIndexes is store.Indexes<Text, Pumpkin> {
 
     // A rule keeps names unique. If this index did, the server wouldn't start on two names that an
     // earlier release took to be different.
-    @name.add(pumpkin.details.name_key())
+    @name.add(names.matching_key(pumpkin.details.name()))
     if pumpkin.details.mother is some(mother) { @parent.add(mother) }
     if pumpkin.details.pollinator is some(pollinator) { @parent.add(pollinator) }
   }
