@@ -1,26 +1,45 @@
-// Undoing a false claim to have grown a pumpkin.
 import calls { Edit, Seen }
 import test_tabs { css }
 import server/scenarios { TestClient, anonymous, checkpoint }
 import ./account
 import ./crosses
 import ./helpers {
-  ask_for, change_offer, correct, give_up, grow, hand_over, invited, joined, listed, mailed_code,
-  named, news_for, offer, seeds_left, signed_in, take_over,
+  ask_for, change_offer, correct, grow, invited, joined, listed, mailed_code, named, news_for,
+  offer, pick, seeds_left, signed_in,
 }
 import ./mailbox
 import ./main { play }
 import ./non_members
-import ./offers
 import ./people
 import ./plans
-import ./pumpkins
 import ./registry
-import ./requests
 import ./reset
 import ./seeds { Status, Terms }
 
 with scenarios
+
+// ## Handing over
+
+test "staff hand a pumpkin to its grower, and can't then take it away" with test_tabs {
+  play(() => {
+    ((ann, ann_id), gene, admin) = (invited("ann"), joined("gene"), signed_in("admin"))
+    id = ann.send(Server.non_members.record(named("2145 McMullen 2015")))
+    name = Seen.of(Text("2145 McMullen 2015"))
+    expect admin.send(Server.non_members.hand_over(id, name, "nobody")) fails e
+      and e.message == "Choose a member who can sign in."
+    tab = admin.open_tab("/pumpkins/{id}")
+    pick(tab, "Its grower", "gene (gene@example.com)")
+    tab.click("Hand it over")
+    expect tab.has_text(css("main"), "Grown by gene") and not tab.is_visible("Hand it over")
+
+    parent = grow(gene, "1756 McMullen 2014")
+    correct(gene, id, it => it.mother = parent)
+    gene.send(Server.offers.start(id, Terms { offered: 5 }))
+    expect correct(ann, id, it => it.weight = 1) fails e and e.kind is :forbidden
+    expect admin.send(Server.non_members.hand_over(id, name, ann_id)) fails e
+      and e.message == "This pumpkin already belongs to its grower."
+  })
+}
 
 test "a non-member's pumpkin goes neither to whoever claims it, nor to someone who's only invited"
     with test_tabs {
@@ -35,7 +54,8 @@ test "a non-member's pumpkin goes neither to whoever claims it, nor to someone w
     admin.send(Server.people.invite("Gene", "gene@example.com", :member))
     code = mailed_code("gene", since)
     gene = admin.send(Server.people.list()).first_where(it => it.name == "Gene") else never
-    expect hand_over(admin, id, gene.id) fails e and e.message == "Choose a member who can sign in."
+    expect helpers.hand_over(admin, id, gene.id) fails e
+      and e.message == "Choose a member who can sign in."
 
     tab = admin.open_tab("/people")
     tab.click("Delete gene@example.com")
@@ -44,6 +64,8 @@ test "a non-member's pumpkin goes neither to whoever claims it, nor to someone w
     expect anonymous().send(Server.account.sign_in("gene@example.com", "a-password")) fails _
   })
 }
+
+// ## Giving up
 
 test "a grower gives up a pumpkin, after being told what will happen" with test_tabs {
   play(() => {
@@ -84,14 +106,14 @@ test "a pumpkin that's given up and handed on keeps its grants, and its requests
     to_cy = ask_for(cy, id, 3)
     bo.send(Server.requests.grant(to_cy, 3))
     to_di = ask_for(di, id, 2)
-    expect take_over(admin, id) fails e
+    expect helpers.take_over(admin, id) fails e
       and e.message == "A pumpkin can only be taken over while its grower or recorder is disabled."
-    expect give_up(cy, id) fails e and e.kind is :forbidden
+    expect helpers.give_up(cy, id) fails e and e.kind is :forbidden
     expect listed(cy) == [("2145 McMullen 2015", 7)]
     expect received_by(bo) == [("cy", :granted, some("1 Vine Lane")), ("di", :waiting, none)]
 
     since = checkpoint()
-    give_up(bo, id)
+    helpers.give_up(bo, id)
     expect cy.send(Server.registry.profile(id)).pumpkin.grower == "McMullen (not a member)"
     expect listed(cy).is_empty() and bo.send(Server.pumpkins.mine()).is_empty()
     expect cy.send(Server.crosses.ranking(child, :closest, 1, none)).candidates.is_empty()
@@ -108,7 +130,7 @@ test "a pumpkin that's given up and handed on keeps its grants, and its requests
     expect cy.send(Server.registry.profile(child)).tree[1]?.id == id
     expect cy.send(Server.plans.mine()).map(it => it.id) == [id]
 
-    hand_over(admin, id, ann_id)
+    helpers.hand_over(admin, id, ann_id)
     expect listed(cy).is_empty() and received_by(ann).is_empty() and received_by(admin).is_empty()
     expect ask_for(di, id, 2) fails e and e.message == "These seeds aren't on offer."
     expect ann.send(raising) fails e and e.message == "You haven't offered these seeds."
@@ -128,8 +150,8 @@ test "a new grower makes their own offer, and is told what was granted earlier" 
     id = offer(bo, "2145 McMullen 2015", 10)
     change_offer(bo, id, it => it.note = "Send me $50")
     bo.send(Server.requests.grant(ask_for(joined("cy"), id, 3), 3))
-    give_up(bo, id)
-    hand_over(signed_in("admin"), id, ann_id)
+    helpers.give_up(bo, id)
+    helpers.hand_over(signed_in("admin"), id, ann_id)
 
     tab = ann.open_tab("/pumpkins/{id}")
     tab.click("Offer seeds")
@@ -150,8 +172,8 @@ test "after a handover, each request and grant is still put down to the right gr
     id = offer(bo, "2145 McMullen 2015", 10)
     _ = grow(bo, "900 Birch 2010")
     bo.send(Server.requests.grant(ask_for(cy, id, 3), 3))
-    give_up(bo, id)
-    hand_over(signed_in("admin"), id, ann_id)
+    helpers.give_up(bo, id)
+    helpers.hand_over(signed_in("admin"), id, ann_id)
     ann.send(Server.offers.start(id, Terms { offered: 8 }))
 
     // Cy asked Bo for these seeds today, but Ann hasn't heard of that.
@@ -169,12 +191,14 @@ test "a pumpkin that was given up can be deleted, unless someone asked for its s
     bo = joined("bo")
     (unwanted, wanted) = (offer(bo, "5 Junk 2026", 10), offer(bo, "6 Junk 2026", 10))
     _ = ask_for(joined("cy"), wanted, 1)
-    for id in [copy unwanted, copy wanted] { give_up(bo, id) }
+    for id in [copy unwanted, copy wanted] { helpers.give_up(bo, id) }
     bo.send(Server.pumpkins.delete(unwanted, Seen.of(named("5 Junk 2026"))))
     expect bo.send(Server.pumpkins.delete(wanted, Seen.of(named("6 Junk 2026")))) fails e
       and e.message == "Someone has asked for this pumpkin's seeds, so it can't be deleted."
   })
 }
+
+// ## Taking over
 
 test "staff take over a disabled member's pumpkin, after being told what will happen"
     with test_tabs {
@@ -207,12 +231,12 @@ test "staff mend and delete what a disabled member left, who doesn't get it back
     child = grow(cy, "1600 Cy 2020", mother: famous)
     correct(di, famous, it => it = named("1 Junk 2026"))
     junk = offer(di, "5 Junk 2026", 10)
-    expect take_over(sue, famous) fails e and e.kind is :forbidden
+    expect helpers.take_over(sue, famous) fails e and e.kind is :forbidden
 
     sue.send(Server.people.set_disabled(di_id, true))
     for id in [copy famous, copy junk] {
-      expect take_over(cy, id) fails e and e.kind is :forbidden
-      take_over(sue, id)
+      expect helpers.take_over(cy, id) fails e and e.kind is :forbidden
+      helpers.take_over(sue, id)
     }
 
     correct(sue, famous, it => it = named("2009 Wallace 2012"))
@@ -237,7 +261,7 @@ test "a takeover declines what was waiting, and leaves a grant with the member w
     for wanted in [copy id, copy other] { _ = ask_for(di, wanted, 2) }
     admin.send(Server.people.set_disabled(bo_id, true))
     since = checkpoint()
-    take_over(admin, id)
+    helpers.take_over(admin, id)
     expect news_for("di", since) == ["Your request for seeds from 2145 McMullen 2015 was declined."]
     expect received_by(admin).is_empty()
     expect admin.send(Server.requests.mark_mailed(to_cy)) fails e and e.kind is :not_found
@@ -248,6 +272,8 @@ test "a takeover declines what was waiting, and leaves a grant with the member w
       == [("cy", :granted, some("1 Vine Lane")), ("di", :declined, none), ("di", :waiting, none)]
   })
 }
+
+// ## From a false claim to the real grower
 
 // What may have happened to a pumpkin while it was falsely claimed.
 type Use = offspring | plan | grant | waiting | pause
@@ -292,7 +318,7 @@ test "whatever has been done with a falsely claimed pumpkin, its real grower can
       tab.click("Become its recorder")
     }
 
-    hand_over(admin, id, ann_id)
+    helpers.hand_over(admin, id, ann_id)
     after = ann.send(Server.registry.profile(id))
     expect after.tree[1..] == before.tree[1..] and after.offspring == before.offspring
     correct(ann, id, it => it.mother = none)

@@ -1,7 +1,8 @@
 import test_tabs { css }
 import server/scenarios
-import ./helpers { correct, grow, invited, joined, named, pick, signed_in }
+import ./helpers { correct, grow, invited, joined, named, pick }
 import ./main { play }
+import ./offers
 import ./seeds { Terms }
 
 with scenarios
@@ -43,26 +44,5 @@ test "whoever records a non-member's pumpkin can correct its weight, but can't a
       Server.non_members.hand_over(id, Seen.of(Text("2145 McMullen 2015")), ann_id)
     ) fails e and e.kind is :forbidden
     expect correct(joined("bo"), id, it => it.weight = 1) fails e and e.kind is :forbidden
-  })
-}
-
-test "staff hand a pumpkin to its grower, and can't then take it away" with test_tabs {
-  play(() => {
-    ((ann, ann_id), gene, admin) = (invited("ann"), joined("gene"), signed_in("admin"))
-    id = ann.send(Server.non_members.record(named("2145 McMullen 2015")))
-    name = Seen.of(Text("2145 McMullen 2015"))
-    expect admin.send(Server.non_members.hand_over(id, name, "nobody")) fails e
-      and e.message == "Choose a member who can sign in."
-    tab = admin.open_tab("/pumpkins/{id}")
-    pick(tab, "Its grower", "gene (gene@example.com)")
-    tab.click("Hand it over")
-    expect tab.has_text(css("main"), "Grown by gene") and not tab.is_visible("Hand it over")
-
-    parent = grow(gene, "1756 McMullen 2014")
-    correct(gene, id, it => it.mother = parent)
-    gene.send(Server.offers.start(id, Terms { offered: 5 }))
-    expect correct(ann, id, it => it.weight = 1) fails e and e.kind is :forbidden
-    expect admin.send(Server.non_members.hand_over(id, name, ann_id)) fails e
-      and e.message == "This pumpkin already belongs to its grower."
   })
 }

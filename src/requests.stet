@@ -293,28 +293,8 @@ export mutation decline(user: User, edit db: State, edit tx: Tx, id: Text) {
   turn_down(edit db, edit tx, id, request)
 }
 
-pub fn decline_all_waiting(edit db: State, edit tx: Tx, pumpkin_id: Str) {
-  ids = db.requests.all_with_key(it => it.pumpkin, pumpkin_id).keys()
-  for done, id in ids {
-    invariant every other: Text {
-      was = (old db.requests).row(other)
-      db.requests.row(other)
-        == if ids[..done].has(other) { declined_if_waiting(was, pumpkin_id) } else { was }
-    }
-
-    if db.requests.get(id) is some(request) and request.status is :waiting {
-      turn_down(edit db, edit tx, id, request)
-    }
-  }
-}
-
-spec fn declined_if_waiting(row: Request?, pumpkin_id: Str) -> Request? {
-  request = try row
-  if request.pumpkin_id != pumpkin_id or request.status is not :waiting { return request }
-  Request { ..request, status: :declined }
-}
-
-fn turn_down(edit db: State, edit tx: Tx, id: Str, request: Request) {
+// This doesn't check who is asking, since a change of hands declines requests too.
+pub fn turn_down(edit db: State, edit tx: Tx, id: Str, request: Request) {
   db.requests.put(id, Request { ..request, status: :declined })
   request_mail.announce(edit tx, id, :declined)
 }
