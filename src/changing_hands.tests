@@ -78,6 +78,8 @@ test "a grower gives up a pumpkin, after being told what will happen" with test_
     tab.click("I didn't grow this")
     expect tab.has_text(css("dialog"), "a non-member's pumpkin, with you as its recorder")
     expect tab.has_text(css("dialog"), "waiting requests will be declined")
+    expect tab.is_visible("Give up 2145 McMullen 2015?")
+    expect tab.has_text(css("dialog"), "Only staff can hand it back to you.")
     tab.click("Cancel")
     expect tab.has_text(css("main"), "Grown by bo")
 
@@ -212,6 +214,7 @@ test "staff take over a disabled member's pumpkin, after being told what will ha
     tab = admin.open_tab("/pumpkins/{id}")
     tab.click("Take it over")
     expect tab.has_text(css("dialog"), "a non-member's pumpkin, with you as its recorder")
+    expect tab.is_visible("Take over 2145 McMullen 2015?")
     expect tab.has_text(css("dialog"), "Enabling their account won't give it back.")
     tab.click("Cancel")
     expect tab.has_text(css("main"), "Grown by bo")

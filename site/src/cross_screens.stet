@@ -6,7 +6,7 @@ import ../../src/crosses { Candidate, Order }
 import ../../src/plans
 import ./comparison { ComparisonCard }
 import ./kinship_views { SharedCount, relation_name }
-import ./non_member_forms { MissingPumpkin }
+import ./missing_pumpkin { MissingPumpkin }
 import ./plan_views { PlanButton, PlanList }
 import ./pumpkin_picker { PumpkinSearch }
 import ./pumpkin_views { PumpkinArt }

@@ -7,8 +7,8 @@ import ../../src/offers
 import ../../src/plans
 import ../../src/registry
 import ../../src/summary { Summary }
+import ./changing_hands { GiveUpButton, HandOverForm, TakeOverCard }
 import ./family_tree { FamilyTree }
-import ./non_member_forms { GiveUpButton, HandOverForm, TakeOverCard }
 import ./plan_views { PlanButton }
 import ./pumpkin_views { PumpkinArt, PumpkinTitle }
 import ./seed_packet { SeedPacket }

@@ -7,7 +7,7 @@ import ../../src/account
 import ../../src/details { Details }
 import ../../src/pumpkins
 import ../../src/registry
-import ./non_member_forms { MissingPumpkin }
+import ./missing_pumpkin { MissingPumpkin }
 import ./pumpkin_fields { DescriptionFields, NameFields, ParentFields }
 import ./shell { Shell }
 
