@@ -12,28 +12,13 @@ export mutation ask(
 ) -> Text {
   // The grower hears of every request, unless it takes the place of one that was withdrawn.
   claim if succeeds and request_mail.announce(_, result, :waiting) never called {
-    any id: Text {
-      asked_today(old db, user, pumpkin_id, old tx.now, id) == Status.withdrawn
-        and every later: Text {
-          if id < later {
-            asked_today(old db, user, pumpkin_id, old tx.now, later) is none
-          }
-        }
-    }
+    follows_a_withdrawal(old db, user, pumpkin_id, old tx.now)
   }
 
   // Nobody can send a grower a second email in a day without an answer in between.
   claim request_mail.announce.calls.size <= 1
   claim if request_mail.announce called {
-    every id: Text {
-      if asked_today(old db, user, pumpkin_id, old tx.now, id) is not none {
-        any later: Text {
-          id <= later
-            and asked_today(old db, user, pumpkin_id, old tx.now, later)
-              is some(:granted | :mailed | :closed | :declined)
-        }
-      }
-    }
+    is_first_or_after_answer(old db, user, pumpkin_id, old tx.now)
   }
 
   pumpkin = access.pumpkin(db, user, pumpkin_id)
@@ -50,8 +35,7 @@ export mutation ask(
   :grower(grower_id) = pumpkin.keeper else panic("only a grower can make an offer")
   addresses.save(edit db, user, address)
   id = tx.new_id()
-  previous = latest_today(db, user, grower_id, pumpkin_id, tx.now)
-  if previous is not some((_, Request { status: :withdrawn, .. })) {
+  if is_email_due(db, user, grower_id, pumpkin_id, tx.now) {
     request_mail.announce(edit tx, id, :waiting)
   }
 
