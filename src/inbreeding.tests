@@ -25,7 +25,7 @@ fn saved(records: [Record]) -> Pumpkins {
   pumpkins
 }
 
-// ## A slow model, from the ticket's words
+// ## A slow model, from the rules for inbreeding in NOTES.md
 // These fractions are all small sums of powers of two, which an F64 holds exactly.
 
 fn draws_parents_of(records: [Record], from: Int?, pumpkin: Int, generations: Int = 3) -> Bool {

@@ -82,12 +82,3 @@ pub spec fn is_ancestor(pumpkins: Pumpkins, ancestor: Str, id: Str) -> Bool {
 pub spec fn is_free_of_loops(pumpkins: Pumpkins) -> Bool {
   every id: Text { not is_ancestor(pumpkins, id, id) }
 }
-
-// However long a line is, the search reaches its end, and so notices if that's where it began.
-pub proof fn finds_every_loop(pumpkins: Pumpkins, line: [Text]) {
-  require is_line(pumpkins, line)
-  claim ancestors(pumpkins, line[0]).has(line[line.size - 1])
-  claim if line[0] == line[line.size - 1] { is_own_ancestor(pumpkins, line[0]) }
-
-  if line.size > 2 { finds_every_loop(pumpkins, line[..line.size - 1]) }
-}

@@ -1,5 +1,5 @@
 // How closeness is shown: in words, and as a count that darkens as it grows.
-import ../../src/kinship { Kinship, Relation }
+import ../../src/kinship { Relation }
 
 pub table relation_name(relation: Relation) -> Str {
   :same              => "The same pumpkin"

@@ -5,7 +5,7 @@ import ../../src/details { Pounds }
 import ../../src/mailbox
 import ../../src/pumpkins { OwnPumpkin }
 import ./offer_form { OfferDialog }
-import ./pumpkin_views { PumpkinArt, PumpkinTitle }
+import ./pumpkin_views { PumpkinArt }
 import ./seed_packet { SeedsLeft }
 import ./shell { Shell }
 

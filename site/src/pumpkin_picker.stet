@@ -1,6 +1,5 @@
 // Fields for choosing a pumpkin by typing part of its name.
 import calls
-import calls
 import editing { Draft }
 import widgets/combobox { Option }
 import ../../src/registry

@@ -11,13 +11,10 @@ view RegistryScreen(
   edit page: Int = 1,
   edit page_size: Int = 25,
 ) at "/pumpkins" in Shell {
-  live query = Query { search: @search, sort: @sort, page: @page, page_size: @page_size }
-  live found = await Server.registry.list(Query {
-    search: @search,
-    sort: @sort,
-    page: @page,
-    page_size: @page_size,
-  })
+  live query = query_of(@search, @sort, @page, @page_size)
+
+  // An awaited query runs before the view is drawn, so it can use the parameters, but not `@query`.
+  live found = await Server.registry.list(query_of(@search, @sort, @page, @page_size))
 
   live columns = [
     data_table.column("name", "Pumpkin", sortable: false),
@@ -52,4 +49,8 @@ view RegistryScreen(
       }
     }
   </DataTable>
+}
+
+fn query_of(search: Str, sort: Str, page: Int, page_size: Int) -> Query {
+  Query { search, sort, page, page_size }
 }

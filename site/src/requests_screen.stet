@@ -53,6 +53,8 @@ view ToAnswer(letters: List<Letter>) {
   // in one may not have been saved, and on a phone that would cover the message.
   var fresh_starts = 0
 
+  // A confirmation closes if its button is removed, and that of "Grant all" has to stay open even
+  // when no request is left. So the heading that holds the button is only hidden.
   <div class="row" hidden={letters.is_empty()}>
     <h2>"To answer ({letters.size})"</h2>
     <GrantAllButton waiting={letters} on.confirm={@fresh_starts += 1}/>

@@ -18,6 +18,7 @@ proof fn parents_are_ancestors(pumpkins: Pumpkins, child: Text, id: Text) {
   }
 }
 
+// However long a line is, the search reaches its end.
 proof fn holds_whole_line(pumpkins: Pumpkins, id: Text, found: Set<Text>, line: [Text]) {
   require is_line(pumpkins, line), line[0] == id, has_parents(pumpkins, id, found, [])
   require every ancestor in found { has_parents(pumpkins, ancestor, found, []) }
